@@ -1,0 +1,66 @@
+// These tests run the real main on a simulated network and clock.
+import server/scenarios { checkpoint, send_sigterm, wait, write_bytes }
+
+with scenarios
+
+const greeting = "ok rooftop tank pressure planner; 'help' lists the commands\n"
+const tank_line = "tank stand 0.3 low 0.15 full 1.2\n"
+const tank_reply = "ok tank on a 0.3 m stand, judged with 0.15 m of water\n"
+
+fn with_server(scenario: fn()) {
+  scenarios.run(main, settings: ["--listen", "127.0.0.1:8090"], scenario)
+}
+
+// Sends text on the named connection, which stays open, and returns what arrives within a second.
+fn send(connection: Str, text: Str) -> Text {
+  write_bytes(connection, text, 1s).bytes().utf8_lossy()
+}
+
+test "the server greets, answers each line, and hangs up at quit" {
+  with_server(() => {
+    expect send("a", "") == greeting
+    expect send("a", "\n# the roof\r\n{tank_line}") == tank_reply
+    expect send("a", "help\r\n").contains("  tank stand M low M full M  ")
+
+    reply = write_bytes("a", "quit\n{tank_line}", 1s)
+    expect reply.bytes() == "ok goodbye\n" and reply.is_closed()
+  })
+}
+
+test "a connection that doesn't begin with a command is closed" {
+  with_server(() => {
+    reply = write_bytes("a", "EHLO there\n{tank_line}", 1s)
+    expect reply.bytes() == "{greeting}error unknown command; 'help' lists them\n"
+    expect reply.is_closed()
+  })
+}
+
+test "the dialogue goes on after a typo or a line that's too long" {
+  with_server(() => {
+    _ = send("a", tank_line)
+    expect send("a", "tnak\n") == "error unknown command; 'help' lists them\n"
+    expect send("a", "{"x".repeat(5_000)}\n{tank_line}")
+      == "error a line can have at most 2048 bytes\n{tank_reply}"
+  })
+}
+
+test "the installer may be silent for three hours, but not for five" {
+  with_server(() => {
+    _ = send("a", tank_line)
+    wait(3h)
+    expect send("a", tank_line) == tank_reply
+    wait(5h)
+    expect send("a", "") == "error closed after a long silence\n"
+  })
+}
+
+test "a shutdown doesn't wait for an idle installer" {
+  with_server(() => {
+    _ = send("a", tank_line)
+    since = checkpoint()
+    send_sigterm()
+    expect since.exit_codes() == [0]
+    elapsed_ms = checkpoint().at - since.at
+    expect elapsed_ms < 1000
+  })
+}
