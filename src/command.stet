@@ -1,15 +1,25 @@
 // Parses a line into a command, and checks the range of each number.
 import unicode
+import ./friction { Curve, Row }
 import ./refusal { Refusal }
+import ./tables { Entry, Fitting, Stand }
 import ./tank { Tank }
-import ./units { Distance, Metres }
+import ./units {
+  Bore, Demand, Distance, Flow, Gradient, ListedGradient, Metres, Millimetres, Pesos, Price,
+}
 
-pub type Command = tank(Tank) | help | quit
+const max_name_size = 40
 
-table Verb | form: Str                   | meaning: Str {
-  tank     | "tank stand M low M full M" | "the stand's height, and the water levels above the outlet"
-  help     | "help"                      | "this list"
-  quit     | "quit"                      | "end the dialogue, and forget the plan"
+pub type Command = enter(Entry) | tank(Tank) | help | quit
+
+table Verb | form: Str                     | meaning: Str {
+  size     | "size SIZE BORE_MM [PRICE]"   | "a pipe size, and its price a metre"
+  friction | "friction SIZE FLOW:LOSS ..." | "metres lost in 100 m of it, at each flow"
+  fitting  | "fitting SIZE KIND M [PRICE]" | "a bend or valve, and its equivalent length"
+  stand    | "stand M PRICE"               | "a stand that you could put the tank on"
+  tank     | "tank stand M low M full M"   | "its stand, and its levels above the outlet"
+  help     | "help"                        | "this list"
+  quit     | "quit"                        | "end the dialogue, and forget the plan"
 }
 
 pub fn help_lines() -> List<Text> {
@@ -25,6 +35,15 @@ pub fn parse(line: [u8]) -> Command? {
   first = try words.first()
   verb = Verb.from_name(first.lower_ascii()) else fail Refusal.unknown_command
   match (verb, words[1..]) {
+    (:size, [name, bore]) => :enter(:size(parse_name(name), parse_bore(bore), none))
+    (:size, [name, bore, price]) =>
+      :enter(:size(parse_name(name), parse_bore(bore), parse_price(price)))
+    (:friction, [size, _, ..]) => :enter(:friction(parse_name(size), parse_curve(words[2..])))
+    (:fitting, [size, kind, length]) => :enter(parse_fitting(size, kind, length, none))
+    (:fitting, [size, kind, length, price]) =>
+      :enter(parse_fitting(size, kind, length, parse_price(price)))
+    (:stand, [height, price]) =>
+      :enter(:stand(Stand { height: parse_distance(height), price: parse_price(price) }))
     (:tank, ["stand", stand, "low", low, "full", full]) =>
       :tank(tank_of(parse_distance(stand), parse_distance(low), parse_distance(full)))
     (:help, []) => :help
@@ -38,7 +57,52 @@ fn tank_of(stand: Distance, low: Distance, full: Distance) -> Tank {
   Tank { stand, low, full }
 }
 
+fn parse_fitting(size: Str, kind: Str, length: Str, price: Price?) -> Entry {
+  fitting = Fitting { equivalent_length: parse_distance(length), price }
+  :fitting(parse_name(size), parse_name(kind), fitting)
+}
+
+fn parse_curve(words: [Str]) -> Curve {
+  var curve = Curve()
+  for word in words {
+    (flow, some(loss)) = word.cut(':') else fail Refusal.bad_row
+    row = Row { flow: parse_flow(flow), gradient: parse_gradient(loss) }
+    if not curve.push(row) { fail Refusal.rows_out_of_order }
+  }
+
+  curve
+}
+
+// Names are sent back to a terminal.
+fn parse_name(word: Str) -> Text {
+  if word.size > max_name_size or word.chars.any(c => c.is_unsafe_to_print()) {
+    fail Refusal.bad_name
+  }
+
+  word
+}
+
 fn parse_distance(word: Str) -> Distance {
-  metres = Metres.read(word) else fail Refusal.bad_distance
-  Distance.of(metres) else fail Refusal.bad_distance
+  number = Metres.read(word) else fail Refusal.bad_distance
+  Distance.of(number) else fail Refusal.bad_distance
+}
+
+fn parse_bore(word: Str) -> Bore {
+  number = Millimetres.read(word) else fail Refusal.bad_bore
+  Bore.of(number) else fail Refusal.bad_bore
+}
+
+fn parse_flow(word: Str) -> Demand {
+  number = Flow.read(word) else fail Refusal.bad_flow
+  Demand.of(number) else fail Refusal.bad_flow
+}
+
+fn parse_gradient(word: Str) -> ListedGradient {
+  number = Gradient.read(word) else fail Refusal.bad_row
+  ListedGradient.of(number) else fail Refusal.bad_row
+}
+
+fn parse_price(word: Str) -> Price {
+  number = Pesos.read(word) else fail Refusal.bad_price
+  Price.of(number) else fail Refusal.bad_price
 }

@@ -16,3 +16,24 @@ test "a distance is refused, and not rounded or clamped" {
 test "any bytes are parsed or refused" (line: List<u8>) {
   _ = parse(line) catch _ { none }
 }
+
+test "the tables' entries are parsed" {
+  expect parse("size ½ 14.5") == :enter(:size("½", 14.5, none))
+  expect parse("size cu13 14.5 95.50") == :enter(:size("cu13", 14.5, 95.5))
+  expect parse("stand 1.5 2400") == :enter(:stand(Stand { height: 1.5, price: 2400 }))
+  expect parse("fitting cu13 elbow 0.4 9")
+    == :enter(:fitting("cu13", "elbow", Fitting { equivalent_length: 0.4, price: 9 }))
+  expect parse("friction cu13 4:1.9 8:6.5") is some(:enter(:friction("cu13", curve)))
+    and curve.rows == [Row { flow: 4, gradient: 1.9 }, Row { flow: 8, gradient: 6.5 }]
+}
+
+test "a bad entry is refused" {
+  expect parse("size cu13 0") fails :bad_bore
+  expect parse("size cu13 13 -1") fails :bad_price
+  expect parse("size {"x".repeat(41)} 13") fails :bad_name
+  expect parse("size a{Char(u8(27))} 13") fails :bad_name
+  expect parse("friction cu13") fails :usage(_)
+  expect parse("friction cu13 {each("4", "4:", "4:-1", "4:1:2")}") fails :bad_row
+  expect parse("friction cu13 0:0") fails :bad_flow
+  expect parse("friction cu13 8:6.5 4:1.9") fails :rows_out_of_order
+}

@@ -1,12 +1,32 @@
 // Why a line was refused, and how the installer is told.
 
-pub type Refusal = unknown_command | usage(form: Text) | bad_distance | levels_reversed
+pub type Refusal =
+  | unknown_command
+  | usage(form: Text)
+  | bad_name
+  | bad_distance
+  | bad_bore
+  | bad_flow
+  | bad_price
+  | bad_row
+  | rows_out_of_order
+  | levels_reversed
+  | too_many(what: Text, limit: Int)
+  | unknown_size(name: Text)
 
 pub fn Refusal.message(self) -> Text {
   match self {
     :unknown_command => "unknown command; 'help' lists them"
     :usage(form) => "write it as: {form}"
+    :bad_name => "a name has up to 40 bytes, and no control characters"
     :bad_distance => "metres go from 0 to 1000, with up to 3 decimals, as in 2.5"
+    :bad_bore => "a bore is above 0 and up to 1000 mm, with up to 2 decimals"
+    :bad_flow => "a flow is above 0 and up to 10000 L/min, with up to 2 decimals"
+    :bad_price => "a price goes from 0 to 1000000 pesos, with up to 2 decimals"
+    :bad_row => "a row is FLOW:LOSS, where LOSS goes from 0 to 1000, with up to 3 decimals"
+    :rows_out_of_order => "each row needs more flow than the one before, and no less loss"
     :levels_reversed => "the lowest working level can't be above the full level"
+    :too_many(what, limit) => "a plan can have at most {limit} {what}"
+    :unknown_size(name) => "your tables have no size {name}; add it with 'size'"
   }
 }

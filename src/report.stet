@@ -1,6 +1,7 @@
 // The wording of the replies.
+import ./tables { Entry }
 import ./tank { Tank }
-import ./units { Metres }
+import ./units { Flow, Metres, Pesos, Price }
 
 // Details are indented, so that a name in one can't be taken for the end of the reply.
 pub fn reply(summary: Str, details: [Text] = []) -> Text {
@@ -8,6 +9,27 @@ pub fn reply(summary: Str, details: [Text] = []) -> Text {
 }
 
 fn metres(amount: Metres) -> Text { "{amount.text().without_trailing_zeros()} m" }
+fn litres(flow: Flow) -> Text { "{flow.text().without_trailing_zeros()} L/min" }
+fn pesos(amount: Pesos) -> Text { "${amount.text().with_commas()}" }
+
+pub fn entry_summary(entry: Entry) -> Text {
+  match entry {
+    :size(name, _, price) => "size {name}, {price_tag(price, "a metre")}"
+    :friction(size, curve) => {
+      last = curve.rows.last() else panic("the command needs a row")
+      "friction of {size}, up to {litres(last.flow)}"
+    }
+    :fitting(size, kind, fitting) => {
+      length = metres(fitting.equivalent_length)
+      "{size} {kind} counts as {length}, {price_tag(fitting.price, "each")}"
+    }
+    :stand(stand) => "{metres(stand.height)} stand, {pesos(stand.price)}"
+  }
+}
+
+fn price_tag(price: Price?, unit: Str) -> Text {
+  if price is some(amount) { "{pesos(amount)} {unit}" } else { "no price, so no remedy buys it" }
+}
 
 pub fn tank_summary(tank: Tank) -> Text {
   "tank on a {metres(tank.stand)} stand, judged with {metres(tank.low)} of water"

@@ -36,7 +36,7 @@ pub fn handle_connection(edit connection: listener.Connection) {
 
     request = parsed else continue
     has_begun = true
-    reply = dialogue.run(request)
+    reply = dialogue.run(request) catch refusal { "error {refusal.message()}" }
     connection.send("{reply}\n")
     if request is :quit { return }
   }

@@ -1,0 +1,65 @@
+// The installer's own tables of pipe sizes, friction, fittings and stands. None are built in.
+import ./friction { Curve }
+import ./refusal { Refusal }
+import ./units { Bore, Distance, Price }
+
+const max_sizes = 16
+const max_fittings = 32
+const max_stands = 16
+
+// What has no price can be found in a house, but isn't bought for a remedy.
+pub data Fitting { equivalent_length: Distance, price: Price? }
+
+pub data PipeSize {
+  bore: Bore,
+  price_per_metre: Price?,
+  friction: Curve = Curve(),
+  fittings: Map<Text, Fitting> = Map(),
+}
+
+pub data Stand { height: Distance, price: Price }
+
+// An entry can be replaced but not removed, so a name that the plumbing uses stays valid.
+pub type Tables {
+  pub readonly sizes: Map<Text, PipeSize> = Map(),
+  pub readonly stands: List<Stand> = [],  // lowest first
+}
+
+pub type Entry =
+  | size(name: Text, bore: Bore, price_per_metre: Price?)
+  | friction(size: Text, curve: Curve)
+  | fitting(size: Text, kind: Text, fitting: Fitting)
+  | stand(Stand)
+
+pub fn Tables.new() -> Tables { Tables {} }
+
+pub fn Tables.enter(edit self, entry: Entry) {
+  match entry {
+    :size(name, bore, price_per_metre) => {
+      if @sizes.size >= max_sizes and not @sizes.has(name) {
+        fail Refusal.too_many("sizes", max_sizes)
+      }
+
+      edit size = @sizes.get_or_insert(name, PipeSize { bore, price_per_metre })
+      size.bore = bore
+      size.price_per_metre = price_per_metre
+    }
+    :friction(name, curve) => {
+      edit size = @sizes.get(name) else fail Refusal.unknown_size(name)
+      size.friction = curve
+    }
+    :fitting(name, kind, fitting) => {
+      edit size = @sizes.get(name) else fail Refusal.unknown_size(name)
+      if size.fittings.size >= max_fittings and not size.fittings.has(kind) {
+        fail Refusal.too_many("fittings of one size", max_fittings)
+      }
+
+      size.fittings[kind] = fitting
+    }
+    :stand(stand) => {
+      others = @stands.filter(other => other.height != stand.height)
+      if others.size >= max_stands { fail Refusal.too_many("stands", max_stands) }
+      @stands = (others + [stand]).sorted_by(each => each.height)
+    }
+  }
+}
