@@ -2,15 +2,17 @@
 import unicode
 import ./friction { Curve, Row }
 import ./refusal { Refusal }
+import ./survey { Step }
 import ./tables { Entry, Fitting, Stand }
 import ./tank { Tank }
 import ./units {
-  Bore, Demand, Distance, Flow, Gradient, ListedGradient, Metres, Millimetres, Pesos, Price,
+  BendCount, Bore, Demand, Distance, Flow, Gradient, ListedGradient, Metres, Millimetres, Pesos,
+  Price,
 }
 
 const max_name_size = 40
 
-pub type Command = enter(Entry) | tank(Tank) | help | quit
+pub type Command = enter(Entry) | tank(Tank) | walk(Step) | undo | show | help | quit
 
 table Verb | form: Str                     | meaning: Str {
   size     | "size SIZE BORE_MM [PRICE]"   | "a pipe size, and its price a metre"
@@ -18,6 +20,16 @@ table Verb | form: Str                     | meaning: Str {
   fitting  | "fitting SIZE KIND M [PRICE]" | "a bend or valve, and its equivalent length"
   stand    | "stand M PRICE"               | "a stand that you could put the tank on"
   tank     | "tank stand M low M full M"   | "its stand, and its levels above the outlet"
+  pipe     | "pipe NAME SIZE"              | "start a pipe or a branch where you stand"
+  length   | "length M"                    | "follow it on the level"
+  drop     | "drop M"                      | "follow it straight down"
+  rise     | "rise M"                      | "follow it straight up"
+  bend     | "bend KIND [COUNT]"           | "pass a fitting from your tables"
+  faucet   | "faucet NAME FLOW M"          | "a faucet, its demand and the head it needs"
+  back     | "back"                        | "back out to where this pipe began"
+  goto     | "goto PIPE"                   | "return to the end of any pipe"
+  undo     | "undo"                        | "take back the last step of the walk"
+  show     | "show"                        | "the plumbing so far"
   help     | "help"                        | "this list"
   quit     | "quit"                        | "end the dialogue, and forget the plan"
 }
@@ -46,6 +58,18 @@ pub fn parse(line: [u8]) -> Command? {
       :enter(:stand(Stand { height: parse_distance(height), price: parse_price(price) }))
     (:tank, ["stand", stand, "low", low, "full", full]) =>
       :tank(tank_of(parse_distance(stand), parse_distance(low), parse_distance(full)))
+    (:pipe, [name, size]) => :walk(:pipe(parse_name(name), parse_name(size)))
+    (:length, [length]) => :walk(:part(:level(parse_distance(length))))
+    (:drop, [length]) => :walk(:part(:drop(parse_distance(length))))
+    (:rise, [length]) => :walk(:part(:rise(parse_distance(length))))
+    (:bend, [kind]) => :walk(:part(:bend(parse_name(kind), 1)))
+    (:bend, [kind, count]) => :walk(:part(:bend(parse_name(kind), parse_count(count))))
+    (:faucet, [name, demand, head]) =>
+      :walk(:faucet(parse_name(name), parse_flow(demand), parse_distance(head)))
+    (:back, []) => :walk(:back)
+    (:goto, [pipe]) => :walk(:go_to(parse_name(pipe)))
+    (:undo, []) => :undo
+    (:show, []) => :show
     (:help, []) => :help
     (:quit, []) => :quit
     else => fail Refusal.usage(verb.form)
@@ -105,4 +129,9 @@ fn parse_gradient(word: Str) -> ListedGradient {
 fn parse_price(word: Str) -> Price {
   number = Pesos.read(word) else fail Refusal.bad_price
   Price.of(number) else fail Refusal.bad_price
+}
+
+fn parse_count(word: Str) -> BendCount {
+  number = word.to_int() else fail Refusal.bad_count
+  BendCount.of(number) else fail Refusal.bad_count
 }

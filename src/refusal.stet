@@ -8,11 +8,18 @@ pub type Refusal =
   | bad_bore
   | bad_flow
   | bad_price
+  | bad_count
   | bad_row
   | rows_out_of_order
   | levels_reversed
   | too_many(what: Text, limit: Int)
   | unknown_size(name: Text)
+  | unknown_fitting(size: Text, kind: Text)
+  | unknown_pipe(name: Text)
+  | name_taken(what: Text, name: Text)
+  | at_tank
+  | pipe_has_ended(name: Text)
+  | nothing_to_undo
 
 pub fn Refusal.message(self) -> Text {
   match self {
@@ -23,10 +30,17 @@ pub fn Refusal.message(self) -> Text {
     :bad_bore => "a bore is above 0 and up to 1000 mm, with up to 2 decimals"
     :bad_flow => "a flow is above 0 and up to 10000 L/min, with up to 2 decimals"
     :bad_price => "a price goes from 0 to 1000000 pesos, with up to 2 decimals"
+    :bad_count => "a count is a whole number from 1 to 100"
     :bad_row => "a row is FLOW:LOSS, where LOSS goes from 0 to 1000, with up to 3 decimals"
     :rows_out_of_order => "each row needs more flow than the one before, and no less loss"
     :levels_reversed => "the lowest working level can't be above the full level"
     :too_many(what, limit) => "a plan can have at most {limit} {what}"
     :unknown_size(name) => "your tables have no size {name}; add it with 'size'"
+    :unknown_fitting(size, kind) => "your tables have no {size} {kind}; add it with 'fitting'"
+    :unknown_pipe(name) => "there's no pipe called {name}"
+    :name_taken(what, name) => "there's already a {what} called {name}"
+    :at_tank => "you're at the tank; leave it with 'pipe'"
+    :pipe_has_ended(name) => "{name} ends here, at a branch or a faucet; go on with a new 'pipe'"
+    :nothing_to_undo => "the walk has no steps to undo"
   }
 }

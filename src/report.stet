@@ -1,4 +1,6 @@
 // The wording of the replies.
+import ./plumbing { Plumbing, Run }
+import ./survey { Survey }
 import ./tables { Entry }
 import ./tank { Tank }
 import ./units { Flow, Metres, Pesos, Price }
@@ -33,4 +35,37 @@ fn price_tag(price: Price?, unit: Str) -> Text {
 
 pub fn tank_summary(tank: Tank) -> Text {
   "tank on a {metres(tank.stand)} stand, judged with {metres(tank.low)} of water"
+}
+
+pub fn position(walk: Survey) -> Text {
+  at = walk.position else return "at the tank"
+  pipe = walk.plumbing.pipes[at]
+  "at the end of {pipe.name}: {run_summary(pipe.run)}"
+}
+
+fn run_summary(run: Run) -> Text {
+  height = if run.drop < 0 { "{metres(-run.drop)} up" } else { "{metres(run.drop)} down" }
+  bends = run.bends.map(bend => ", {bend.count} {bend.kind}").join("")
+  "{metres(run.length)} of {run.size}, {height}{bends}"
+}
+
+// Returns an indented line for each pipe and faucet beyond `start`, which is none for the tank.
+pub fn tree(layout: Plumbing, start: Size? = none, indent: Str = "") -> List<Text> {
+  var lines = List<Text>()
+  for faucet in layout.faucets {
+    if start != faucet.pipe { continue }
+    lines.push(
+      "{indent}faucet {faucet.name}: {litres(faucet.demand)}, needs {metres(faucet.min_head)}"
+    )
+  }
+
+  for at, pipe in layout.pipes {
+    if pipe.parent != start { continue }
+    lines.push("{indent}pipe {pipe.name}: {run_summary(pipe.run)}")
+
+    // allow(may-not-terminate): A branch comes after its parent, and pipes are limited in number.
+    lines.append(tree(layout, at, "{indent}  "))
+  }
+
+  lines
 }

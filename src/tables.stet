@@ -33,6 +33,10 @@ pub type Entry =
 
 pub fn Tables.new() -> Tables { Tables {} }
 
+pub fn Tables.fitting(self, size: Str, kind: Str) -> Fitting? {
+  (try @sizes.get(size)).fittings.get(kind)
+}
+
 pub fn Tables.enter(edit self, entry: Entry) {
   match entry {
     :size(name, bore, price_per_metre) => {

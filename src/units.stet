@@ -12,3 +12,4 @@ pub type Bore = Millimetres where 0 < it <= 1_000
 pub type Demand = Flow where 0 < it <= 10_000
 pub type ListedGradient = Gradient where 0 <= it <= 1_000
 pub type Price = Pesos where 0 <= it <= 1_000_000
+pub type BendCount = Int where 1 <= it <= 100

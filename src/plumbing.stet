@@ -1,0 +1,66 @@
+// The pipes and faucets, which form a tree below the tank.
+import ./units { Demand, Distance, Metres }
+
+pub data Bend { kind: Text, count: Int }
+
+// What a pipe is made of, and how it lies. Heights are measured from where it starts.
+pub data Run {
+  size: Text,
+  length: Metres = 0,
+  drop: Metres = 0,        // how much lower it ends, which is negative if it ends higher
+  crest: Metres = 0,       // how much higher its highest point is
+  bends: List<Bend> = [],  // one for each kind
+}
+
+pub fn Run.extend(edit self, length: Metres, drop: Metres) {
+  @length += length
+  @drop += drop
+  @crest = max(@crest, -@drop)
+}
+
+pub fn Run.add_bends(edit self, kind: Str, count: Int) {
+  if edit @bends.first_where(bend => bend.kind == kind) is some(same_kind) {
+    same_kind.count += count
+  } else {
+    @bends.push(Bend { kind, count })
+  }
+}
+
+// A pipe starts at the end of its parent, or at the tank's outlet if it has none.
+pub data Pipe { name: Text, parent: Size?, run: Run }
+
+// A faucet is at the end of its pipe, and needs `min_head` there while it draws its demand.
+pub data Faucet { name: Text, pipe: Size, demand: Demand, min_head: Distance }
+
+pub type Plumbing { pub readonly pipes: List<Pipe> = [], pub readonly faucets: List<Faucet> = [] }
+  // A pipe comes after its parent, so every faucet has one way back to the tank.
+  claim every at, pipe in @pipes {
+    if pipe.parent is some(parent) { parent < at }
+  }
+  claim every faucet in @faucets { faucet.pipe < @pipes.size }
+
+pub fn Plumbing.new() -> Plumbing { Plumbing {} }
+
+// Returns the new pipe's index.
+pub fn Plumbing.add_pipe(edit self, take pipe: Pipe) -> Size {
+  require if pipe.parent is some(parent) { parent < @pipes.size }
+
+  @pipes.push(pipe)
+  @pipes.size - 1
+}
+
+pub fn Plumbing.add_faucet(edit self, take faucet: Faucet) {
+  require faucet.pipe < @pipes.size
+
+  @faucets.push(faucet)
+}
+
+pub fn Plumbing.set_run(edit self, pipe: Size, take run: Run) { @pipes[pipe].run = run }
+
+pub fn Plumbing.find_pipe(self, name: Str) -> Size? { @pipes.find_where(pipe => pipe.name == name) }
+
+pub fn Plumbing.has_faucet(self, name: Str) -> Bool { @faucets.any(faucet => faucet.name == name) }
+
+pub fn Plumbing.has_outlets(self, pipe: Size) -> Bool {
+  @pipes.any(other => other.parent == pipe) or @faucets.any(faucet => faucet.pipe == pipe)
+}

@@ -1,0 +1,90 @@
+import ./plumbing { Bend }
+import ./tables { Fitting }
+
+fn copper() -> Tables {
+  var known = Tables()
+  known.enter(:size("cu13", 13, 95))
+  known.enter(:fitting("cu13", "elbow", Fitting { equivalent_length: 0.4, price: 9 }))
+  known
+}
+
+fn walked(steps: [Step]) -> Survey {
+  var survey = Survey()
+  known = copper()
+  for step in steps { survey.walk(known, step) }
+  survey
+}
+
+fn pipe(name: Str) -> Step { :pipe(name, "cu13") }
+fn faucet(name: Str) -> Step { :faucet(name, 8, 1) }
+
+test "lengths, bends, drops and rises add up in their pipe" {
+  parts: List<Part> = [
+    :drop(1),
+    :bend("elbow", 2),
+    :rise(1.5),
+    :level(2),
+    :bend("elbow", 1),
+    :drop(3),
+  ]
+  survey = walked([pipe("main")] + parts.map(part => Step.part(part)))
+  expect survey.plumbing.pipes[0].run == Run {
+    size: "cu13",
+    length: 7.5,
+    drop: 2.5,
+    crest: 0.5,
+    bends: [Bend { kind: "elbow", count: 3 }],
+  }
+}
+
+test "backing out of a branch returns to where it began" {
+  survey = walked([pipe("main"), pipe("bath"), faucet("shower"), :back, pipe("down"), :back, :back])
+  expect survey.plumbing.pipes.map(each => each.parent) == [none, 0, 0]
+  expect survey.plumbing.faucets[0].pipe == 1 and survey.position is none
+}
+
+test "a forgotten branch can be added later" {
+  survey = walked([pipe("main"), pipe("bath"), :back, :back, :go_to("bath"), pipe("basin")])
+  expect survey.plumbing.pipes[2].parent == 1
+}
+
+test "a pipe can't grow past a branch or a faucet" {
+  expect walked([pipe("main"), pipe("bath"), :back, :part(:drop(3))]) fails :pipe_has_ended("main")
+  expect walked([pipe("main"), faucet("tap"), :part(:drop(3))]) fails :pipe_has_ended("main")
+}
+
+test "a step that makes no sense is refused" {
+  expect walked([each(Step.back, Step.part(:level(1)), faucet("tap"))]) fails :at_tank
+  expect walked([:pipe("main", "cu31")]) fails :unknown_size("cu31")
+  expect walked([:go_to("main")]) fails :unknown_pipe("main")
+  expect walked([pipe("main"), :part(:bend("tee", 1))]) fails :unknown_fitting("cu13", "tee")
+  expect walked([pipe("main"), pipe("main")]) fails :name_taken("pipe", "main")
+  expect walked([pipe("main"), faucet("tap"), faucet("tap")]) fails :name_taken("faucet", "tap")
+}
+
+test "a survey has room for just what its limits say" {
+  var survey = walked(List.filled_by(250, i => pipe("p{i}")))
+  known = copper()
+  expect survey.walk(known, pipe("extra")) fails :too_many("pipes", 250)
+  for i in 0..120 { survey.walk(known, faucet("f{i}")) }
+  expect survey.walk(known, faucet("extra")) fails :too_many("faucets", 120)
+  while survey.steps.size < 4_000 { survey.walk(known, :go_to("p0")) }
+  expect survey.walk(known, :back) fails :too_many("steps", 4_000)
+}
+
+test "undo takes back each step in turn" {
+  steps: List<Step> = [
+    pipe("main"),
+    :part(:rise(2)),
+    :part(:bend("elbow", 1)),
+    faucet("tap"),
+    :back,
+  ]
+  var survey = walked(steps)
+  for left in reverse 0..steps.size {
+    survey.undo(copper())
+    expect survey == walked(steps[..left])
+  }
+
+  expect survey.undo(copper()) fails :nothing_to_undo
+}
