@@ -1,0 +1,68 @@
+// How much water each pipe carries.
+import ./plumbing { Faucet, Pipe, Plumbing }
+import ./units { Flow }
+
+// Whether water goes through pipe `through` to reach the end of pipe `end`.
+pub spec fn feeds(pipes: [Pipe], through: Int, end: Int) -> Bool {
+  decreases max(end, 0)
+  claim if result { through <= end }
+
+  pipe = pipes.get(end) else return false
+  through == end or (pipe.parent is some(parent) and parent < end and feeds(pipes, through, parent))
+}
+
+spec fn demand_beyond(pipes: [Pipe], faucets: [Faucet], open: Set<Text>, pipe: Int) -> Int {
+  faucets.sum(faucet => {
+    if open.has(faucet.name) and feeds(pipes, pipe, faucet.pipe) { faucet.demand.units } else { 0 }
+  })
+}
+
+// Returns the flow in each pipe, while the faucets with these names are open.
+pub fn flows(layout: Plumbing, open: Set<Text>) -> List<Flow> {
+  claim result.size == layout.pipes.size
+  claim every pipe in 0..result.size {
+    result[pipe].units == demand_beyond(layout.pipes, layout.faucets, open, pipe)
+  }
+
+  var carried = List.filled(layout.pipes.size, Flow(0))
+  for at, faucet in layout.faucets {
+    invariant carried.size == layout.pipes.size
+    invariant every pipe in 0..carried.size {
+      carried[pipe].units == demand_beyond(layout.pipes, layout.faucets[..at], open, pipe)
+    }
+
+    if open.has(faucet.name) { draw(layout, faucet, edit carried) }
+  }
+
+  carried
+}
+
+// Adds the faucet's demand to each pipe between it and the tank.
+fn draw(layout: Plumbing, faucet: Faucet, edit carried: List<Flow>) {
+  require carried.size == layout.pipes.size, faucet.pipe < layout.pipes.size
+  claim carried.size == (old carried).size
+  claim every pipe in 0..carried.size {
+    carried[pipe].units
+      == (old carried)[pipe].units
+        + if feeds(layout.pipes, pipe, faucet.pipe) { faucet.demand.units } else { 0 }
+  }
+
+  var next: Size? = faucet.pipe
+  while next is some(at) {
+    invariant carried.size == (old carried).size
+    invariant if next is some(end) { end < carried.size }
+    invariant every pipe in 0..carried.size {
+      carried[pipe].units
+          + (if next is some(end) and feeds(layout.pipes, pipe, end) {
+            faucet.demand.units
+          } else {
+            0
+          })
+        == (old carried)[pipe].units
+          + if feeds(layout.pipes, pipe, faucet.pipe) { faucet.demand.units } else { 0 }
+    }
+
+    carried[at] += faucet.demand
+    next = layout.pipes[at].parent
+  }
+}
