@@ -1,5 +1,4 @@
 // Parses a line into a command, and checks the range of each number.
-import unicode
 import ./friction { Curve, Row }
 import ./refusal { Refusal }
 import ./survey { Step }
@@ -12,32 +11,39 @@ import ./units {
 
 const max_name_size = 40
 
-pub type Command = enter(Entry) | tank(Tank) | walk(Step) | undo | show | help | quit
+pub type Command =
+  | enter(Entry)
+  | tank(Tank)
+  | walk(Step)
+  | undo
+  | show
+  | test(faucets: List<Text>)
+  | test_all
+  | help
+  | quit
 
-table Verb | form: Str                     | meaning: Str {
-  size     | "size SIZE BORE_MM [PRICE]"   | "a pipe size, and its price a metre"
-  friction | "friction SIZE FLOW:LOSS ..." | "metres lost in 100 m of it, at each flow"
-  fitting  | "fitting SIZE KIND M [PRICE]" | "a bend or valve, and its equivalent length"
-  stand    | "stand M PRICE"               | "a stand that you could put the tank on"
-  tank     | "tank stand M low M full M"   | "its stand, and its levels above the outlet"
-  pipe     | "pipe NAME SIZE"              | "start a pipe or a branch where you stand"
-  length   | "length M"                    | "follow it on the level"
-  drop     | "drop M"                      | "follow it straight down"
-  rise     | "rise M"                      | "follow it straight up"
-  bend     | "bend KIND [COUNT]"           | "pass a fitting from your tables"
-  faucet   | "faucet NAME FLOW M"          | "a faucet, its demand and the head it needs"
-  back     | "back"                        | "back out to where this pipe began"
-  goto     | "goto PIPE"                   | "return to the end of any pipe"
-  undo     | "undo"                        | "take back the last step of the walk"
-  show     | "show"                        | "the plumbing so far"
-  help     | "help"                        | "this list"
-  quit     | "quit"                        | "end the dialogue, and forget the plan"
+table Verb | form: Str                      | meaning: Str {
+  size     | "size SIZE BORE_MM [PRICE]"    | "a pipe size, and its price a metre"
+  friction | "friction SIZE FLOW:LOSS ..."  | "metres lost in 100 m of it, at each flow"
+  fitting  | "fitting SIZE KIND M [PRICE]"  | "a bend or valve, and its equivalent length"
+  stand    | "stand M PRICE"                | "a stand that you could put the tank on"
+  tank     | "tank stand M low M full M"    | "its stand, and its levels above the outlet"
+  pipe     | "pipe NAME SIZE"               | "start a pipe or a branch where you stand"
+  length   | "length M"                     | "follow it on the level"
+  drop     | "drop M"                       | "follow it straight down"
+  rise     | "rise M"                       | "follow it straight up"
+  bend     | "bend KIND [COUNT]"            | "pass a fitting from your tables"
+  faucet   | "faucet NAME FLOW M"           | "a faucet, its demand and the head it needs"
+  back     | "back"                         | "back out to where this pipe began"
+  goto     | "goto PIPE"                    | "return to the end of any pipe"
+  undo     | "undo"                         | "take back the last step of the walk"
+  show     | "show"                         | "the plumbing so far"
+  test     | "test FAUCET ..., or test all" | "open those faucets, and judge the pressure"
+  help     | "help"                         | "this list"
+  quit     | "quit"                         | "end the dialogue, and forget the plan"
 }
 
-pub fn help_lines() -> List<Text> {
-  rows: List<List<Text>> = Verb.all.map(verb => [verb.form, verb.meaning])
-  unicode.format_table(rows, []).lines().map(line => Text(line))
-}
+pub fn help_rows() -> List<List<Text>> { Verb.all.map(verb => [verb.form, verb.meaning]) }
 
 // Returns none for a line that's blank or only has a comment.
 pub fn parse(line: [u8]) -> Command? {
@@ -65,11 +71,13 @@ pub fn parse(line: [u8]) -> Command? {
     (:bend, [kind]) => :walk(:part(:bend(parse_name(kind), 1)))
     (:bend, [kind, count]) => :walk(:part(:bend(parse_name(kind), parse_count(count))))
     (:faucet, [name, demand, head]) =>
-      :walk(:faucet(parse_name(name), parse_flow(demand), parse_distance(head)))
+      :walk(:faucet(parse_faucet_name(name), parse_flow(demand), parse_distance(head)))
     (:back, []) => :walk(:back)
     (:goto, [pipe]) => :walk(:go_to(parse_name(pipe)))
     (:undo, []) => :undo
     (:show, []) => :show
+    (:test, ["all"]) => :test_all
+    (:test, [_, ..]) => :test(words[1..].map(word => parse_name(word)))
     (:help, []) => :help
     (:quit, []) => :quit
     else => fail Refusal.usage(verb.form)
@@ -104,6 +112,11 @@ fn parse_name(word: Str) -> Text {
   }
 
   word
+}
+
+fn parse_faucet_name(word: Str) -> Text {
+  if word == "all" { fail Refusal.reserved_name }
+  parse_name(word)
 }
 
 fn parse_distance(word: Str) -> Distance {

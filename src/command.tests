@@ -4,6 +4,8 @@ expect parse("Tank  stand 0.3 low .15 full 1.2 # on the roof")
 expect parse("tank stand 0 low 2 full 1") fails :levels_reversed
 expect parse("tank 0 1 2") fails :usage("tank stand M low M full M")
 expect parse("bend elbow 0") fails :bad_count
+expect parse("faucet all 8 1") fails :reserved_name
+expect parse("test") fails :usage(_)
 expect parse("tnak") fails :unknown_command
 expect parse([0xff]) fails :unknown_command
 

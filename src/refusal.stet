@@ -20,6 +20,10 @@ pub type Refusal =
   | at_tank
   | pipe_has_ended(name: Text)
   | nothing_to_undo
+  | reserved_name
+  | unknown_faucet(name: Text)
+  | no_tank
+  | no_faucets
 
 pub fn Refusal.message(self) -> Text {
   match self {
@@ -42,5 +46,9 @@ pub fn Refusal.message(self) -> Text {
     :at_tank => "you're at the tank; leave it with 'pipe'"
     :pipe_has_ended(name) => "{name} ends here, at a branch or a faucet; go on with a new 'pipe'"
     :nothing_to_undo => "the walk has no steps to undo"
+    :reserved_name => "a faucet can't be called all, since 'test all' opens every one"
+    :unknown_faucet(name) => "there's no faucet called {name}"
+    :no_tank => "describe the tank first, with 'tank'"
+    :no_faucets => "walk to a 'faucet' first"
   }
 }

@@ -1,5 +1,8 @@
 // The wording of the replies.
-import ./plumbing { Plumbing, Run }
+import unicode
+import ./flow { flows }
+import ./plumbing { Faucet, Plumbing, Run }
+import ./pressure { System }
 import ./survey { Survey }
 import ./tables { Entry }
 import ./tank { Tank }
@@ -10,8 +13,12 @@ pub fn reply(summary: Str, details: [Text] = []) -> Text {
   details.map(line => "  {line}\n").join("") + "ok {summary}"
 }
 
+pub fn columns(rows: [List<Text>], alignments: [unicode.Align] = []) -> List<Text> {
+  unicode.format_table(rows, alignments).lines().map(line => Text(line))
+}
+
 fn metres(amount: Metres) -> Text { "{amount.text().without_trailing_zeros()} m" }
-fn litres(flow: Flow) -> Text { "{flow.text().without_trailing_zeros()} L/min" }
+fn litres(rate: Flow) -> Text { "{rate.text().without_trailing_zeros()} L/min" }
 fn pesos(amount: Pesos) -> Text { "${amount.text().with_commas()}" }
 
 pub fn entry_summary(entry: Entry) -> Text {
@@ -68,4 +75,68 @@ pub fn tree(layout: Plumbing, start: Size? = none, indent: Str = "") -> List<Tex
   }
 
   lines
+}
+
+// ## Test mode
+
+pub fn test_results(system: System) -> Text {
+  verdict = if system.passes() { "PASS" } else { "FAIL at {failing_names(system)}" }
+  reply(
+    "{verdict}, with the tank down to {metres(system.tank.low)}",
+    pipe_rows(system) + faucet_rows(system),
+  )
+}
+
+fn failing_names(system: System) -> Text {
+  system.layout.faucets
+    .filter(faucet => not system.serves(faucet))
+    .map(faucet => faucet.name)
+    .join(", ")
+}
+
+fn pipe_rows(system: System) -> List<Text> {
+  var rows: List<List<Text>> = [["pipe", "size", "L/min", "friction"]]
+  for at, rate in flows(system.layout, system.open) {
+    if rate == 0 { continue }
+    pipe = system.layout.pipes[at]
+    loss = pressure.friction_in(system.tables, pipe.run, rate).map(amount => amount.text()) else "?"
+    rows.push([pipe.name, pipe.run.size, rate.text(), loss])
+  }
+
+  columns(rows, [:left, :left, :right, :right])
+}
+
+fn faucet_rows(system: System) -> List<Text> {
+  var rows: List<List<Text>> = [["faucet", "judged", "height", "friction", "head", "needs"]]
+  for faucet in system.layout.faucets { rows.push(faucet_row(system, faucet)) }
+  columns(rows, [:left, :left, :right, :right, :right, :right])
+}
+
+fn faucet_row(system: System, faucet: Faucet) -> List<Text> {
+  judged = if system.open.has(faucet.name) { "open" } else { "alone" }
+  needs = "{faucet.min_head}"
+  match system.supply(faucet) {
+    :flowing(height, loss) => {
+      head = height - loss
+      verdict = if system.serves(faucet) {
+        "good"
+      } else {
+        weakness(system.tank, faucet.min_head - head)
+      }
+
+      [faucet.name, judged, "{height}", "{loss}", "{head}", needs, verdict]
+    }
+    :above_water(at) => {
+      verdict = "DRY: {system.layout.pipes[at].name} climbs above the water"
+      [faucet.name, judged, "-", "-", "-", needs, verdict]
+    }
+    :off_table(at, rate) => {
+      verdict = "UNKNOWN: no friction for {system.layout.pipes[at].run.size} at {litres(rate)}"
+      [faucet.name, judged, "-", "-", "-", needs, verdict]
+    }
+  }
+}
+
+fn weakness(tank: Tank, shortfall: Metres) -> Text {
+  if shortfall <= tank.full - tank.low { "WEAK, though a full tank hides it" } else { "WEAK" }
 }

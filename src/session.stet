@@ -1,11 +1,18 @@
 // What one installer has entered so far, and what each command does to it.
 import ./command { Command }
+import ./pressure { System }
+import ./refusal { Refusal }
 import ./report { reply }
 import ./survey { Survey }
 import ./tables { Tables }
 import ./tank { Tank }
 
-pub type Session { tables: Tables = Tables(), tank: Tank? = none, survey: Survey = Survey() }
+pub type Session {
+  tables: Tables = Tables(),
+  tank: Tank? = none,
+  survey: Survey = Survey(),
+  open: Set<Text> = Set(),  // the last test's faucets, until the walk goes on
+}
 
 pub fn Session.new() -> Session { Session {} }
 
@@ -22,18 +29,40 @@ pub fn Session.run(edit self, request: Command) -> Text {
     }
     :walk(step) => {
       @survey.walk(@tables, step)
+      @open = Set()
       reply(report.position(@survey))
     }
     :undo => {
       @survey.undo(@tables)
+      @open = Set()
       reply(report.position(@survey))
     }
     :show => {
       tank_line = @tank.map(report.tank_summary) else "no tank yet"
       reply(report.position(@survey), [tank_line] + report.tree(@survey.plumbing))
     }
-    :help =>
-      reply("M is in metres, FLOW in litres a minute, and PRICE in pesos", command.help_lines())
+    :test(names) => @test(names)
+    :test_all => @test(@survey.plumbing.faucets.map(faucet => faucet.name))
+    :help => reply(
+      "M is in metres, FLOW in litres a minute, and PRICE in pesos",
+      report.columns(command.help_rows()),
+    )
     :quit => reply("goodbye")
   }
+}
+
+fn Session.system(self, open: Set<Text>) -> System {
+  described = @tank else fail Refusal.no_tank
+  System { tables: @tables, tank: described, layout: @survey.plumbing, open }
+}
+
+fn Session.test(edit self, names: [Text]) -> Text {
+  if @survey.plumbing.faucets.is_empty() { fail Refusal.no_faucets }
+  for name in names {
+    if not @survey.plumbing.has_faucet(name) { fail Refusal.unknown_faucet(name) }
+  }
+
+  system = @system(Set.of(names))
+  @open = system.open
+  report.test_results(system)
 }
