@@ -1,3 +1,5 @@
+import ./fixtures { house_script }
+
 // Runs each line of the script, and returns the reply to the last one.
 fn Session.say(edit self, script: Str) -> Text {
   var last = ""
@@ -7,8 +9,6 @@ fn Session.say(edit self, script: Str) -> Text {
 
   last
 }
-
-const house_script: Str = embed "../examples/house.txt"
 
 fn house() -> Session {
   var session = Session()

@@ -1,0 +1,47 @@
+// A change that might cure a system, and what the system is like once it's made.
+import ./plumbing { Pipe, Run }
+import ./pressure { System }
+import ./tables { Stand }
+import ./tank { Tank }
+import ./units { Metres }
+
+pub data Remedy {
+  stand: Stand? = none,
+  new_sizes: Map<Size, Text> = Map(),  // for each pipe that's replaced
+}
+
+// Returns how far the tank goes up.
+pub fn Remedy.lift(self, present: Tank) -> Metres {
+  if @stand is some(stand) { stand.height - present.stand } else { 0 }
+}
+
+// A pipe that leaves a lifted tank gains a vertical piece at its start, which has friction too.
+pub fn changed_run(pipe: Pipe, lift: Metres, new_size: Text?) -> Run {
+  claim result.size == (new_size else pipe.run.size) and result.bends == pipe.run.bends
+  claim result.drop - pipe.run.drop == if pipe.parent is none { lift } else { 0 }
+  claim result.length - pipe.run.length == result.drop - pipe.run.drop
+
+  var run = pipe.run
+  if new_size is some(size) { run.size = size }
+  if pipe.parent is none {
+    run.length += lift
+    run.drop += lift
+    run.crest = max(run.crest - lift, 0)
+  }
+
+  run
+}
+
+pub fn Remedy.applied_to(self, system: System) -> System {
+  // A remedy can't pass by closing a faucet, asking less of one, or counting on more water.
+  claim result.layout.faucets == system.layout.faucets and identical(result.open, system.open)
+  claim result.tank.low == system.tank.low and identical(result.tables, system.tables)
+
+  var changed = system
+  if @stand is some(stand) { changed.tank.stand = stand.height }
+  for at, pipe in system.layout.pipes {
+    changed.layout.set_run(at, changed_run(pipe, @lift(system.tank), @new_sizes.get(at)))
+  }
+
+  changed
+}
