@@ -61,6 +61,16 @@ pub fn Plumbing.find_pipe(self, name: Str) -> Size? { @pipes.find_where(pipe => 
 
 pub fn Plumbing.has_faucet(self, name: Str) -> Bool { @faucets.any(faucet => faucet.name == name) }
 
+// Returns the pipes that begin at the end of `start`, or at the tank if that's none.
+pub fn Plumbing.branches(self, start: Size?) -> List<Size> {
+  var found = List<Size>()
+  for at, pipe in @pipes {
+    if pipe.parent == start { found.push(at) }
+  }
+
+  found
+}
+
 pub fn Plumbing.has_outlets(self, pipe: Size) -> Bool {
   @pipes.any(other => other.parent == pipe) or @faucets.any(faucet => faucet.pipe == pipe)
 }

@@ -66,8 +66,8 @@ pub fn tree(layout: Plumbing, start: Size? = none, indent: Str = "") -> List<Tex
     )
   }
 
-  for at, pipe in layout.pipes {
-    if pipe.parent != start { continue }
+  for at in layout.branches(start) {
+    pipe = layout.pipes[at]
     lines.push("{indent}pipe {pipe.name}: {run_summary(pipe.run)}")
 
     // allow(may-not-terminate): A branch comes after its parent, and pipes are limited in number.

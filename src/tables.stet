@@ -37,6 +37,11 @@ pub fn Tables.fitting(self, size: Str, kind: Str) -> Fitting? {
   (try @sizes.get(size)).fittings.get(kind)
 }
 
+pub fn Tables.wider_than(self, size: Str) -> List<Text> {
+  bore = @sizes.get(size)?.bore else panic("a pipe's size is in the tables")
+  @sizes.filter_map((name, other) => if other.bore > bore { some(name) } else { none })
+}
+
 pub fn Tables.enter(edit self, entry: Entry) {
   match entry {
     :size(name, bore, price_per_metre) => {

@@ -36,3 +36,12 @@ test "a full table takes corrections, but nothing new" {
   tables.enter(:stand(Stand { height: 15, price: 2 }))
   tables.enter(:fitting("s0", "f31", elbow))
 }
+
+test "wider goes by bore, and not by name or order" {
+  var tables = Tables()
+  tables.enter(:size("a", 25, none))
+  tables.enter(:size("b", 19, none))
+  tables.enter(:size("c", 19, none))
+  tables.enter(:size("d", 13, none))
+  expect tables.wider_than("b") == ["a"]
+}

@@ -1,0 +1,81 @@
+import random
+import ./fixtures { house_system }
+
+fn cost_if_it_passes(system: System, change: Remedy) -> Pesos? {
+  if change.applied_to(system).passes() {
+    materials.for_remedy(system, change)?.total
+  } else {
+    none
+  }
+}
+
+// Tries every combination of sizes.
+fn least_cost(system: System, stand: Stand?) -> Pesos? {
+  var changes: List<Remedy> = [Remedy { stand }]
+  for at, pipe in system.layout.pipes {
+    for kept in copy changes {
+      for size in system.tables.wider_than(pipe.run.size) {
+        var widened = kept
+        widened.new_sizes[at] = size
+        changes.push(widened)
+      }
+    }
+  }
+
+  changes.filter_map(change => cost_if_it_passes(system, change)).min()
+}
+
+// The house with three more pipes. Half of the time its widest size is cheap, and is the worst at
+// high flows.
+fn odd_house(edit rng: random.Rng) -> System {
+  var script = "tank stand 0.3 low {rng.below(2)}.{rng.below(10)} full 2\n"
+  if rng.below(2) == 0 {
+    script.add("size cu25 26.8 40\nfriction cu25 8:0.3 12:20 60:90\n")
+  }
+
+  var names: List<Text> = ["main", "bath", "riser", "downstairs"]
+  for i in 0..3 {
+    if rng.below(4) > 0 { script.add("goto {names[rng.below(names.size)]}\n") }
+    script.add("pipe p{i} cu19\nlength {rng.below(30)}\ndrop {rng.below(3)}\nbend elbow\n")
+    script.add("faucet f{i} {1 + rng.below(6)} 0.{rng.below(10)}\nback\n")
+    names.push("p{i}")
+  }
+
+  faucets: List<Text> = ["basin", "shower", "sink", "f0", "f1", "f2"]
+  house_system(faucets.filter(_ => rng.below(2) == 0), script)
+}
+
+test "the search finds a remedy as cheap as trying every combination does" {
+  var rng = random.new(u64(each(0..60)))
+  system = odd_house(edit rng)
+  stand = system.tables.stands.get(rng.below(4) - 1)
+  proposal = cheapest(system, stand)
+  expect not proposal.was_cut_short
+
+  least = least_cost(system, stand)
+  expect (proposal.change is none) == (least is none)
+  if proposal.change is some(change) { expect cost_if_it_passes(system, change) == least }
+}
+
+test "a flow that's past one size's table is cured by a size whose table reaches it" {
+  system = house_system(["tub"], "tank stand 0 low 9 full 9\ngoto main\nfaucet tub 40 0")
+  expect cheapest(system, none).change?.new_sizes == Map.of_pairs([(0, "cu25")])
+}
+
+test "no pipe cures a faucet that lacks the height" {
+  expect cheapest(house_system([], "goto riser\nfaucet rain 1 1.05"), none).change is none
+}
+
+test "one bad pipe is found in a long line of them" {
+  line = List.filled_by(60, i => "pipe p{i} cu19\nlength 2\n").join("")
+  start = "tank stand 0 low 2 full 2\npipe choke cu13\nlength 1\nbend elbow 16\n"
+  proposal = cheapest(house_system([], "{start}{line}faucet far 8 0.35"), none)
+  expect proposal.change?.new_sizes == Map.of_pairs([(4, "cu19")]) and not proposal.was_cut_short
+}
+
+test "a search that runs out of effort says so, and still proposes a cure" {
+  system = house_system(["shower"])
+  proposal = cheapest(system, none, effort: 0)
+  expect proposal.was_cut_short
+  expect proposal.change is some(change) and change.applied_to(system).passes()
+}
