@@ -19,6 +19,7 @@ pub type Command =
   | show
   | test(faucets: List<Text>)
   | test_all
+  | remedies
   | help
   | quit
 
@@ -39,6 +40,7 @@ table Verb | form: Str                      | meaning: Str {
   undo     | "undo"                         | "take back the last step of the walk"
   show     | "show"                         | "the plumbing so far"
   test     | "test FAUCET ..., or test all" | "open those faucets, and judge the pressure"
+  remedies | "remedies"                     | "compare the ways to pass the last test"
   help     | "help"                         | "this list"
   quit     | "quit"                         | "end the dialogue, and forget the plan"
 }
@@ -78,6 +80,7 @@ pub fn parse(line: [u8]) -> Command? {
     (:show, []) => :show
     (:test, ["all"]) => :test_all
     (:test, [_, ..]) => :test(words[1..].map(word => parse_name(word)))
+    (:remedies, []) => :remedies
     (:help, []) => :help
     (:quit, []) => :quit
     else => fail Refusal.usage(verb.form)

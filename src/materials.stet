@@ -33,7 +33,7 @@ pub fn for_pipe(known: Tables, pipe: Pipe, lift: Metres, new_size: Text?) -> Bil
 
   var bill = Bill {}
   if length > 0 {
-    price = try (try known.sizes.get(run.size)).price_per_metre
+    price = try known.pipe_price(run.size)
     bill.add(:pipe(run.size), Quantity.units(length.units), price)
   }
 

@@ -24,6 +24,8 @@ pub type Refusal =
   | unknown_faucet(name: Text)
   | no_tank
   | no_faucets
+  | not_tested
+  | interrupted
 
 pub fn Refusal.message(self) -> Text {
   match self {
@@ -50,5 +52,7 @@ pub fn Refusal.message(self) -> Text {
     :unknown_faucet(name) => "there's no faucet called {name}"
     :no_tank => "describe the tank first, with 'tank'"
     :no_faucets => "walk to a 'faucet' first"
+    :not_tested => "open some faucets first, with 'test'"
+    :interrupted => "the comparison was interrupted; try again"
   }
 }

@@ -17,9 +17,9 @@ pub fn columns(rows: [List<Text>], alignments: [unicode.Align] = []) -> List<Tex
   unicode.format_table(rows, alignments).lines().map(line => Text(line))
 }
 
-fn metres(amount: Metres) -> Text { "{amount.text().without_trailing_zeros()} m" }
+pub fn metres(amount: Metres) -> Text { "{amount.text().without_trailing_zeros()} m" }
 fn litres(rate: Flow) -> Text { "{rate.text().without_trailing_zeros()} L/min" }
-fn pesos(amount: Pesos) -> Text { "${amount.text().with_commas()}" }
+pub fn pesos(amount: Pesos) -> Text { "${amount.text().with_commas()}" }
 
 pub fn entry_summary(entry: Entry) -> Text {
   match entry {
@@ -87,7 +87,7 @@ pub fn test_results(system: System) -> Text {
   )
 }
 
-fn failing_names(system: System) -> Text {
+pub fn failing_names(system: System) -> Text {
   system.layout.faucets
     .filter(faucet => not system.serves(faucet))
     .map(faucet => faucet.name)

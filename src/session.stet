@@ -1,6 +1,9 @@
 // What one installer has entered so far, and what each command does to it.
+import cores
 import ./command { Command }
+import ./offers
 import ./pressure { System }
+import ./quote
 import ./refusal { Refusal }
 import ./report { reply }
 import ./survey { Survey }
@@ -43,6 +46,7 @@ pub fn Session.run(edit self, request: Command) -> Text {
     }
     :test(names) => @test(names)
     :test_all => @test(@survey.plumbing.faucets.map(faucet => faucet.name))
+    :remedies => @compare_remedies()
     :help => reply(
       "M is in metres, FLOW in litres a minute, and PRICE in pesos",
       report.columns(command.help_rows()),
@@ -65,4 +69,15 @@ fn Session.test(edit self, names: [Text]) -> Text {
   system = @system(Set.of(names))
   @open = system.open
   report.test_results(system)
+}
+
+fn Session.compare_remedies(self) -> Text {
+  if @open.is_empty() { fail Refusal.not_tested }
+  system = @system(@open)
+  if system.passes() {
+    return reply("the whole system passes, so it needs no remedy")
+  }
+
+  comparison = cores.compute(() => offers.compare(system)) else fail Refusal.interrupted
+  quote.remedies(comparison)
 }

@@ -91,3 +91,43 @@ test "a test needs a tank, and faucets that exist" {
   expect session.say("size s 13\npipe main s\nfaucet tap 4 1\ntest all") fails :no_tank
   expect session.say("test tap tub") fails :unknown_faucet("tub")
 }
+
+// By hand: the shower lacks 1.409 m. The 2 m stand adds 1.7 m, and its $161.50 of pipe loses 0.248.
+test "remedies are compared, cheapest first" {
+  var session = house()
+  expect session.say("test shower basin\nremedies") == """
+      1  $2,198.00  a 1.5 m stand, bath in cu19, riser in cu19  0.02 m to spare at shower
+      2  $2,261.50  a 2 m stand                                 0.043 m to spare at shower
+      3  $2,438.00  a 1 m stand, main in cu19                   0.201 m to spare at shower
+      4  $2,683.00  main in cu25, bath in cu19, riser in cu19   0.078 m to spare at shower
+      5  $5,551.50  a 4 m stand                                 1.751 m to spare at shower
+    ok 5 remedies, cheapest first
+    """
+}
+
+test "remedies need a test of the plumbing as it is now" {
+  var session = house()
+  expect session.say("remedies") fails :not_tested
+  expect session.say(
+    "test all\n{each("undo", "goto bath\nfaucet tub 2 1")}\nremedies"
+  ) fails :not_tested
+}
+
+test "a system that passes is sold nothing" {
+  var session = house()
+  expect session.say("tank stand 0.3 low 1 full 2\ntest shower\nremedies")
+    == "ok the whole system passes, so it needs no remedy"
+}
+
+test "a closed faucet that nothing cures rules out every remedy" {
+  var session = house()
+  answer = session.say("goto riser\nfaucet jets 8 15\ntest shower\nremedies")
+  expect answer.starts_with("  no cure was found on the present stand\n")
+  expect answer.ends_with("ok no remedy was found in your tables for shower, jets")
+}
+
+test "a missing price that could hide a remedy is pointed out" {
+  var session = house()
+  answer = session.say("size cu13 14.5\nfitting cu19 tee 0.9\ntest shower\nremedies")
+  expect answer.contains("no price for cu13,") and answer.contains("no price for cu19 tee,")
+}

@@ -37,6 +37,8 @@ pub fn Tables.fitting(self, size: Str, kind: Str) -> Fitting? {
   (try @sizes.get(size)).fittings.get(kind)
 }
 
+pub fn Tables.pipe_price(self, size: Str) -> Price? { @sizes.get(size)?.price_per_metre }
+
 pub fn Tables.wider_than(self, size: Str) -> List<Text> {
   bore = @sizes.get(size)?.bore else panic("a pipe's size is in the tables")
   @sizes.filter_map((name, other) => if other.bore > bore { some(name) } else { none })

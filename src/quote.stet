@@ -1,0 +1,82 @@
+// The wording of the replies about remedies.
+import ./offers { Comparison }
+import ./pressure { System }
+import ./remedy { Remedy }
+import ./report { columns, metres, pesos, reply }
+import ./tables { Stand }
+import ./units { Metres }
+
+pub fn remedies(comparison: Comparison) -> Text {
+  system = comparison.system
+  var rows = List<List<Text>>()
+  for at, offer in comparison.offers {
+    rows.push([
+      "{at + 1}",
+      pesos(offer.bill.total),
+      describe(system, offer.change),
+      tightest(offer.change.applied_to(system)),
+    ])
+  }
+
+  var details = columns(rows, [:right, :right])
+  for stand in comparison.uncured { details.push("no cure was found on {stand_name(stand)}") }
+  for item in missing_prices(system) {
+    details.push("your tables have no price for {item}, which may hide a remedy")
+  }
+
+  if comparison.was_cut_short {
+    details.push("there were too many choices to try them all, which may hide a remedy")
+  }
+
+  summary = if rows.is_empty() {
+    "no remedy was found in your tables for {report.failing_names(system)}"
+  } else {
+    "{rows.size.with_noun("remedy", "remedies")}, cheapest first"
+  }
+
+  reply(summary, details)
+}
+
+fn stand_name(stand: Stand?) -> Text {
+  if stand is some(new) { "a {metres(new.height)} stand" } else { "the present stand" }
+}
+
+fn describe(system: System, change: Remedy) -> Text {
+  var parts = List<Text>()
+  if change.stand is not none { parts.push(stand_name(change.stand)) }
+  for at, size in change.new_sizes { parts.push("{system.layout.pipes[at].name} in {size}") }
+  parts.join(", ")
+}
+
+// Names the faucet with the least head to spare.
+fn tightest(cured: System) -> Text {
+  margins: List<(Metres, Text)> = cured.layout.faucets.map(faucet => {
+    :flowing(height, loss) = cured.supply(faucet) else panic("an offer serves every faucet")
+    (height - loss - faucet.min_head, faucet.name)
+  })
+
+  (margin, name) = margins.min() else panic("a system that was tested has a faucet")
+  "{metres(margin)} to spare at {name}"
+}
+
+// Returns what keeps a pipe from reaching a taller stand, or from being widened to a size that's
+// for sale.
+fn missing_prices(system: System) -> Set<Text> {
+  var missing = Set<Text>()
+  for pipe in system.layout.pipes {
+    if pipe.parent is none and system.tables.pipe_price(pipe.run.size) is none {
+      missing.add(pipe.run.size)
+    }
+
+    for size in system.tables.wider_than(pipe.run.size) {
+      if system.tables.pipe_price(size) is none { continue }
+      for bend in pipe.run.bends {
+        if system.tables.fitting(size, bend.kind)?.price is none {
+          missing.add("{size} {bend.kind}")
+        }
+      }
+    }
+  }
+
+  missing
+}
