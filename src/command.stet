@@ -20,6 +20,7 @@ pub type Command =
   | test(faucets: List<Text>)
   | test_all
   | remedies
+  | confirm(number: Int)
   | help
   | quit
 
@@ -41,6 +42,7 @@ table Verb | form: Str                      | meaning: Str {
   show     | "show"                         | "the plumbing so far"
   test     | "test FAUCET ..., or test all" | "open those faucets, and judge the pressure"
   remedies | "remedies"                     | "compare the ways to pass the last test"
+  confirm  | "confirm NUMBER"               | "list the materials for that remedy"
   help     | "help"                         | "this list"
   quit     | "quit"                         | "end the dialogue, and forget the plan"
 }
@@ -81,6 +83,7 @@ pub fn parse(line: [u8]) -> Command? {
     (:test, ["all"]) => :test_all
     (:test, [_, ..]) => :test(words[1..].map(word => parse_name(word)))
     (:remedies, []) => :remedies
+    (:confirm, [number]) => :confirm(number.to_int() else fail Refusal.unknown_remedy)
     (:help, []) => :help
     (:quit, []) => :quit
     else => fail Refusal.usage(verb.form)

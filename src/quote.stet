@@ -1,5 +1,6 @@
 // The wording of the replies about remedies.
-import ./offers { Comparison }
+import ./materials { Line }
+import ./offers { Comparison, Offer }
 import ./pressure { System }
 import ./remedy { Remedy }
 import ./report { columns, metres, pesos, reply }
@@ -31,10 +32,25 @@ pub fn remedies(comparison: Comparison) -> Text {
   summary = if rows.is_empty() {
     "no remedy was found in your tables for {report.failing_names(system)}"
   } else {
-    "{rows.size.with_noun("remedy", "remedies")}, cheapest first"
+    "{rows.size.with_noun("remedy", "remedies")}, cheapest first; 'confirm' one by its number"
   }
 
   reply(summary, details)
+}
+
+pub fn shopping_list(system: System, offer: Offer) -> Text {
+  rows: List<List<Text>> = offer.bill.lines.map(line => [purchase(line), pesos(line.cost)])
+  summary = "{pesos(offer.bill.total)} in materials for {describe(system, offer.change)}"
+  reply(summary, columns(rows, [:left, :right]))
+}
+
+fn purchase(line: Line) -> Text {
+  quantity = line.quantity.text().without_trailing_zeros()
+  match line.item {
+    :stand(height) => "{quantity} stand of {metres(height)}"
+    :pipe(size) => "{quantity} m of {size} pipe"
+    :fitting(size, kind) => "{quantity} {size} {kind}"
+  }
 }
 
 fn stand_name(stand: Stand?) -> Text {

@@ -26,6 +26,8 @@ pub type Refusal =
   | no_faucets
   | not_tested
   | interrupted
+  | nothing_on_offer
+  | unknown_remedy
 
 pub fn Refusal.message(self) -> Text {
   match self {
@@ -54,5 +56,7 @@ pub fn Refusal.message(self) -> Text {
     :no_faucets => "walk to a 'faucet' first"
     :not_tested => "open some faucets first, with 'test'"
     :interrupted => "the comparison was interrupted; try again"
+    :nothing_on_offer => "nothing is on offer for the plan as it is now; ask with 'remedies'"
+    :unknown_remedy => "that isn't the number of a remedy on the list"
   }
 }

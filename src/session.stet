@@ -1,7 +1,8 @@
 // What one installer has entered so far, and what each command does to it.
 import cores
 import ./command { Command }
-import ./offers
+import ./materials
+import ./offers { Comparison, Offer }
 import ./pressure { System }
 import ./quote
 import ./refusal { Refusal }
@@ -15,29 +16,43 @@ pub type Session {
   tank: Tank? = none,
   survey: Survey = Survey(),
   open: Set<Text> = Set(),  // the last test's faucets, until the walk goes on
+  comparison: Comparison? = none,
 }
+  // What's on offer was worked out for the plan as it is now.
+  claim if @comparison is some(current) {
+    identical(current.system.tables, @tables)
+      and @tank == current.system.tank
+      and identical(current.system.layout, @survey.plumbing)
+      and identical(current.system.open, @open)
+  }
 
 pub fn Session.new() -> Session { Session {} }
 
 // Carries out a command, and returns its reply.
 pub fn Session.run(edit self, request: Command) -> Text {
+  claim if fails { identical(self, old self) }
+
   match request {
     :enter(entry) => {
       @tables.enter(entry)
+      @comparison = none
       reply(report.entry_summary(entry))
     }
     :tank(described) => {
       @tank = described
+      @comparison = none
       reply(report.tank_summary(described))
     }
     :walk(step) => {
       @survey.walk(@tables, step)
       @open = Set()
+      @comparison = none
       reply(report.position(@survey))
     }
     :undo => {
       @survey.undo(@tables)
       @open = Set()
+      @comparison = none
       reply(report.position(@survey))
     }
     :show => {
@@ -47,10 +62,14 @@ pub fn Session.run(edit self, request: Command) -> Text {
     :test(names) => @test(names)
     :test_all => @test(@survey.plumbing.faucets.map(faucet => faucet.name))
     :remedies => @compare_remedies()
-    :help => reply(
-      "M is in metres, FLOW in litres a minute, and PRICE in pesos",
-      report.columns(command.help_rows()),
-    )
+    :confirm(number) => {
+      offer = @offer(number)
+      quote.shopping_list(@system(@open), offer)
+    }
+    :help => {
+      legend = "M is in metres, FLOW in litres a minute, and PRICE in pesos"
+      reply(legend, report.columns(command.help_rows()))
+    }
     :quit => reply("goodbye")
   }
 }
@@ -68,10 +87,11 @@ fn Session.test(edit self, names: [Text]) -> Text {
 
   system = @system(Set.of(names))
   @open = system.open
+  @comparison = none
   report.test_results(system)
 }
 
-fn Session.compare_remedies(self) -> Text {
+fn Session.compare_remedies(edit self) -> Text {
   if @open.is_empty() { fail Refusal.not_tested }
   system = @system(@open)
   if system.passes() {
@@ -79,5 +99,18 @@ fn Session.compare_remedies(self) -> Text {
   }
 
   comparison = cores.compute(() => offers.compare(system)) else fail Refusal.interrupted
+  @comparison = comparison
   quote.remedies(comparison)
+}
+
+// Remedies are numbered from 1.
+fn Session.offer(self, number: Int) -> Offer {
+  claim if succeeds {
+    result.change.applied_to(@system(@open)).passes()
+      and materials.for_remedy(@system(@open), result.change) == result.bill
+  }
+
+  current = @comparison else fail Refusal.nothing_on_offer
+  if not 1 <= number <= current.offers.size { fail Refusal.unknown_remedy }
+  current.offers[number - 1]
 }

@@ -101,7 +101,7 @@ test "remedies are compared, cheapest first" {
       3  $2,438.00  a 1 m stand, main in cu19                   0.201 m to spare at shower
       4  $2,683.00  main in cu25, bath in cu19, riser in cu19   0.078 m to spare at shower
       5  $5,551.50  a 4 m stand                                 1.751 m to spare at shower
-    ok 5 remedies, cheapest first
+    ok 5 remedies, cheapest first; 'confirm' one by its number
     """
 }
 
@@ -130,4 +130,55 @@ test "a missing price that could hide a remedy is pointed out" {
   var session = house()
   answer = session.say("size cu13 14.5\nfitting cu19 tee 0.9\ntest shower\nremedies")
   expect answer.contains("no price for cu13,") and answer.contains("no price for cu19 tee,")
+}
+
+fn house_with_offers() -> Session {
+  var session = house()
+  _ = session.say("test shower basin\nremedies")
+  session
+}
+
+test "confirming a remedy lists its materials, at the price that was quoted" {
+  var session = house_with_offers()
+  expect session.say("confirm 3") == """
+      1 stand of 1 m    $1,100.00
+      7 m of cu19 pipe  $1,085.00
+      1 cu19 valve        $175.00
+      2 cu19 elbow         $42.00
+      1 cu19 tee           $36.00
+    ok $2,438.00 in materials for a 1 m stand, main in cu19
+    """
+  expect session.say("show\nconfirm 5").ends_with("ok $5,551.50 in materials for a 4 m stand")
+}
+
+test "only a remedy on the list can be confirmed" {
+  var session = house_with_offers()
+  expect session.say(
+    "confirm {each("0", "6", "one", "-9223372036854775808")}"
+  ) fails :unknown_remedy
+  expect session.say("confirm 1").contains("ok $2,198.00")
+}
+
+test "any change to the plan withdraws the offers" {
+  var session = house_with_offers()
+  _ = session.say(
+    each(
+      "stand 1 1200",
+      "friction cu19 30:90",
+      "tank stand 0.3 low 0 full 1",
+      "goto bath\nfaucet tub 9 9",
+      "undo",
+      "test all",
+    )
+  )
+  expect session.say("confirm 1") fails :nothing_on_offer
+}
+
+test "a house that's built as a remedy says passes, with the margin that was quoted" {
+  rebuilt = house_script
+    .replace("tank stand 0.3", "tank stand 1")
+    .replace("pipe main cu13", "pipe main cu19\ndrop 0.7")
+  var session = Session()
+  results = session.say("{rebuilt}test shower basin")
+  expect results.contains("1.001  0.800  good") and results.contains("ok PASS")
 }
