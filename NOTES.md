@@ -5,7 +5,7 @@
   while they're all open, and every other faucet has to pass when it's opened by itself. So one
   hopeless faucet blocks every remedy, even if it's closed.
 - **Should a plan outlive its connection?** SPEC.md mentions neither storage nor accounts, so
-  nothing is saved, and a dropped connection loses the plan.
+  nothing is saved, and a dropped connection loses the plan. `export` lets the installer keep a copy.
 - **May a pipe work as a siphon?** We assume not, since these systems are vented. A faucet fails
   if the way to it climbs above the lowest working level.
 

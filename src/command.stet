@@ -10,6 +10,7 @@ import ./units {
 }
 
 const max_name_size = 40
+const max_rows = 100  // However they were typed, this many fit on a line when they're exported.
 
 pub type Command =
   | enter(Entry)
@@ -21,6 +22,7 @@ pub type Command =
   | test_all
   | remedies
   | confirm(number: Int)
+  | export
   | help
   | quit
 
@@ -43,6 +45,7 @@ table Verb | form: Str                      | meaning: Str {
   test     | "test FAUCET ..., or test all" | "open those faucets, and judge the pressure"
   remedies | "remedies"                     | "compare the ways to pass the last test"
   confirm  | "confirm NUMBER"               | "list the materials for that remedy"
+  export   | "export"                       | "the commands that enter this plan again"
   help     | "help"                         | "this list"
   quit     | "quit"                         | "end the dialogue, and forget the plan"
 }
@@ -84,6 +87,7 @@ pub fn parse(line: [u8]) -> Command? {
     (:test, [_, ..]) => :test(words[1..].map(word => parse_name(word)))
     (:remedies, []) => :remedies
     (:confirm, [number]) => :confirm(number.to_int() else fail Refusal.unknown_remedy)
+    (:export, []) => :export
     (:help, []) => :help
     (:quit, []) => :quit
     else => fail Refusal.usage(verb.form)
@@ -101,6 +105,10 @@ fn parse_fitting(size: Str, kind: Str, length: Str, price: Price?) -> Entry {
 }
 
 fn parse_curve(words: [Str]) -> Curve {
+  if words.size > max_rows {
+    fail Refusal.too_many("friction rows for one size", max_rows)
+  }
+
   var curve = Curve()
   for word in words {
     (flow, some(loss)) = word.cut(':') else fail Refusal.bad_row

@@ -37,6 +37,10 @@ test "a bad entry is refused" {
   expect parse("size a{Char(u8(27))} 13") fails :bad_name
   expect parse("friction cu13") fails :usage(_)
   expect parse("friction cu13 {each("4", "4:", "4:-1", "4:1:2")}") fails :bad_row
+  expect parse("friction cu13 {List.filled_by(101, i => "{i + 1}:1").join(" ")}") fails :too_many(
+    _,
+    100,
+  )
   expect parse("friction cu13 0:0") fails :bad_flow
   expect parse("friction cu13 8:6.5 4:1.9") fails :rows_out_of_order
 }

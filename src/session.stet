@@ -1,6 +1,7 @@
 // What one installer has entered so far, and what each command does to it.
 import cores
 import ./command { Command }
+import ./export
 import ./materials
 import ./offers { Comparison, Offer }
 import ./pressure { System }
@@ -65,6 +66,10 @@ pub fn Session.run(edit self, request: Command) -> Text {
     :confirm(number) => {
       offer = @offer(number)
       quote.shopping_list(@system(@open), offer)
+    }
+    :export => {
+      lines = export.commands(@tables, @tank, @survey.steps)
+      reply("send those lines on a new connection to get this plan back", lines)
     }
     :help => {
       legend = "M is in metres, FLOW in litres a minute, and PRICE in pesos"

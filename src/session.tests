@@ -182,3 +182,19 @@ test "a house that's built as a remedy says passes, with the margin that was quo
   results = session.say("{rebuilt}test shower basin")
   expect results.contains("1.001  0.800  good") and results.contains("ok PASS")
 }
+
+fn Session.exported_copy(edit self) -> Session {
+  (lines, _) = @say("export").cut_last('\n')
+  var restored = Session()
+  _ = restored.say(lines)
+  restored
+}
+
+test "an exported plan comes back the same" {
+  var session = house()
+  _ = session.say(
+    "size galv½ 15.8\nfitting galv½ codo 0.5\ngoto bath\npipe baño galv½\nbend codo 3"
+  )
+  restored = session.exported_copy()
+  expect restored == session
+}
