@@ -1,5 +1,7 @@
 // These tests run the real main on a simulated network and clock.
+import tasks
 import server/scenarios { checkpoint, send_sigterm, wait, write_bytes }
+import ./fixtures { house_script }
 
 with scenarios
 
@@ -62,5 +64,31 @@ test "a shutdown doesn't wait for an idle installer" {
     expect since.exit_codes() == [0]
     elapsed_ms = checkpoint().at - since.at
     expect elapsed_ms < 1000
+  })
+}
+
+test "installers who work at once each get their own plan's materials" {
+  with_server(() => {
+    simulate(only: [], () => {
+      _ = tasks.map_index(3, i => {
+        _ = send("installer-{i}", "{house_script}stand 2 {100 + i}\ntest shower basin\n")
+        send("installer-{i}", "remedies\n")
+      })
+
+      for i, list in tasks.map_index(3, i => send("installer-{i}", "confirm 1\n")) {
+        expect list.ends_with("ok ${261 + i}.50 in materials for a 2 m stand\n")
+      }
+    })
+  })
+}
+
+test "a typo withdraws nothing" {
+  with_server(() => {
+    _ = send("a", "{house_script}test shower basin\nremedies\n")
+    expect send("a", "tnak\ndrop 1,5\nback\ntest tub\n")
+        .lines()
+        .count(line => line.starts_with("error "))
+      == 4
+    expect send("a", "confirm 2\n").ends_with("ok $2,261.50 in materials for a 2 m stand\n")
   })
 }

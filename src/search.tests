@@ -46,15 +46,26 @@ fn odd_house(edit rng: random.Rng) -> System {
 }
 
 test "the search finds a remedy as cheap as trying every combination does" {
-  var rng = random.new(u64(each(0..60)))
-  system = odd_house(edit rng)
-  stand = system.tables.stands.get(rng.below(4) - 1)
-  proposal = cheapest(system, stand)
-  expect not proposal.was_cut_short
+  set_time_limit(120s)
+  var rng = random.new(1), hard_cases = 0, hopeless_cases = 0
+  for _ in 0..120 {
+    system = odd_house(edit rng)
+    stand = system.tables.stands.get(rng.below(4) - 1)
+    proposal = cheapest(system, stand)
+    expect not proposal.was_cut_short
 
-  least = least_cost(system, stand)
-  expect (proposal.change is none) == (least is none)
-  if proposal.change is some(change) { expect cost_if_it_passes(system, change) == least }
+    least = least_cost(system, stand)
+    expect (proposal.change is none) == (least is none)
+    if proposal.change is some(change) {
+      expect cost_if_it_passes(system, change) == least
+      if change.new_sizes.size > 1 { hard_cases += 1 }
+    } else {
+      hopeless_cases += 1
+    }
+  }
+
+  // The comparison would show little if these houses all passed as they were.
+  expect hard_cases >= 10 and hopeless_cases >= 1
 }
 
 test "a flow that's past one size's table is cured by a size whose table reaches it" {

@@ -198,3 +198,47 @@ test "an exported plan comes back the same" {
   restored = session.exported_copy()
   expect restored == session
 }
+
+// Returns a line that uses the house's names, and numbers from both ends of their ranges.
+fn odd_line(kind: u8, a: u8, b: u8) -> Text {
+  size = ["cu13", "cu19", "cu25", "new"][a % 4]
+  metres = ["0", "0.001", "1.3", "1000"][b % 4]
+  litres = ["0.01", "5", "10000"][b % 3]
+  price = ["0", "30", "1000000", ""][b % 7 % 4]
+  lines: List<Text> = [
+    "size {size} {1 + Int(b)} {price}",
+    "friction {size} {litres}:{metres}",
+    "fitting {size} elbow {metres} {price}",
+    "stand {metres} {price}",
+    "tank stand {a % 3} low {metres} full 1000",
+    "pipe p{b % 5} {size}",
+    "{["length", "drop", "rise"][a % 3]} {metres}",
+    "bend elbow {b}",
+    "faucet f{a % 5} {litres} {metres}",
+    "goto {["main", "riser", "p0"][a % 3]}",
+    "test {["all", "shower", "f0 sink"][a % 3]}",
+    "back",
+    "undo",
+    "show",
+    "remedies",
+    "confirm {a % 4}",
+  ]
+  lines[Int(kind) % lines.size]
+}
+
+test "in any dialogue, a refused line changes nothing, and the plan can be exported" (
+  picks: List<(u8, u8, u8)>,
+) {
+  var session = house()
+  ending: List<Text> = ["test all", "remedies", "confirm 1"]
+  for line in picks.map(((kind, a, b)) => odd_line(kind, a, b)) + ending {
+    before = session
+    _ = session.say(line) catch _ {
+      expect session == before
+      continue
+    }
+  }
+
+  restored = session.exported_copy()
+  expect restored == Session { ..session, open: Set(), comparison: none }
+}
