@@ -55,7 +55,7 @@ pub fn Refusal.message(self) -> Text {
     :no_tank => "describe the tank first, with 'tank'"
     :no_faucets => "walk to a 'faucet' first"
     :not_tested => "open some faucets first, with 'test'"
-    :interrupted => "the comparison was interrupted; try again"
+    :interrupted => "the calculation was interrupted; try again"
     :nothing_on_offer => "nothing is on offer for the plan as it is now; ask with 'remedies'"
     :unknown_remedy => "that isn't the number of a remedy on the list"
   }

@@ -91,21 +91,24 @@ fn Session.test(edit self, names: [Text]) -> Text {
   }
 
   system = @system(Set.of(names))
+  results = cores.compute(() => report.test_results(system)) else fail Refusal.interrupted
   @open = system.open
   @comparison = none
-  report.test_results(system)
+  results
 }
 
 fn Session.compare_remedies(edit self) -> Text {
   if @open.is_empty() { fail Refusal.not_tested }
   system = @system(@open)
-  if system.passes() {
+  passes = cores.compute(() => system.passes()) else fail Refusal.interrupted
+  if passes {
     return reply("the whole system passes, so it needs no remedy")
   }
 
   comparison = cores.compute(() => offers.compare(system)) else fail Refusal.interrupted
+  listing = cores.compute(() => quote.remedies(comparison)) else fail Refusal.interrupted
   @comparison = comparison
-  quote.remedies(comparison)
+  listing
 }
 
 // Remedies are numbered from 1.

@@ -13,6 +13,8 @@ pub const options: listener.Options = listener.Options {
   request_read_timeout: 10m,
   shutdown_timeout: 4s,
   files_per_connection: 0,
+  memory_per_connection: 16 << 20,  // The largest plan takes this while remedies are compared.
+  limits: tasks.Limits { cpu: :per_slice(10s), memory: 64 << 20 },
 }
 
 pub fn handle_connection(edit connection: listener.Connection) {
