@@ -14,8 +14,8 @@ pub fn remedies(comparison: Comparison) -> Text {
     rows.push([
       "{at + 1}",
       pesos(offer.bill.total),
-      describe(system, offer.change),
       tightest(offer.change.applied_to(system)),
+      describe(system, offer.change),
     ])
   }
 

@@ -96,11 +96,11 @@ test "a test needs a tank, and faucets that exist" {
 test "remedies are compared, cheapest first" {
   var session = house()
   expect session.say("test shower basin\nremedies") == """
-      1  $2,198.00  a 1.5 m stand, bath in cu19, riser in cu19  0.02 m to spare at shower
-      2  $2,261.50  a 2 m stand                                 0.043 m to spare at shower
-      3  $2,438.00  a 1 m stand, main in cu19                   0.201 m to spare at shower
-      4  $2,683.00  main in cu25, bath in cu19, riser in cu19   0.078 m to spare at shower
-      5  $5,551.50  a 4 m stand                                 1.751 m to spare at shower
+      1  $2,198.00  0.02 m to spare at shower   a 1.5 m stand, bath in cu19, riser in cu19
+      2  $2,261.50  0.043 m to spare at shower  a 2 m stand
+      3  $2,438.00  0.201 m to spare at shower  a 1 m stand, main in cu19
+      4  $2,683.00  0.078 m to spare at shower  main in cu25, bath in cu19, riser in cu19
+      5  $5,551.50  1.751 m to spare at shower  a 4 m stand
     ok 5 remedies, cheapest first; 'confirm' one by its number
     """
 }
