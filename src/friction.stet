@@ -48,6 +48,8 @@ fn between(low: Gradient, high: Gradient, part: Flow, whole: Flow) -> Gradient {
 }
 
 pub fn loss_along(length: Metres, gradient: Gradient) -> Metres {
-  // A gradient counts millimetres in 100,000 mm.
+  // The loss is rounded up to a millimetre. A gradient counts millimetres in 100,000 mm.
+  claim 0 <= result.units * 100_000 - length.units * gradient.units < 100_000
+
   Metres.units((length.units * gradient.units).ceil_div(100_000))
 }

@@ -9,9 +9,8 @@ pub data Offer { change: Remedy, bill: Bill }
 
 pub type Comparison {
   pub readonly system: System,
-  pub readonly offers: List<Offer>,  // cheapest first
-  // the stands that have no offer, where none is the present one
-  pub readonly uncured: List<Stand?>,
+  pub readonly offers: List<Offer>,    // cheapest first
+  pub readonly uncured: List<Stand?>,  // stands with no offer, where none is the present one
   pub readonly was_cut_short: Bool,
 }
   claim every offer in @offers { is_sound(@system, offer) }

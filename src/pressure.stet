@@ -111,3 +111,10 @@ pub fn System.passes(self) -> Bool {
 
   @layout.faucets.all(faucet => @serves(faucet))
 }
+
+// No faucet passes on the strength of water that may not be there.
+pub proof fn full_level_is_ignored(a: System, b: System, faucet: Faucet) {
+  require identical(a.tables, b.tables), identical(a.layout, b.layout), identical(a.open, b.open)
+  require a.tank.low == b.tank.low, a.layout.faucets.has(faucet)
+  claim a.serves(faucet) == b.serves(faucet)
+}

@@ -37,6 +37,13 @@ pub fn Remedy.applied_to(self, system: System) -> System {
   claim result.layout.faucets == system.layout.faucets and identical(result.open, system.open)
   claim result.tank.low == system.tank.low and identical(result.tables, system.tables)
 
+  // The pipes join up as before, and each has just its part of the change.
+  claim result.layout.pipes.size == system.layout.pipes.size
+  claim every at, pipe in system.layout.pipes {
+    result.layout.pipes[at].parent == pipe.parent
+      and result.layout.pipes[at].run == changed_run(pipe, @lift(system.tank), @new_sizes.get(at))
+  }
+
   var changed = system
   if @stand is some(stand) { changed.tank.stand = stand.height }
   for at, pipe in system.layout.pipes {
