@@ -21,3 +21,28 @@
 6. The materials are those of the remedy that I confirmed, and add up to the price that I was
    quoted.
 7. A mistyped line never changes my plan, and nor does anybody else.
+
+## Other rules
+- An open faucet draws its whole demand, however weak or dry it is. So a head can be negative.
+- Friction follows a straight line between a table's rows, and from zero up to its first row. Each
+  pipe's loss is rounded up to a millimetre. Velocity head isn't counted.
+- A faucet with exactly the head that it needs passes. Any safety margin is the installer's to add.
+- The walk starts at the outlet, so the drop down the present stand is part of it. The tank's
+  `stand` only says how much a new stand would lift it.
+- A pipe ends at its first branch or faucet. To go on from there takes a new pipe.
+- Entering a size, friction table, fitting, stand or tank again replaces it. None can be removed.
+- A taller stand lengthens each pipe that leaves the tank. That piece is bought, and has friction.
+- A pipe is widened whole, to a size with a larger bore, and all of its fittings are bought new.
+- Materials leave out adapters between sizes, solder, offcuts and labour. Each pipe's cost is
+  rounded to the nearest centavo.
+- A stand with no cure is named, and so is a missing price that may hide one. If a plan has too many
+  choices to try them all, the reply says so, and its remedies may not be the cheapest.
+- Confirming a remedy doesn't change the plan, so the installer may confirm another.
+- After a step of the walk or an `undo`, `remedies` needs a new `test`.
+- A command's first word may be in any case. Names are exact, of up to 40 bytes, and no faucet may
+  be called `all`. A number with too many decimals is refused, and not rounded.
+- An unknown command closes the connection only if no command came before it. Four hours of silence
+  closes it too. A line only counts once its newline arrives.
+- A plan has at most 16 sizes, each with 100 friction rows and 32 fittings, and 16 stands, 250
+  pipes, 120 faucets and 4,000 steps. A line has at most 2,048 bytes. A number can be up to 1,000 m,
+  1,000 mm, 10,000 L/min, 1,000,000 pesos or 100 bends.

@@ -4,3 +4,80 @@ taller stand or a wider pipe cures a weak shower.
 
     stet build
     tmp/main --listen 127.0.0.1:7070
+
+Connect with any line client, such as nc or telnet, and type `help`. Or send it the house in
+[examples/house.txt](examples/house.txt), from bash:
+
+    exec 3<> /dev/tcp/127.0.0.1/7070
+    { cat examples/house.txt; printf 'test shower\nremedies\nconfirm 1\nquit\n'; } >&3
+    tail -n 19 <&3
+
+```text
+  pipe   size  L/min  friction
+  main   cu13   8.00     0.546
+  bath   cu13   8.00     0.180
+  riser  cu13   8.00     0.125
+  faucet  judged  height  friction   head  needs
+  basin   alone    2.450     0.201  2.249  0.500  good
+  shower  open     1.050     0.851  0.199  0.800  WEAK, though a full tank hides it
+  sink    alone    5.050     0.656  4.394  1.000  good
+ok FAIL at shower, with the tank down to 0.15 m
+  1  $1,166.50  0.051 m to spare at shower  a 1 m stand
+  2  $1,614.00  0.517 m to spare at shower  a 1.5 m stand
+  3  $1,813.50  0.079 m to spare at shower  main in cu19, bath in cu19, riser in cu19
+  4  $2,261.50  0.982 m to spare at shower  a 2 m stand
+  5  $5,551.50  2.844 m to spare at shower  a 4 m stand
+ok 5 remedies, cheapest first; 'confirm' one by its number
+  1 stand of 1 m      $1,100.00
+  0.7 m of cu13 pipe     $66.50
+ok $1,166.50 in materials for a 1 m stand
+ok goodbye
+```
+
+## The dialogue
+Send one command on each line. Blank lines, and anything after `#`, are ignored. A reply is any
+number of indented lines, and then one that begins with `ok` or `error`. M is in metres, FLOW in
+litres a minute and PRICE in pesos. Pressure is a head in metres of water: 10 m is 1 kg/cm².
+
+| Command | What it gives or does |
+|-|-|
+| `size SIZE BORE_MM [PRICE]` | A pipe size, and its price a metre. No remedy buys what has no price. |
+| `friction SIZE FLOW:LOSS ...` | Metres of head lost in 100 m of that size, at rising flows |
+| `fitting SIZE KIND M [PRICE]` | A bend, tee, valve or heater, and its equivalent length of pipe |
+| `stand M PRICE` | A stand that could replace the present one |
+| `tank stand M low M full M` | The present stand's height, and the lowest working level and full level above the outlet |
+| `pipe NAME SIZE` | Starts a pipe or a branch where you stand, which at first is the tank's outlet |
+| `length M`, `drop M`, `rise M` | Follows it on the level, straight down or straight up. Each adds to its length. |
+| `bend KIND [COUNT]` | Passes a fitting |
+| `faucet NAME FLOW M` | A faucet here, with its demand and the head that it needs |
+| `back`, `goto PIPE` | Backs out to where this pipe began, or returns to the end of any pipe |
+| `undo`, `show` | Takes back the walk's last step, or draws the plumbing so far |
+| `test FAUCET ...`, `test all` | Opens those faucets together. Each of the others is judged alone. |
+| `remedies` | The cheapest cure for the last test, on the present stand and on each taller one |
+| `confirm NUMBER` | Lists that remedy's materials |
+| `export` | The commands that enter this plan again |
+| `help`, `quit` | Lists the commands, or hangs up |
+
+Each connection has its own plan, and **the server saves nothing**, so `export` a plan to keep it.
+There's no sign-in or encryption. [NOTES.md](NOTES.md) has the finer rules and the limits.
+
+## What's proved
+These are about the calculations and the plan, for calls that return.
+- Each pipe carries exactly the combined demand of the open faucets beyond it.
+- A faucet passes exactly when the lowest working level, plus the drops, less each pipe's friction,
+  is at least what it needs, and the way there stays under the water and within the tables. The
+  full level makes no difference.
+- A friction table gives no figure past its last row, and otherwise one between its neighbouring
+  rows.
+- A remedy is tried with the same faucets, tables and lowest level as the test.
+- A remedy can only be confirmed for the plan that it was worked out for, and its materials' costs
+  add up to its price.
+- A command that's refused leaves the plan as it was.
+
+**Checked on every call:** each remedy is put in place and every faucet is judged again before it's
+offered. It's proved that no offer skips that check.
+
+**Only tested:** parsing and the wording of replies, turning the walk into pipes, the friction of
+one pipe and its bends, that closed faucets are judged alone, which materials a remedy needs, that
+the search finds the cheapest cure (against trying every combination), `undo`, `export`, that
+connections don't affect each other, and that no input causes a crash.

@@ -1,5 +1,6 @@
 #!/bin/bash
-# Holds a dialogue with the built server, and stops it. The test runner sets PROGRAM and PORT.
+# Holds README.md's dialogue with the built server, and stops it.
+# The test runner sets PROGRAM and PORT.
 set -e
 "$PROGRAM" --listen "127.0.0.1:$PORT" > ready &
 pid=$!
@@ -10,10 +11,13 @@ for _ in $(seq 100); do
 done
 
 exec 3<> "/dev/tcp/127.0.0.1/$PORT"
-printf 'tank stand 0.3 low 0.15 full 1.2\nquit\n' >&3
+cat "$(dirname "$0")/../examples/house.txt" >&3
+printf 'test shower\nremedies\nconfirm 1\nquit\n' >&3
 timeout 20 cat <&3 > replies
 exec 3<&-
-grep -qx 'ok tank on a 0.3 m stand, judged with 0.15 m of water' replies
+if grep '^error' replies; then exit 1; fi
+grep -qxF 'ok FAIL at shower, with the tank down to 0.15 m' replies
+grep -qxF 'ok $1,166.50 in materials for a 1 m stand' replies
 
 kill "$pid"
 wait "$pid"
