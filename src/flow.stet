@@ -26,7 +26,6 @@ pub fn flows(layout: Plumbing, open: Set<Text>) -> List<Flow> {
 
   var carried = List.filled(layout.pipes.size, Flow(0))
   for at, faucet in layout.faucets {
-    invariant carried.size == layout.pipes.size
     invariant every pipe in 0..carried.size {
       carried[pipe].units == demand_beyond(layout.pipes, layout.faucets[..at], open, pipe)
     }
@@ -49,8 +48,6 @@ fn draw(layout: Plumbing, faucet: Faucet, edit carried: List<Flow>) {
 
   var next: Size? = faucet.pipe
   while next is some(at) {
-    invariant carried.size == (old carried).size
-    invariant if next is some(end) { end < carried.size }
     invariant every pipe in 0..carried.size {
       carried[pipe].units
           + (if next is some(end) and feeds(layout.pipes, pipe, end) {
