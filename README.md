@@ -78,6 +78,6 @@ These are about the calculations and the plan, for calls that return.
 offered. It's proved that no offer skips that check.
 
 **Only tested:** parsing and the wording of replies, turning the walk into pipes, the friction of
-one pipe and its bends, that closed faucets are judged alone, which materials a remedy needs, that
-the search finds the cheapest cure (against trying every combination), `undo`, `export`, that
+one pipe and its bends, which faucets run while each one is judged, which materials a remedy needs,
+that the search finds the cheapest cure (against trying every combination), `undo`, `export`, that
 connections don't affect each other, and that no input causes a crash.
