@@ -34,3 +34,11 @@ test "a gradient is on the line between its rows, or the least step above it" (
     low.gradient.units * (high.flow - flow).units + high.gradient.units * (flow - low.flow).units
   expect weighted <= gradient.units * span < weighted + span
 }
+
+test "below the first row, a gradient is on the line from zero" (first: Row, flow: Demand) {
+  var curve = Curve()
+  if not (curve.push(first) and flow <= first.flow) { return }
+  gradient = curve.gradient_at(flow) else panic("the table reaches this flow")
+  exact = first.gradient.units * flow.units
+  expect exact <= gradient.units * first.flow.units < exact + first.flow.units
+}
