@@ -1,8 +1,8 @@
 // Test mode: what head is left at each faucet, and whether that's enough.
 import ./flow { feeds, flows }
-import ./friction
-import ./plumbing { Faucet, Pipe, Plumbing, Run }
-import ./tables { Tables }
+import ./friction { table_reading }
+import ./plumbing { Bend, Faucet, Pipe, Plumbing, Run }
+import ./tables { PipeSize, Tables }
 import ./tank { Tank }
 import ./units { Flow, Metres }
 
@@ -15,11 +15,31 @@ pub type Supply =
   | above_water(pipe: Size)
   | off_table(pipe: Size, flow: Flow)
 
+// How many millimetres of straight pipe these bends count as.
+spec fn bends_length(size: PipeSize, bends: [Bend]) -> Int {
+  bends.sum(bend => bend.count * (size.fittings.get(bend.kind)?.equivalent_length.units else 0))
+}
+
+// How many millimetres of head a pipe loses at a flow, or none if the tables lack its size, one of
+// its bends or that flow.
+spec fn pipe_loss(known: Tables, run: Run, rate: Int) -> Int? {
+  size = try known.sizes.get(run.size)
+  gradient = try table_reading(size.friction.rows, rate)
+  if any bend in run.bends { not size.fittings.has(bend.kind) } { return none }
+  ((run.length.units + bends_length(size, run.bends)) * gradient).ceil_div(100_000)
+}
+
 // Returns the head that's lost in a pipe and its bends, or none if the tables don't say.
 pub fn friction_in(known: Tables, run: Run, carried: Flow) -> Metres? {
+  claim (result is none) == (pipe_loss(known, run, carried.units) is none)
+  claim if result is some(loss) { pipe_loss(known, run, carried.units) == loss.units }
+
   size = try known.sizes.get(run.size)
   var length = run.length
-  for bend in run.bends {
+  for at, bend in run.bends {
+    invariant length.units == run.length.units + bends_length(size, run.bends[..at])
+    invariant every earlier in run.bends[..at] { size.fittings.has(earlier.kind) }
+
     length += (try size.fittings.get(bend.kind)).equivalent_length * bend.count
   }
 
@@ -41,8 +61,8 @@ spec fn lost(known: Tables, pipes: [Pipe], carried: [Flow], end: Int) -> Int {
 
   pipe = pipes.get(end) else return 0
   rate = carried.get(end) else return 0
-  own = friction_in(known, pipe.run, rate) else return 0
-  own.units
+  own = pipe_loss(known, pipe.run, rate.units) else return 0
+  own
     + if pipe.parent is some(parent) and parent < end {
       lost(known, pipes, carried, parent)
     } else {
@@ -58,7 +78,7 @@ spec fn is_clear(known: Tables, pipes: [Pipe], carried: [Flow], level: Int, end:
   rate = carried.get(end) else return false
   depth_of_crest = depth(pipes, end) - pipe.run.drop.units - pipe.run.crest.units
   level + depth_of_crest >= 0
-    and friction_in(known, pipe.run, rate) is not none
+    and pipe_loss(known, pipe.run, rate.units) is not none
     and (if pipe.parent is some(parent) and parent < end {
       is_clear(known, pipes, carried, level, parent)
     })
