@@ -11,7 +11,7 @@ pub spec fn feeds(pipes: [Pipe], through: Int, end: Int) -> Bool {
   through == end or (pipe.parent is some(parent) and parent < end and feeds(pipes, through, parent))
 }
 
-spec fn demand_beyond(pipes: [Pipe], faucets: [Faucet], open: Set<Text>, pipe: Int) -> Int {
+pub spec fn demand_beyond(pipes: [Pipe], faucets: [Faucet], open: Set<Text>, pipe: Int) -> Int {
   faucets.sum(faucet => {
     if open.has(faucet.name) and feeds(pipes, pipe, faucet.pipe) { faucet.demand.units } else { 0 }
   })
@@ -61,5 +61,19 @@ fn draw(layout: Plumbing, faucet: Faucet, edit carried: List<Flow>) {
 
     carried[at] += faucet.demand
     next = layout.pipes[at].parent
+  }
+}
+
+// With one faucet open, the pipes that feed it carry its demand, and the rest carry nothing.
+pub proof fn one_faucet_open(layout: Plumbing, faucet: Faucet, open: Set<Text>, pipe: Int) {
+  require layout.faucets.has(faucet)
+  require every other in layout.faucets { open.has(other.name) == (other.name == faucet.name) }
+  claim demand_beyond(layout.pipes, layout.faucets, open, pipe)
+    == if feeds(layout.pipes, pipe, faucet.pipe) { faucet.demand.units } else { 0 }
+
+  if layout.faucets.find(faucet) is some(at) {
+    prove demand_beyond(layout.pipes, layout.faucets[..at], open, pipe) == 0
+    prove demand_beyond(layout.pipes, layout.faucets[at + 1..], open, pipe) == 0
+    prove layout.faucets == layout.faucets[..at] + [faucet] + layout.faucets[at + 1..]
   }
 }

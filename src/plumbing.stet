@@ -39,6 +39,11 @@ pub type Plumbing { pub readonly pipes: List<Pipe> = [], pub readonly faucets: L
   }
   claim every faucet in @faucets { faucet.pipe < @pipes.size }
 
+  // Faucets are opened by name, so opening one never opens another.
+  claim every at, faucet in @faucets {
+    every earlier in 0..at { @faucets[earlier].name != faucet.name }
+  }
+
 pub fn Plumbing.new() -> Plumbing { Plumbing {} }
 
 // Returns the new pipe's index.
@@ -50,7 +55,7 @@ pub fn Plumbing.add_pipe(edit self, take pipe: Pipe) -> Size {
 }
 
 pub fn Plumbing.add_faucet(edit self, take faucet: Faucet) {
-  require faucet.pipe < @pipes.size
+  require faucet.pipe < @pipes.size, not @has_faucet(faucet.name)
 
   @faucets.push(faucet)
 }

@@ -1,5 +1,5 @@
 // Test mode: what head is left at each faucet, and whether that's enough.
-import ./flow { feeds, flows }
+import ./flow { demand_beyond, feeds, flows }
 import ./friction { table_reading }
 import ./plumbing { Bend, Faucet, Pipe, Plumbing, Run }
 import ./tables { PipeSize, Tables }
@@ -56,41 +56,66 @@ spec fn depth(pipes: [Pipe], end: Int) -> Int {
 }
 
 // How many millimetres of head are lost between the tank and the end of a pipe.
-spec fn lost(known: Tables, pipes: [Pipe], carried: [Flow], end: Int) -> Int {
+spec fn lost(known: Tables, pipes: [Pipe], rates: [Int], end: Int) -> Int {
   decreases max(end, 0)
 
   pipe = pipes.get(end) else return 0
-  rate = carried.get(end) else return 0
-  own = pipe_loss(known, pipe.run, rate.units) else return 0
+  rate = rates.get(end) else return 0
+  own = pipe_loss(known, pipe.run, rate) else return 0
   own
     + if pipe.parent is some(parent) and parent < end {
-      lost(known, pipes, carried, parent)
+      lost(known, pipes, rates, parent)
     } else {
       0
     }
 }
 
 // Whether the whole way to the end of a pipe stays at or below the water, and within the tables.
-spec fn is_clear(known: Tables, pipes: [Pipe], carried: [Flow], level: Int, end: Int) -> Bool {
+spec fn is_clear(known: Tables, pipes: [Pipe], rates: [Int], level: Int, end: Int) -> Bool {
   decreases max(end, 0)
 
   pipe = pipes.get(end) else return false
-  rate = carried.get(end) else return false
+  rate = rates.get(end) else return false
   depth_of_crest = depth(pipes, end) - pipe.run.drop.units - pipe.run.crest.units
   level + depth_of_crest >= 0
-    and pipe_loss(known, pipe.run, rate.units) is not none
+    and pipe_loss(known, pipe.run, rate) is not none
     and (if pipe.parent is some(parent) and parent < end {
-      is_clear(known, pipes, carried, level, parent)
+      is_clear(known, pipes, rates, level, parent)
     })
+}
+
+// The flow in a pipe while a faucet is judged. If that's open, all the open ones run. If it's
+// closed, it runs and no other does.
+spec fn rate_for(system: System, faucet: Faucet, pipe: Int) -> Int {
+  pipes = system.layout.pipes
+  if system.open.has(faucet.name) {
+    return demand_beyond(pipes, system.layout.faucets, system.open, pipe)
+  }
+
+  if feeds(pipes, pipe, faucet.pipe) { faucet.demand.units } else { 0 }
+}
+
+spec fn rates_for(system: System, faucet: Faucet) -> [Int] {
+  range_list(0, system.layout.pipes.size).map(pipe => rate_for(system, faucet, pipe))
+}
+
+// The verdict on a faucet. It calls none of the program's code, so a slip there can't change it.
+pub spec fn has_pressure(system: System, faucet: Faucet) -> Bool {
+  pipes = system.layout.pipes
+  rates = rates_for(system, faucet)
+  level = system.tank.low.units
+  head = level + depth(pipes, faucet.pipe) - lost(system.tables, pipes, rates, faucet.pipe)
+  is_clear(system.tables, pipes, rates, level, faucet.pipe) and head >= faucet.min_head.units
 }
 
 fn System.supply_at(self, carried: [Flow], end: Size) -> Supply {
   decreases end
+  spec rates = carried.map(rate => rate.units)
   claim terminates
-  claim (result is :flowing(..)) == is_clear(@tables, @layout.pipes, carried, @tank.low.units, end)
+  claim (result is :flowing(..)) == is_clear(@tables, @layout.pipes, rates, @tank.low.units, end)
   claim if result is :flowing(height, loss) {
     height.units == @tank.low.units + depth(@layout.pipes, end)
-      and loss.units == lost(@tables, @layout.pipes, carried, end)
+      and loss.units == lost(@tables, @layout.pipes, rates, end)
   }
 
   pipe = @layout.pipes[end]
@@ -109,25 +134,38 @@ fn System.supply_at(self, carried: [Flow], end: Size) -> Supply {
 
 // An open faucet is judged with the other open ones running, and a closed one by itself.
 pub fn System.flows_for(self, faucet: Faucet) -> List<Flow> {
-  if @open.has(faucet.name) { flows(@layout, @open) } else { flows(@layout, Set.of([faucet.name])) }
+  claim if @layout.faucets.has(faucet) { result.map(rate => rate.units) == rates_for(self, faucet) }
+
+  if @open.has(faucet.name) { return flows(@layout, @open) }
+  alone = Set.of([faucet.name])
+  prove every pipe in 0..@layout.pipes.size {
+    if @layout.faucets.has(faucet) {
+      demand_beyond(@layout.pipes, @layout.faucets, alone, pipe) == rate_for(self, faucet, pipe)
+    }
+  } by {
+    flow.one_faucet_open(@layout, faucet, alone, pipe)
+  }
+
+  flows(@layout, alone)
 }
 
-pub fn System.supply(self, faucet: Faucet) -> Supply { @supply_at(@flows_for(faucet), faucet.pipe) }
+pub fn System.supply(self, faucet: Faucet) -> Supply {
+  claim if @layout.faucets.has(faucet) and result is :flowing(height, loss) {
+    height.units == @tank.low.units + depth(@layout.pipes, faucet.pipe)
+      and loss.units == lost(@tables, @layout.pipes, rates_for(self, faucet), faucet.pipe)
+  }
+
+  @supply_at(@flows_for(faucet), faucet.pipe)
+}
 
 pub fn System.serves(self, faucet: Faucet) -> Bool {
-  spec carried = @flows_for(faucet)
-  spec head = @tank.low.units
-    + depth(@layout.pipes, faucet.pipe)
-    - lost(@tables, @layout.pipes, carried, faucet.pipe)
-  claim result
-    == (is_clear(@tables, @layout.pipes, carried, @tank.low.units, faucet.pipe)
-      and head >= faucet.min_head.units)
+  claim if @layout.faucets.has(faucet) { result == has_pressure(self, faucet) }
 
   @supply(faucet) is :flowing(height, loss) and height - loss >= faucet.min_head
 }
 
 pub fn System.passes(self) -> Bool {
-  claim result == every faucet in @layout.faucets { @serves(faucet) }
+  claim result == every faucet in @layout.faucets { has_pressure(self, faucet) }
 
   @layout.faucets.all(faucet => @serves(faucet))
 }
