@@ -1,24 +1,24 @@
 // The pipes and faucets, which form a tree below the tank.
-import ./units { Demand, Distance, Metres }
+import ./units { Demand, Distance, Length, Metres }
 
-pub data Bend { kind: Text, count: Int }
+pub data Bend { kind: Text, count: Size }
 
 // What a pipe is made of, and how it lies. Heights are measured from where it starts.
 pub data Run {
   size: Text,
-  length: Metres = 0,
+  length: Length = 0,
   drop: Metres = 0,        // how much lower it ends, which is negative if it ends higher
   crest: Metres = 0,       // how much higher its highest point is
   bends: List<Bend> = [],  // one for each kind
 }
 
-pub fn Run.extend(edit self, length: Metres, drop: Metres) {
+pub fn Run.extend(edit self, length: Length, drop: Metres) {
   @length += length
   @drop += drop
   @crest = max(@crest, -@drop)
 }
 
-pub fn Run.add_bends(edit self, kind: Str, count: Int) {
+pub fn Run.add_bends(edit self, kind: Str, count: Size) {
   if edit @bends.first_where(bend => bend.kind == kind) is some(same_kind) {
     same_kind.count += count
   } else {

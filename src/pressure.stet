@@ -1,4 +1,6 @@
 // Test mode: what head is left at each faucet, and whether that's enough.
+part proofs/pressure
+
 import ./flow { demand_beyond, feeds, flows }
 import ./friction { table_reading }
 import ./plumbing { Bend, Faucet, Pipe, Plumbing, Run }
@@ -175,4 +177,26 @@ pub proof fn full_level_is_ignored(a: System, b: System, faucet: Faucet) {
   require identical(a.tables, b.tables), identical(a.layout, b.layout), identical(a.open, b.open)
   require a.tank.low == b.tank.low, a.layout.faucets.has(faucet)
   claim a.serves(faucet) == b.serves(faucet)
+}
+
+// A test is the worst case. A faucet that passed it isn't starved later, when some of the open
+// faucets are shut or the tank has filled up.
+pub proof fn test_is_worst_case(tested: System, later: System, faucet: Faucet) {
+  require identical(tested.tables, later.tables), identical(tested.layout, later.layout)
+  require tested.layout.faucets.has(faucet), tested.tank.low <= later.tank.low
+  require every name in later.open { tested.open.has(name) }
+  claim if has_pressure(tested, faucet) { has_pressure(later, faucet) }
+
+  pipes = tested.layout.pipes
+  less = rates_for(later, faucet)
+  more = rates_for(tested, faucet)
+  prove every pipe in 0..pipes.size {
+    if feeds(pipes, pipe, faucet.pipe) { 0 < less[pipe] <= more[pipe] }
+  } by {
+    pipe_carries_less(tested, later, faucet, pipe)
+  }
+
+  way_loses_less(
+    tested.tables, pipes, less, more, tested.tank.low.units, later.tank.low.units, faucet.pipe,
+  )
 }

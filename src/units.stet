@@ -1,6 +1,7 @@
 // The dialogue's quantities. They're exact decimals, so no verdict depends on a float's rounding.
 
 pub type Metres = Decimal(3)  // Pressure is in metres too, as a head of water.
+pub type Length = Metres where it >= 0
 pub type Millimetres = Decimal(2)
 pub type Flow = Decimal(2)      // litres a minute
 pub type Gradient = Decimal(3)  // metres of head that are lost in 100 m of pipe
