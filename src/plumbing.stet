@@ -18,7 +18,17 @@ pub fn Run.extend(edit self, length: Length, drop: Metres) {
   @crest = max(@crest, -@drop)
 }
 
+pub spec fn bends_of_kind(bends: [Bend], kind: Str) -> Int {
+  bends.sum(bend => if bend.kind == kind { bend.count } else { 0 })
+}
+
 pub fn Run.add_bends(edit self, kind: Str, count: Size) {
+  claim self == Run { ..old self, bends: @bends }
+  claim every other: Text {
+    bends_of_kind(@bends, other)
+      == bends_of_kind(old @bends, other) + if other == kind { count } else { 0 }
+  }
+
   if edit @bends.first_where(bend => bend.kind == kind) is some(same_kind) {
     same_kind.count += count
   } else {

@@ -1,5 +1,5 @@
 // The installer's walk down the plumbing, which builds it up a step at a time.
-import ./plumbing { Faucet, Pipe, Plumbing, Run }
+import ./plumbing { Faucet, Pipe, Plumbing, Run, bends_of_kind }
 import ./refusal { Refusal }
 import ./tables { Tables }
 import ./units { BendCount, Demand, Distance }
@@ -26,16 +26,35 @@ pub type Survey {
   pub readonly position: Size? = none,  // the pipe at whose end he stands, or none at the tank
   pub readonly steps: List<Step> = [],
 }
+  // The plumbing is what the steps describe, and he stands where they lead.
+  claim is_built_from(@plumbing, retrace(@steps))
+  claim @position == retrace(@steps).position
+  claim if @position is some(at) { at < @plumbing.pipes.size }
 
 pub fn Survey.new() -> Survey { Survey {} }
 
 pub fn Survey.walk(edit self, tables: Tables, step: Step) {
+  claim succeeds == is_allowed(old self, tables, step)
+  claim if succeeds { @steps == old @steps + [step] } else { identical(self, old self) }
+
+  // No step moves a faucet or a branch that's already there.
+  claim (old @plumbing.faucets).is_prefix_of(@plumbing.faucets)
+  claim every at, pipe in old @plumbing.pipes {
+    if (old @plumbing).has_outlets(at) { @plumbing.pipes.get(at) == pipe }
+  }
+
   if @steps.size >= max_steps { fail Refusal.too_many("steps", max_steps) }
   match step {
-    :pipe(name, size) => @start_pipe(tables, name, size)
-    :part(part) => @add_part(tables, part)
-    :faucet(name, demand, min_head) =>
-      @add_faucet(Faucet { name, pipe: @current_pipe(), demand, min_head })
+    :pipe(name, size) => @position =
+      start_pipe(edit @plumbing, tables, Pipe { name, parent: @position, run: Run { size } })
+    :part(part) => {
+      at = @current_pipe()
+      add_part(edit @plumbing, tables, at, part)
+    }
+    :faucet(name, demand, min_head) => {
+      pipe = @current_pipe()
+      add_faucet(edit @plumbing, Faucet { name, pipe, demand, min_head })
+    }
     :back => @position = @plumbing.pipes[@current_pipe()].parent
     :go_to(name) => {
       pipe = @plumbing.find_pipe(name) else fail Refusal.unknown_pipe(name)
@@ -47,9 +66,18 @@ pub fn Survey.walk(edit self, tables: Tables, step: Step) {
 }
 
 pub fn Survey.undo(edit self, tables: Tables) {
+  claim fails == (old @steps).is_empty()
+  claim if succeeds {
+    @steps == (old @steps)[..(old @steps).size - 1]
+  } else {
+    identical(self, old self)
+  }
+
   if @steps.is_empty() { fail Refusal.nothing_to_undo }
   var earlier = Survey()
-  for step in @steps[..@steps.size - 1] {
+  for at, step in @steps[..@steps.size - 1] {
+    invariant earlier.steps == @steps[..at]
+
     earlier.walk(tables, step) catch _ { panic("tables only grow, so a step stays valid") }
   }
 
@@ -58,35 +86,158 @@ pub fn Survey.undo(edit self, tables: Tables) {
 
 fn Survey.current_pipe(self) -> Size { @position else fail Refusal.at_tank }
 
-fn Survey.start_pipe(edit self, tables: Tables, name: Str, size: Str) {
-  if not tables.sizes.has(size) { fail Refusal.unknown_size(size) }
-  if @plumbing.find_pipe(name) is not none { fail Refusal.name_taken("pipe", name) }
-  if @plumbing.pipes.size >= max_pipes { fail Refusal.too_many("pipes", max_pipes) }
-  @position = @plumbing.add_pipe(Pipe { name, parent: @position, run: Run { size } })
+fn start_pipe(edit layout: Plumbing, tables: Tables, take pipe: Pipe) -> Size {
+  if not tables.sizes.has(pipe.run.size) { fail Refusal.unknown_size(pipe.run.size) }
+  if layout.find_pipe(pipe.name) is not none { fail Refusal.name_taken("pipe", pipe.name) }
+  if layout.pipes.size >= max_pipes { fail Refusal.too_many("pipes", max_pipes) }
+  layout.add_pipe(pipe)
 }
 
-fn Survey.add_part(edit self, tables: Tables, part: Part) {
-  at = @current_pipe()
-
+fn add_part(edit layout: Plumbing, tables: Tables, at: Size, part: Part) {
   // Going on with the same pipe would move the branches and faucets that are already at its end.
-  if @plumbing.has_outlets(at) { fail Refusal.pipe_has_ended(@plumbing.pipes[at].name) }
+  if layout.has_outlets(at) { fail Refusal.pipe_has_ended(layout.pipes[at].name) }
 
-  var run = @plumbing.pipes[at].run
+  run = layout.pipes[at].run
+  if part is :bend(kind, _) and tables.fitting(run.size, kind) is none {
+    fail Refusal.unknown_fitting(run.size, kind)
+  }
+
+  layout.set_run(at, followed(run, part))
+}
+
+fn followed(take run: Run, part: Part) -> Run {
+  claim result.size == (old run).size
+  claim every parts: List<Part> {
+    if is_made_of(old run, parts) { is_made_of(result, parts + [part]) }
+  }
+
   match part {
     :level(length) => run.extend(length, 0)
     :drop(length) => run.extend(length, length)
     :rise(length) => run.extend(length, -length)
-    :bend(kind, count) => {
-      if tables.fitting(run.size, kind) is none { fail Refusal.unknown_fitting(run.size, kind) }
-      run.add_bends(kind, count)
-    }
+    :bend(kind, count) => run.add_bends(kind, count)
   }
 
-  @plumbing.set_run(at, run)
+  run
 }
 
-fn Survey.add_faucet(edit self, take faucet: Faucet) {
-  if @plumbing.has_faucet(faucet.name) { fail Refusal.name_taken("faucet", faucet.name) }
-  if @plumbing.faucets.size >= max_faucets { fail Refusal.too_many("faucets", max_faucets) }
-  @plumbing.add_faucet(faucet)
+fn add_faucet(edit layout: Plumbing, take faucet: Faucet) {
+  if layout.has_faucet(faucet.name) { fail Refusal.name_taken("faucet", faucet.name) }
+  if layout.faucets.size >= max_faucets { fail Refusal.too_many("faucets", max_faucets) }
+  layout.add_faucet(faucet)
+}
+
+// ## What a walk means
+
+// A pipe as it was walked, with each of its parts in order.
+spec data Leg { name: Text, size: Text, parent: Int?, parts: List<Part> }
+spec data Tap { name: Text, leg: Int, demand: Demand, min_head: Distance }
+spec data Route { legs: List<Leg>, taps: List<Tap>, position: Int? }
+
+spec fn retrace(steps: [Step]) -> Route {
+  last = steps.last() else return Route { legs: [], taps: [], position: none }
+  after_step(retrace(steps[..steps.size - 1]), last)
+}
+
+spec fn after_step(route: Route, step: Step) -> Route {
+  here = route.position else -1
+  match step {
+    :pipe(name, size) => Route {
+      ..route,
+      legs: route.legs + [Leg { name, size, parent: route.position, parts: [] }],
+      position: route.legs.size,
+    }
+    :part(part) => {
+      leg = route.legs.get(here) else return route
+      Route {
+        ..route,
+        legs: route.legs.with_item_at(here, Leg { ..leg, parts: leg.parts + [part] }),
+      }
+    }
+    :faucet(name, demand, min_head) => Route {
+      ..route,
+      taps: route.taps + [Tap { name, leg: here, demand, min_head }],
+    }
+    :back => Route { ..route, position: route.legs.get(here)?.parent }
+    :go_to(name) => Route { ..route, position: route.legs.find_where(leg => leg.name == name) }
+  }
+}
+
+spec fn is_built_from(layout: Plumbing, route: Route) -> Bool {
+  layout.pipes.size == route.legs.size
+    and layout.faucets.size == route.taps.size
+    and (every at, pipe in layout.pipes {
+      pipe.name == route.legs[at].name
+        and pipe.parent == route.legs[at].parent
+        and pipe.run.size == route.legs[at].size
+        and is_made_of(pipe.run, route.legs[at].parts)
+    })
+    and (every at, faucet in layout.faucets {
+      route.taps[at] == Tap {
+        name: faucet.name,
+        leg: faucet.pipe,
+        demand: faucet.demand,
+        min_head: faucet.min_head,
+      }
+    })
+}
+
+spec fn is_made_of(run: Run, parts: [Part]) -> Bool {
+  run.length.units == parts.sum(part => length_of(part))
+    and run.drop.units == descent(parts)
+    and run.crest.units == highest_point(parts)
+    and every kind: Text {
+      bends_of_kind(run.bends, kind) == parts.sum(part => bends_in(part, kind))
+    }
+}
+
+spec fn length_of(part: Part) -> Int {
+  match part {
+    :level(length) | :drop(length) | :rise(length) => length.units
+    :bend(..) => 0
+  }
+}
+
+spec fn bends_in(part: Part, kind: Str) -> Int {
+  if part is :bend(passed, count) and passed == kind { count } else { 0 }
+}
+
+spec fn descent(parts: [Part]) -> Int {
+  parts.sum(part => match part {
+    :drop(length) => length.units
+    :rise(length) => -length.units
+    :level(_) | :bend(..) => 0
+  })
+}
+
+spec fn highest_point(parts: [Part]) -> Int {
+  // No point on the way is higher, and one is that high.
+  claim every done in 0..=parts.size { -descent(parts[..done]) <= result }
+  claim any done in 0..=parts.size { -descent(parts[..done]) == result }
+
+  if parts.size == 0 { return 0 }
+  max(highest_point(parts[..parts.size - 1]), -descent(parts))
+}
+
+// The limits are written out, so that a slip in a constant can't change them.
+spec fn is_allowed(survey: Survey, tables: Tables, step: Step) -> Bool {
+  pipes = survey.plumbing.pipes
+  faucets = survey.plumbing.faucets
+  if survey.steps.size >= 4_000 { return false }
+  match step {
+    :pipe(name, size) => tables.sizes.has(size)
+      and pipes.size < 250
+      and every pipe in pipes { pipe.name != name }
+    :part(part) => survey.position is some(at)
+      and (every pipe in pipes { pipe.parent != at })
+      and (every faucet in faucets { faucet.pipe != at })
+      and (if part is :bend(kind, _) {
+        tables.sizes.get(pipes[at].run.size) is some(size) and size.fittings.has(kind)
+      })
+    :faucet(name, ..) => survey.position is not none
+      and faucets.size < 120
+      and every faucet in faucets { faucet.name != name }
+    :back => survey.position is not none
+    :go_to(name) => any pipe in pipes { pipe.name == name }
+  }
 }
