@@ -12,6 +12,8 @@ pub data Remedy {
 
 // Returns how far the tank goes up.
 pub fn Remedy.lift(self, present: Tank) -> Metres {
+  claim present.stand + result == (@stand?.height else present.stand)
+
   if @stand is some(stand) { stand.height - present.stand } else { 0 }
 }
 
@@ -20,6 +22,10 @@ pub fn changed_run(pipe: Pipe, lift: Metres, new_size: Text?) -> Run {
   claim result.size == (new_size else pipe.run.size) and result.bends == pipe.run.bends
   claim result.drop - pipe.run.drop == if pipe.parent is none { lift } else { 0 }
   claim result.length - pipe.run.length == result.drop - pipe.run.drop
+
+  // The old highest point stays where it was, and the new piece is no higher than its start.
+  claim result.crest
+    == if pipe.parent is none { max(pipe.run.crest - lift, 0) } else { pipe.run.crest }
 
   var run = pipe.run
   if new_size is some(size) { run.size = size }

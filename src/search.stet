@@ -19,6 +19,8 @@ pub data Proposal {
 }
 
 pub fn cheapest(system: System, stand: Stand?, effort: Int = usual_effort) -> Proposal {
+  claim if result.change is some(change) { change.stand == stand }
+
   lift = Remedy { stand }.lift(system.tank)
   var search = Search {
     spare: system.layout.faucets.map(faucet => system.tank.low - faucet.min_head),

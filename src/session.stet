@@ -27,11 +27,30 @@ pub type Session {
       and identical(current.system.open, @open)
   }
 
+  // A system that passes is sold nothing.
+  claim if @comparison is some(current) { not current.system.passes() }
+
 pub fn Session.new() -> Session { Session {} }
 
 // Carries out a command, and returns its reply.
 pub fn Session.run(edit self, request: Command) -> Text {
   claim if fails { identical(self, old self) }
+
+  // `remedies` lists the offers that are kept, and `confirm` gives the one with that number.
+  claim if request is :remedies and succeeds and @comparison is some(kept) {
+    result == quote.remedies(kept)
+  }
+
+  claim if request is :confirm(number) {
+    if old @comparison is some(kept) and 1 <= number <= kept.offers.size {
+      succeeds and result == quote.shopping_list(kept.system, kept.offers[number - 1])
+    } else {
+      fails
+    }
+  }
+
+  // The offers keep their numbers until they're withdrawn, or listed again.
+  claim if request is not :remedies and @comparison is not none { identical(self, old self) }
 
   match request {
     :enter(entry) => {
@@ -113,6 +132,11 @@ fn Session.compare_remedies(edit self) -> Text {
 
 // Remedies are numbered from 1.
 fn Session.offer(self, number: Int) -> Offer {
+  claim succeeds == (@comparison is some(current) and 1 <= number <= current.offers.size)
+  claim if succeeds and @comparison is some(current) {
+    identical(result, current.offers[number - 1])
+  }
+
   claim if succeeds {
     result.change.applied_to(@system(@open)).passes()
       and materials.for_remedy(@system(@open), result.change) == result.bill
