@@ -9,7 +9,7 @@ import ./quote
 import ./refusal { Refusal }
 import ./report { reply }
 import ./survey { Survey }
-import ./tables { Tables }
+import ./tables { Tables, is_entered }
 import ./tank { Tank }
 
 pub type Session {
@@ -35,6 +35,12 @@ pub fn Session.new() -> Session { Session {} }
 // Carries out a command, and returns its reply.
 pub fn Session.run(edit self, request: Command) -> Text {
   claim if fails { identical(self, old self) }
+  claim if succeeds { is_carried_out(old self, request, self) }
+
+  // A test's reply is about the plan as it is now.
+  claim if request is :test(_) | :test_all and succeeds {
+    result == report.test_results(@system(@open))
+  }
 
   // `remedies` lists the offers that are kept, and `confirm` gives the one with that number.
   claim if request is :remedies and succeeds and @comparison is some(kept) {
@@ -98,12 +104,38 @@ pub fn Session.run(edit self, request: Command) -> Text {
   }
 }
 
+// Whether the plan has changed in the way that the command says, and in no other.
+spec fn is_carried_out(before: Session, request: Command, after: Session) -> Bool {
+  steps = before.survey.steps
+  planned = Session { ..before, comparison: after.comparison }
+  match request {
+    :enter(entry) => is_entered(before.tables, entry, after.tables)
+      and identical(after, Session { ..planned, tables: after.tables })
+    :tank(described) => identical(after, Session { ..planned, tank: described })
+    :walk(step) => after.survey.steps == steps + [step] and is_walked(before, after)
+    :undo =>
+      steps.size > 0 and after.survey.steps == steps[..steps.size - 1] and is_walked(before, after)
+    :test(names) => (every name: Text { after.open.has(name) == names.has(name) })
+      and identical(after, Session { ..planned, open: after.open })
+    :test_all => (every faucet in before.survey.plumbing.faucets { after.open.has(faucet.name) })
+      and identical(after, Session { ..planned, open: after.open })
+    :remedies => identical(after, planned)
+    :show | :confirm(_) | :export | :help | :quit => identical(after, before)
+  }
+}
+
+spec fn is_walked(before: Session, after: Session) -> Bool {
+  identical(after.tables, before.tables) and after.tank == before.tank and after.open.is_empty()
+}
+
 fn Session.system(self, open: Set<Text>) -> System {
   described = @tank else fail Refusal.no_tank
   System { tables: @tables, tank: described, layout: @survey.plumbing, open }
 }
 
 fn Session.test(edit self, names: [Text]) -> Text {
+  claim if succeeds { result == report.test_results(@system(@open)) }
+
   if @survey.plumbing.faucets.is_empty() { fail Refusal.no_faucets }
   for name in names {
     if not @survey.plumbing.has_faucet(name) { fail Refusal.unknown_faucet(name) }
@@ -117,6 +149,8 @@ fn Session.test(edit self, names: [Text]) -> Text {
 }
 
 fn Session.compare_remedies(edit self) -> Text {
+  claim if succeeds and @comparison is some(kept) { result == quote.remedies(kept) }
+
   if @open.is_empty() { fail Refusal.not_tested }
   system = @system(@open)
   passes = cores.compute(() => system.passes()) else fail Refusal.interrupted

@@ -44,7 +44,40 @@ pub fn Tables.wider_than(self, size: Str) -> List<Text> {
   @sizes.filter_map((name, other) => if other.bore > bore { some(name) } else { none })
 }
 
+// Whether `after` has the entry, and is otherwise the same as `before`.
+pub spec fn is_entered(before: Tables, entry: Entry, after: Tables) -> Bool {
+  match entry {
+    :size(name, bore, price_per_metre) => {
+      size = before.sizes.get(name) else PipeSize { bore, price_per_metre }
+      is_size_set(before, name, PipeSize { ..size, bore, price_per_metre }, after)
+    }
+    :friction(name, curve) => before.sizes.get(name) is some(size)
+      and is_size_set(before, name, PipeSize { ..size, friction: curve }, after)
+    :fitting(name, kind, fitting) => before.sizes.get(name) is some(size)
+      and after.sizes.get(name) is some(changed)
+      and is_size_set(before, name, PipeSize { ..size, fittings: changed.fittings }, after)
+      and every other: Text {
+        changed.fittings.get(other)
+          == if other == kind { some(fitting) } else { size.fittings.get(other) }
+      }
+    :stand(stand) => identical(after.sizes, before.sizes) and every other: Stand {
+      after.stands.has(other)
+        == if other.height == stand.height { other == stand } else { before.stands.has(other) }
+    }
+  }
+}
+
+spec fn is_size_set(before: Tables, name: Text, size: PipeSize, after: Tables) -> Bool {
+  identical(after.sizes.get(name), some(size))
+    and after.stands == before.stands
+    and every other: Text {
+      other == name or identical(after.sizes.get(other), before.sizes.get(other))
+    }
+}
+
 pub fn Tables.enter(edit self, entry: Entry) {
+  claim if succeeds { is_entered(old self, entry, self) } else { identical(self, old self) }
+
   match entry {
     :size(name, bore, price_per_metre) => {
       if @sizes.size >= max_sizes and not @sizes.has(name) {
