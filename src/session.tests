@@ -1,4 +1,6 @@
+import random
 import ./fixtures { house_script }
+import ./model { random_house }
 
 // Runs each line of the script, and returns the reply to the last one.
 fn Session.say(edit self, script: Str) -> Text {
@@ -241,4 +243,28 @@ test "in any dialogue, a refused line changes nothing, and the plan can be expor
 
   restored = session.exported_copy()
   expect restored == Session { ..session, open: Set(), comparison: none }
+}
+
+// ## Against a plain model
+
+// Returns the reply's lines, without the spaces that line up its columns.
+fn Session.ask(edit self, line: Str) -> List<Text> {
+  @say(line).lines().map(row => row.words().list().join(" "))
+}
+
+test "on random houses, every figure of a test is the model's" {
+  var rng = random.new(1), replies = List<Text>()
+  for _ in 0..400 {
+    plan = random_house(edit rng)
+    var session = Session()
+    _ = session.say(plan.script())
+    lines = session.ask(plan.test_command())
+    expect lines == plan.test_reply()
+    replies.push(lines.join("\n"))
+  }
+
+  // The comparison would show little if these houses were all alike.
+  for sign in ["ok PASS", "alone", "WEAK\n", "hides it", "DRY", "UNKNOWN"] {
+    expect replies.count(text => text.contains(sign)) >= 20
+  }
 }

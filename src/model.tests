@@ -1,0 +1,296 @@
+// Random houses, and a slow, plain model of what the dialogue should say about them.
+//
+// It's written from SPEC.md and NOTES.md, and must import nothing from the program, or a slip would
+// be in both. Lengths are in millimetres, flows in centilitres a minute and money in centavos.
+import random { Rng }
+
+const kinds: List<Text> = ["elbow", "tee"]
+
+data Fitting { length: Int, price: Int? }
+
+data PipeSize {
+  bore: Int,
+  price: Int?,
+  rows: List<(Int, Int)>,   // a flow, and the millimetres that are lost in 100 m
+  fittings: List<Fitting>,  // one for each of `kinds`
+}
+
+data Stand { height: Int, price: Int }
+type Part = level(Int) | drop(Int) | rise(Int) | bend(kind: Int, count: Int)
+data Pipe { parent: Int?, size: Int, parts: List<Part> }
+data Faucet { pipe: Int, demand: Int, needs: Int, is_open: Bool }
+
+// Sizes, pipes and faucets are named by their places, as in s0, p1 and f2.
+pub type House {
+  sizes: List<PipeSize>,
+  stands: List<Stand>,
+  stand: Int,
+  low: Int,
+  full: Int,
+  pipes: List<Pipe>,
+  faucets: List<Faucet>,
+}
+
+// ## Random houses
+
+pub fn random_house(edit rng: Rng) -> House {
+  var sizes = List<PipeSize>(), stands = List<Stand>(), pipes = List<Pipe>()
+  for _ in 0..3 { sizes.push(random_size(edit rng)) }
+  for height in [2_500, 300, 1_234] { stands.push(Stand { height, price: random_price(edit rng) }) }
+  for at in 0..2 + rng.below(4) {
+    parent: Int? = if at == 0 or rng.below(6) == 0 { none } else { rng.below(at) }
+    var parts: List<Part> = if parent is none { [:drop(rng.below(3_000))] } else { [] }
+    for _ in 0..rng.below(6) { parts.push(random_part(edit rng)) }
+    pipes.push(Pipe { parent, size: rng.below(3), parts })
+  }
+
+  var faucets = List<Faucet>()
+  for at in 0..1 + rng.below(4) {
+    faucets.push(Faucet {
+      pipe: rng.below(pipes.size),
+      demand: 1 + rng.below(900),
+      needs: rng.below(1_500),
+      is_open: at == 0 or rng.below(2) == 0,
+    })
+  }
+
+  low = rng.below(400)
+  House {
+    sizes,
+    stands,
+    stand: 300 * rng.below(2),
+    low,
+    full: low + rng.below(1_200),
+    pipes,
+    faucets,
+  }
+}
+
+// Bores may tie, and a wider size usually has less friction but needn't.
+fn random_size(edit rng: Rng) -> PipeSize {
+  width = 1 + rng.below(5)
+  var rows = List<(Int, Int)>(), flow = 0, loss = 0
+  for _ in 0..2 + rng.below(3) {
+    flow += 1 + rng.below(1_200)
+    loss += rng.below(40_000 / (width * width))
+    rows.push((flow, loss))
+  }
+
+  var fittings = List<Fitting>()
+  for _ in kinds {
+    fittings.push(Fitting { length: rng.below(900), price: usually_priced(edit rng) })
+  }
+
+  PipeSize { bore: 10 + 3 * width, price: usually_priced(edit rng), rows, fittings }
+}
+
+// Some things are free, so that remedies tie.
+fn random_price(edit rng: Rng) -> Int {
+  if rng.below(10) == 0 { 0 } else { rng.below(60_000) }
+}
+
+fn usually_priced(edit rng: Rng) -> Int? {
+  if rng.below(10) == 0 { none } else { random_price(edit rng) }
+}
+
+fn random_part(edit rng: Rng) -> Part {
+  match rng.below(5) {
+    0 => :level(rng.below(9_000))
+    1 => :drop(rng.below(2_000))
+    2 => :rise(rng.below(1_800))
+    else => :bend(rng.below(kinds.size), 1 + rng.below(3))
+  }
+}
+
+// ## The commands that enter a house
+
+pub fn House.script(self) -> Text {
+  var lines = List<Text>()
+  for at, size in @sizes {
+    lines.push("size s{at} {size.bore} {price_word(size.price)}")
+    rows = size.rows.map(((flow, loss)) => "{fixed(flow, 2)}:{fixed(loss, 3)}")
+    lines.push("friction s{at} {rows.join(" ")}")
+    for kind, fitting in size.fittings {
+      lines.push(
+        "fitting s{at} {kinds[kind]} {fixed(fitting.length, 3)} {price_word(fitting.price)}"
+      )
+    }
+  }
+
+  for stand in @stands {
+    lines.push("stand {fixed(stand.height, 3)} {fixed(stand.price, 2)}")
+  }
+
+  lines.push("tank stand {fixed(@stand, 3)} low {fixed(@low, 3)} full {fixed(@full, 3)}")
+  (lines + @walk()).join("\n")
+}
+
+// He backs out as far as each pipe's parent, or jumps to it if it isn't on his way back.
+fn House.walk(self) -> List<Text> {
+  var lines = List<Text>(), here: Int? = none
+  for at, pipe in @pipes {
+    while here != pipe.parent and here is some(end) {
+      lines.push("back")
+      here = @pipes[end].parent
+    }
+
+    if here != pipe.parent and pipe.parent is some(parent) { lines.push("goto p{parent}") }
+    lines.push("pipe p{at} s{pipe.size}")
+    lines.append(pipe.parts.map(part_command))
+    here = at
+  }
+
+  for at, faucet in @faucets {
+    lines.push("goto p{faucet.pipe}")
+    lines.push("faucet f{at} {fixed(faucet.demand, 2)} {fixed(faucet.needs, 3)}")
+  }
+
+  lines
+}
+
+fn part_command(part: Part) -> Text {
+  match part {
+    :level(length) => "length {fixed(length, 3)}"
+    :drop(length) => "drop {fixed(length, 3)}"
+    :rise(length) => "rise {fixed(length, 3)}"
+    :bend(kind, count) => "bend {kinds[kind]} {count}"
+  }
+}
+
+pub fn House.test_command(self) -> Text {
+  if @faucets.all(faucet => faucet.is_open) { return "test all" }
+  var line = "test"
+  for at, faucet in @faucets {
+    if faucet.is_open { line.add(" f{at}") }
+  }
+
+  line
+}
+
+// ## Pressure
+
+// The pipes from the tank to the end of this one.
+fn House.way_to(self, end: Int) -> List<Int> {
+  if @pipes[end].parent is some(parent) { @way_to(parent) + [end] } else { [end] }
+}
+
+fn House.flow_in(self, pipe: Int, running: [Faucet]) -> Int {
+  running.sum(faucet => if @way_to(faucet.pipe).has(pipe) { faucet.demand } else { 0 })
+}
+
+fn House.loss_in(self, pipe: Pipe, flow: Int) -> Int? {
+  size = @sizes[pipe.size]
+  length = pipe.parts.sum(part => match part {
+    :level(straight) | :drop(straight) | :rise(straight) => straight
+    :bend(kind, count) => count * size.fittings[kind].length
+  })
+
+  var last_flow = 0, last_loss = 0
+  for (row_flow, row_loss) in size.rows {
+    if flow <= row_flow {
+      weighted = last_loss * (row_flow - flow) + row_loss * (flow - last_flow)
+      return (length * weighted.ceil_div(row_flow - last_flow)).ceil_div(100_000)
+    }
+
+    last_flow = row_flow
+    last_loss = row_loss
+  }
+
+  none
+}
+
+type Reading = wet(height: Int, loss: Int) | dry(pipe: Int) | unknown(size: Int, flow: Int)
+
+// Follows the water from the tank to a faucet, one part at a time.
+fn House.reading(self, faucet: Faucet) -> Reading {
+  running: List<Faucet> = if faucet.is_open {
+    @faucets.filter(other => other.is_open)
+  } else {
+    [faucet]
+  }
+
+  var height = @low, loss = 0
+  for at in @way_to(faucet.pipe) {
+    pipe = @pipes[at]
+    for part in pipe.parts {
+      if part is :drop(length) { height += length }
+      if part is :rise(length) { height -= length }
+      if height < 0 { return :dry(at) }
+    }
+
+    flow = @flow_in(at, running)
+    own = @loss_in(pipe, flow) else return :unknown(pipe.size, flow)
+    loss += own
+  }
+
+  :wet(height, loss)
+}
+
+// The head that a faucet has to spare, or none if it fails.
+fn House.margin(self, faucet: Faucet) -> Int? {
+  :wet(height, loss) = @reading(faucet) else return none
+  if height - loss >= faucet.needs { height - loss - faucet.needs } else { none }
+}
+
+fn House.failing(self) -> List<Text> {
+  var names = List<Text>()
+  for at, faucet in @faucets {
+    if @margin(faucet) is none { names.push("f{at}") }
+  }
+
+  names
+}
+
+pub fn House.passes(self) -> Bool { @failing().is_empty() }
+
+pub fn House.test_reply(self) -> List<Text> {
+  var lines: List<Text> = ["pipe size L/min friction"]
+  for at, pipe in @pipes {
+    flow = @flow_in(at, @faucets.filter(faucet => faucet.is_open))
+    if flow == 0 { continue }
+    loss = @loss_in(pipe, flow).map(amount => fixed(amount, 3)) else "?"
+    lines.push("p{at} s{pipe.size} {fixed(flow, 2)} {loss}")
+  }
+
+  lines.push("faucet judged height friction head needs")
+  for at, faucet in @faucets {
+    lines.push("f{at} {if faucet.is_open { "open" } else { "alone" }} {@figures(faucet)}")
+  }
+
+  verdict = if @passes() { "PASS" } else { "FAIL at {@failing().join(", ")}" }
+  lines + ["ok {verdict}, with the tank down to {short(@low, 3)} m"]
+}
+
+fn House.figures(self, faucet: Faucet) -> Text {
+  needs = fixed(faucet.needs, 3)
+  match @reading(faucet) {
+    :dry(pipe) => "- - - {needs} DRY: p{pipe} climbs above the water"
+    :unknown(size, flow) =>
+      "- - - {needs} UNKNOWN: no friction for s{size} at {short(flow, 2)} L/min"
+    :wet(height, loss) => {
+      verdict = if @margin(faucet) is not none {
+        "good"
+      } else if (House { ..self, low: @full }).margin(faucet) is not none {
+        "WEAK, though a full tank hides it"
+      } else {
+        "WEAK"
+      }
+
+      "{fixed(height, 3)} {fixed(loss, 3)} {fixed(height - loss, 3)} {needs} {verdict}"
+    }
+  }
+}
+
+// ## Numbers as they're written
+
+fn fixed(units: Int, places: Int) -> Text {
+  one = 10.pow(places)
+  "{if units < 0 { "-" } else { "" }}{units.abs() / one}.{(units.abs() % one).zero_pad(places)}"
+}
+
+fn short(units: Int, places: Int) -> Text {
+  if units % 10.pow(places) == 0 { return "{units / 10.pow(places)}" }
+  if units % 10 == 0 { short(units / 10, places - 1) } else { fixed(units, places) }
+}
+
+fn price_word(price: Int?) -> Text { price.map(amount => fixed(amount, 2)) else "" }
