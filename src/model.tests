@@ -232,7 +232,7 @@ fn House.margin(self, faucet: Faucet) -> Int? {
   if height - loss >= faucet.needs { height - loss - faucet.needs } else { none }
 }
 
-fn House.failing(self) -> List<Text> {
+pub fn House.failing(self) -> List<Text> {
   var names = List<Text>()
   for at, faucet in @faucets {
     if @margin(faucet) is none { names.push("f{at}") }
@@ -281,6 +281,149 @@ fn House.figures(self, faucet: Faucet) -> Text {
   }
 }
 
+// ## Remedies
+
+// A stand, or none for the present one, and a size for each pipe.
+data Change { stand: Stand?, sizes: List<Int> }
+
+data Purchase { what: Text, amount: Int, cost: Int? }
+
+// What the installer should read of one remedy. Its materials are in alphabetical order.
+pub data Cure { price: Int, row: Text, materials: List<Text>, receipt: Text }
+
+// What's possible on one stand. Any of the cures that tie for cheapest may be offered.
+pub data Outcome {
+  stand_name: Text,
+  cheapest: List<Cure>,
+  lacking: List<List<Text>>,  // for each cure that can't be bought, the things that have no price
+}
+
+pub fn House.outcomes(self) -> List<Outcome> {
+  [@outcome(none)] + @stands.filter(stand => stand.height > @stand).map(stand => @outcome(stand))
+}
+
+fn House.outcome(self, stand: Stand?) -> Outcome {
+  var cures = List<Cure>(), lacking = List<List<Text>>()
+  for sizes in @combinations() {
+    change = Change { stand, sizes }
+    if not @rebuilt(change).passes() { continue }
+    unpriced = @purchases(change).filter(each => each.cost is none).map(each => each.what)
+    if unpriced.is_empty() { cures.push(@cure(change)) } else { lacking.push(unpriced) }
+  }
+
+  least = cures.map(cure => cure.price).min()
+  Outcome {
+    stand_name: stand_name(stand),
+    cheapest: cures.filter(cure => cure.price == least),
+    lacking,
+  }
+}
+
+// Every way to keep or widen each pipe.
+fn House.combinations(self) -> List<List<Int>> {
+  var all: List<List<Int>> = [[]]
+  for pipe in @pipes {
+    var longer = List<List<Int>>()
+    for at, size in @sizes {
+      if at != pipe.size and size.bore <= @sizes[pipe.size].bore { continue }
+      for start in all { longer.push(start + [at]) }
+    }
+
+    all = longer
+  }
+
+  all
+}
+
+// The house as he would walk it once the work is done.
+fn House.rebuilt(self, change: Change) -> House {
+  var built = self
+  for at, size in change.sizes {
+    edit pipe = built.pipes[at]
+    pipe.size = size
+    if pipe.parent is none and change.stand is some(new) {
+      pipe.parts.insert(0, :drop(new.height - @stand))
+    }
+  }
+
+  built
+}
+
+// He buys whatever the rebuilt house has that this one doesn't.
+fn House.purchases(self, change: Change) -> List<Purchase> {
+  var bought = List<Purchase>()
+  if change.stand is some(new) {
+    bought.push(Purchase {
+      what: "stand of {short(new.height, 3)} m",
+      amount: 1_000,
+      cost: new.price,
+    })
+  }
+
+  for at, pipe in @rebuilt(change).pipes {
+    size = @sizes[pipe.size]
+    reused = if pipe.size == @pipes[at].size { @pipes[at].parts.size } else { 0 }
+    var length = 0
+    for part in pipe.parts[..pipe.parts.size - reused] {
+      match part {
+        :level(straight) | :drop(straight) | :rise(straight) => length += straight
+        :bend(kind, count) => {
+          cost = size.fittings[kind].price.map(price => price * count)
+          bought.push(Purchase { what: "s{pipe.size} {kinds[kind]}", amount: 1_000 * count, cost })
+        }
+      }
+    }
+
+    if length > 0 {
+      cost = size.price.map(price => (price * length + 500) / 1_000)
+      bought.push(Purchase { what: "m of s{pipe.size} pipe", amount: length, cost })
+    }
+  }
+
+  bought
+}
+
+fn House.cure(self, change: Change) -> Cure {
+  bought = @purchases(change)
+  price = total_cost(bought)
+  var materials = List<Text>()
+  for what in Set.of(bought.map(each => each.what)) {
+    alike = bought.filter(each => each.what == what)
+    materials.push("{short(alike.sum(each => each.amount), 3)} {what} {pesos(total_cost(alike))}")
+  }
+
+  work = @describe(change)
+  Cure {
+    price,
+    row: "{pesos(price)} {@rebuilt(change).tightest()} {work}",
+    materials: materials.sorted(),
+    receipt: "ok {pesos(price)} in materials for {work}",
+  }
+}
+
+fn total_cost(bought: [Purchase]) -> Int {
+  bought.sum(each => each.cost else panic("it's all priced"))
+}
+
+fn House.tightest(self) -> Text {
+  margins = @faucets.map(faucet => @margin(faucet) else panic("the house passes"))
+  at = margins.find_min_by(margin => margin) else panic("a house has a faucet")
+  "{short(margins[at], 3)} m to spare at f{at}"
+}
+
+fn House.describe(self, change: Change) -> Text {
+  var work: List<Text> = if change.stand is none { [] } else { [stand_name(change.stand)] }
+  for at, size in change.sizes {
+    if size != @pipes[at].size { work.push("p{at} in s{size}") }
+  }
+
+  work.join(", ")
+}
+
+fn stand_name(stand: Stand?) -> Text {
+  if stand is some(new) { "a {short(new.height, 3)} m stand" } else { "the present stand" }
+}
+
 // ## Numbers as they're written
 
 fn fixed(units: Int, places: Int) -> Text {
@@ -294,3 +437,7 @@ fn short(units: Int, places: Int) -> Text {
 }
 
 fn price_word(price: Int?) -> Text { price.map(amount => fixed(amount, 2)) else "" }
+
+fn pesos(centavos: Int) -> Text {
+  "${(centavos / 100).with_commas()}.{(centavos % 100).zero_pad(2)}"
+}

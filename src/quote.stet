@@ -75,8 +75,7 @@ fn tightest(cured: System) -> Text {
   "{metres(margin)} to spare at {name}"
 }
 
-// Returns what keeps a pipe from reaching a taller stand, or from being widened to a size that's
-// for sale.
+// Returns what keeps a pipe from reaching a taller stand, or from being widened.
 fn missing_prices(system: System) -> Set<Text> {
   var missing = Set<Text>()
   for pipe in system.layout.pipes {
@@ -85,7 +84,7 @@ fn missing_prices(system: System) -> Set<Text> {
     }
 
     for size in system.tables.wider_than(pipe.run.size) {
-      if system.tables.pipe_price(size) is none { continue }
+      if system.tables.pipe_price(size) is none { missing.add(size) }
       for bend in pipe.run.bends {
         if system.tables.fitting(size, bend.kind)?.price is none {
           missing.add("{size} {bend.kind}")

@@ -1,6 +1,6 @@
 import random
 import ./fixtures { house_script }
-import ./model { random_house }
+import ./model { Cure, House, random_house }
 
 // Runs each line of the script, and returns the reply to the last one.
 fn Session.say(edit self, script: Str) -> Text {
@@ -132,6 +132,13 @@ test "a missing price that could hide a remedy is pointed out" {
   var session = house()
   answer = session.say("size cu13 14.5\nfitting cu19 tee 0.9\ntest shower\nremedies")
   expect answer.contains("no price for cu13,") and answer.contains("no price for cu19 tee,")
+}
+
+test "a wider size with no price is pointed out, when it's the only cure on a stand" {
+  var session = house()
+  answer = session.say("size cu19 20.6\nsize cu25 26.8\ntest shower\nremedies")
+  expect answer.contains("no cure was found on the present stand")
+  expect answer.contains("no price for cu19,") and answer.contains("no price for cu25,")
 }
 
 fn house_with_offers() -> Session {
@@ -267,4 +274,66 @@ test "on random houses, every figure of a test is the model's" {
   for sign in ["ok PASS", "alone", "WEAK\n", "hides it", "DRY", "UNKNOWN"] {
     expect replies.count(text => text.contains(sign)) >= 20
   }
+}
+
+// Checks `remedies` and each `confirm` for a house that fails its test, and returns the offers.
+fn Session.check_remedies(edit self, plan: House) -> List<Cure> {
+  lines = @ask("remedies")
+  var offered = List<Cure>()
+  for outcome in plan.outcomes() {
+    expect lines.has("no cure was found on {outcome.stand_name}") == outcome.cheapest.is_empty()
+    for unpriced in outcome.lacking {
+      names = unpriced.map(what => what.trim_prefix("m of ").trim_suffix(" pipe"))
+      expect names.any(name => lines.any(line => line.contains("no price for {name},")))
+    }
+
+    if outcome.cheapest.is_empty() { continue }
+    listed = outcome.cheapest.filter(cure => lines.any(line => line.cut(' ').1 == cure.row))
+    expect listed.size == 1
+    offered.append(listed)
+  }
+
+  expect lines.count(line => line.contains(" to spare at ")) == offered.size
+  var last_price = 0
+  for number in 1..=offered.size {
+    cure = offered.first_where(each => lines[number - 1] == "{number} {each.row}")
+      else panic("the offers are numbered in order")
+    expect cure.price >= last_price
+    last_price = cure.price
+
+    list = @ask("confirm {number}")
+    expect list[..list.size - 1].sorted() == cure.materials and list.last() == cure.receipt
+  }
+
+  expect @say("confirm {offered.size + 1}") fails :unknown_remedy
+  if offered.is_empty() {
+    expect lines.last() == "ok no remedy was found in your tables for {plan.failing().join(", ")}"
+  }
+
+  offered
+}
+
+test "on random houses, remedies and their materials are the model's cheapest" {
+  set_time_limit(120s)
+  var rng = random.new(2), offered = List<Cure>(), hopeless_houses = 0
+  for _ in 0..400 {
+    plan = random_house(edit rng)
+    var session = Session()
+    _ = session.say("{plan.script()}\n{plan.test_command()}")
+    if plan.passes() {
+      expect session.say("remedies") == "ok the whole system passes, so it needs no remedy"
+      continue
+    }
+
+    cures = session.check_remedies(plan)
+    if cures.is_empty() { hopeless_houses += 1 }
+    offered.append(cures)
+  }
+
+  // The comparison would show little unless stands, pipes and both together were all offered.
+  expect offered.count(cure => cure.row.ends_with("stand")) >= 20
+  expect offered.count(cure => not cure.row.contains("stand")) >= 20
+  expect offered.count(cure => cure.row.contains("stand, ")) >= 20
+  expect offered.count(cure => cure.row.count(" in ") > 1) >= 20
+  expect hopeless_houses >= 20
 }
