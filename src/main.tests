@@ -1,6 +1,6 @@
 // These tests run the real main on a simulated network and clock.
 import tasks
-import server/scenarios { checkpoint, send_sigterm, wait, write_bytes }
+import server/scenarios { checkpoint, close, send_sigterm, wait, write_bytes }
 import ./fixtures { house_script }
 
 with scenarios
@@ -8,6 +8,7 @@ with scenarios
 const greeting = "ok rooftop tank pressure planner; 'help' lists the commands\n"
 const tank_line = "tank stand 0.3 low 0.15 full 1.2\n"
 const tank_reply = "ok tank on a 0.3 m stand, judged with 0.15 m of water\n"
+const empty_plan = "  no tank yet\nok at the tank\n"
 
 fn with_server(scenario: fn()) {
   scenarios.run(main, settings: ["--listen", "127.0.0.1:8090"], scenario)
@@ -43,6 +44,46 @@ test "the dialogue goes on after a typo or a line that's too long" {
     expect send("a", "tnak\n") == "error unknown command; 'help' lists them\n"
     expect send("a", "{"x".repeat(5_000)}\n{tank_line}")
       == "error a line can have at most 2048 bytes\n{tank_reply}"
+  })
+}
+
+test "a line may have 2,048 bytes, and no part of a longer one is obeyed" {
+  with_server(() => {
+    _ = send("a", "")
+    line = tank_line.trim()
+    expect send("a", "{line.pad_end(2_049)}\n{line.pad_start(5_000)}\nshow\n")
+      == "error a line can have at most 2048 bytes\n".repeat(2) + empty_plan
+    expect send("a", "{line.pad_end(2_048)}\n") == tank_reply
+  })
+}
+
+test "a line only counts once its newline arrives" {
+  with_server(() => {
+    _ = send("a", "")
+    expect send("a", "tank stand 0.3 low 0.15 full 1") == ""
+    expect send("a", ".2\n") == tank_reply
+    expect send("a", "export\n").starts_with("  tank stand 0.300 low 0.150 full 1.200\n")
+  })
+}
+
+test "a new connection gets nothing of a plan that was dropped" {
+  with_server(() => {
+    _ = send("a", "{house_script}test shower\nremedies\nconfirm")
+    close("a")
+    expect send("a", "show\n") == greeting + empty_plan
+    expect send("a", "confirm 1\n").starts_with("error nothing is on offer")
+  })
+}
+
+test "the widest friction table can be exported, and sent back" {
+  with_server(() => {
+    name = "s".repeat(40)
+    rows = List.filled_by(100, i => "9999.{i.zero_pad(2)}:1000").join(" ")
+    _ = send("a", "size {name} 13\nfriction {name} {rows}\n")
+    exported = send("a", "export\n")
+    (lines, _) = exported.trim_end().cut_last('\n')
+    expect send("b", "{lines}\n").ends_with("ok friction of {name}, up to 9999.99 L/min\n")
+    expect send("b", "export\n") == exported
   })
 }
 

@@ -48,11 +48,15 @@ spec fn is_sound(system: System, offer: Offer) -> Bool {
 // Offers the cheapest cure on the present stand, and on each taller one.
 pub fn compare(system: System) -> Comparison {
   claim identical(result.system, system)
+  claim result.was_cut_short
+    == any stand in stands_to_try(system) { search.cheapest(system, stand).was_cut_short }
 
   var offers = List<Offer>(), uncured = List<Stand?>(), was_cut_short = false
   stands = stands_to_try(system)
   for at, stand in stands {
     invariant every done in stands[..at] { is_reported(offers, uncured, done) }
+    invariant was_cut_short
+      == any done in stands[..at] { search.cheapest(system, done).was_cut_short }
 
     proposal = search.cheapest(system, stand)
     if proposal.was_cut_short { was_cut_short = true }

@@ -1,4 +1,5 @@
 import ./fixtures { house_system }
+import ./quote
 
 test "a change that cures the shower but starves a closed faucet isn't offered" {
   rough = "size old38 38 1\nfriction old38 20:900\nfitting old38 elbow 1 1"
@@ -18,4 +19,10 @@ test "a stand that's no taller than the present one isn't tried" {
   comparison = compare(house_system(["shower"], "tank stand 2 low 0.15 full 1.2"))
   expect comparison.offers.filter_map(offer => offer.change.stand?.height) == [4]
   expect comparison.uncured.is_empty()
+}
+
+test "the installer is told when the search was cut short, and only then" {
+  was_cut_short = each(true, false)
+  listing = quote.remedies(Comparison { ..compare(house_system(["shower"])), was_cut_short })
+  expect listing.contains("too many choices to try them all") == was_cut_short
 }

@@ -192,6 +192,29 @@ test "a house that's built as a remedy says passes, with the margin that was quo
   expect results.contains("1.001  0.800  good") and results.contains("ok PASS")
 }
 
+// By hand: the pipe counts as 1,000 m + 399,700 × 1,000 m, and loses ten times that. Its
+// replacement takes 1,000 m and 399,700 elbows, at a million each.
+test "the largest numbers are worked out exactly, in a pipe that takes every step" {
+  var session = Session()
+  _ = session.say("""
+    size thin 1
+    friction thin 10000:1000
+    fitting thin elbow 1000
+    size wide 1000 1000000
+    friction wide 10000:0
+    fitting wide elbow 1000 1000000
+    tank stand 0 low 0 full 1000
+    pipe main thin
+    drop 1000
+    {"bend elbow 100\n".repeat(3_997)}
+    faucet tap 10000 1000
+    """)
+  expect session.ask("test tap")
+    .has("tap open 1000.000 3997010000.000 -3997009000.000 1000.000 WEAK")
+  expect session.say("remedies\nconfirm 1")
+    .ends_with("ok $400,700,000,000.00 in materials for main in wide")
+}
+
 fn Session.exported_copy(edit self) -> Session {
   (lines, _) = @say("export").cut_last('\n')
   var restored = Session()
