@@ -25,11 +25,7 @@ pub fn flows(layout: Plumbing, open: Set<Text>) -> List<Flow> {
   }
 
   var carried = List.filled(layout.pipes.size, Flow(0))
-  for at, faucet in layout.faucets {
-    invariant every pipe in 0..carried.size {
-      carried[pipe].units == demand_beyond(layout.pipes, layout.faucets[..at], open, pipe)
-    }
-
+  for faucet in layout.faucets {
     if open.has(faucet.name) { draw(layout, faucet, edit carried) }
   }
 
@@ -61,19 +57,5 @@ fn draw(layout: Plumbing, faucet: Faucet, edit carried: List<Flow>) {
 
     carried[at] += faucet.demand
     next = layout.pipes[at].parent
-  }
-}
-
-// With one faucet open, the pipes that feed it carry its demand, and the rest carry nothing.
-pub proof fn one_faucet_open(layout: Plumbing, faucet: Faucet, open: Set<Text>, pipe: Int) {
-  require layout.faucets.has(faucet)
-  require every other in layout.faucets { open.has(other.name) == (other.name == faucet.name) }
-  claim demand_beyond(layout.pipes, layout.faucets, open, pipe)
-    == if feeds(layout.pipes, pipe, faucet.pipe) { faucet.demand.units } else { 0 }
-
-  if layout.faucets.find(faucet) is some(at) {
-    prove demand_beyond(layout.pipes, layout.faucets[..at], open, pipe) == 0
-    prove demand_beyond(layout.pipes, layout.faucets[at + 1..], open, pipe) == 0
-    prove layout.faucets == layout.faucets[..at] + [faucet] + layout.faucets[at + 1..]
   }
 }

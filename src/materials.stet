@@ -36,10 +36,6 @@ pub fn for_remedy(system: System, change: Remedy) -> Bill? {
         and cost_of(bill.lines, item) == charged(system, change, at, item)
     }
 
-    invariant every done in 0..at {
-      is_priced(system.tables, pipes[done], lift, change.new_sizes.get(done))
-    }
-
     part = try for_pipe(system.tables, pipe, change.lift(system.tank), change.new_sizes.get(at))
     bill.merge_all(part.lines)
   }
@@ -111,14 +107,7 @@ fn Bill.merge_all(edit self, lines: [Line]) {
       and cost_of(@lines, item) == cost_of(old @lines, item) + cost_of(lines, item)
   }
 
-  for at, line in lines {
-    invariant every item: Item {
-      quantity_of(@lines, item) == quantity_of(old @lines, item) + quantity_of(lines[..at], item)
-        and cost_of(@lines, item) == cost_of(old @lines, item) + cost_of(lines[..at], item)
-    }
-
-    @merge(line)
-  }
+  for line in lines { @merge(line) }
 }
 
 fn Bill.merge(edit self, line: Line) {

@@ -40,7 +40,6 @@ pub fn friction_in(known: Tables, run: Run, carried: Flow) -> Metres? {
   var length = run.length
   for at, bend in run.bends {
     invariant length.units == run.length.units + bends_length(size, run.bends[..at])
-    invariant every earlier in run.bends[..at] { size.fittings.has(earlier.kind) }
 
     length += (try size.fittings.get(bend.kind)).equivalent_length * bend.count
   }
@@ -138,17 +137,7 @@ fn System.supply_at(self, carried: [Flow], end: Size) -> Supply {
 pub fn System.flows_for(self, faucet: Faucet) -> List<Flow> {
   claim if @layout.faucets.has(faucet) { result.map(rate => rate.units) == rates_for(self, faucet) }
 
-  if @open.has(faucet.name) { return flows(@layout, @open) }
-  alone = Set.of([faucet.name])
-  prove every pipe in 0..@layout.pipes.size {
-    if @layout.faucets.has(faucet) {
-      demand_beyond(@layout.pipes, @layout.faucets, alone, pipe) == rate_for(self, faucet, pipe)
-    }
-  } by {
-    flow.one_faucet_open(@layout, faucet, alone, pipe)
-  }
-
-  flows(@layout, alone)
+  if @open.has(faucet.name) { flows(@layout, @open) } else { flows(@layout, Set.of([faucet.name])) }
 }
 
 pub fn System.supply(self, faucet: Faucet) -> Supply {

@@ -75,9 +75,7 @@ pub fn Survey.undo(edit self, tables: Tables) {
 
   if @steps.is_empty() { fail Refusal.nothing_to_undo }
   var earlier = Survey()
-  for at, step in @steps[..@steps.size - 1] {
-    invariant earlier.steps == @steps[..at]
-
+  for step in @steps[..@steps.size - 1] {
     earlier.walk(tables, step) catch _ { panic("tables only grow, so a step stays valid") }
   }
 

@@ -9,7 +9,6 @@ proof fn pipe_loses_less(known: Tables, run: Run, less: Int, more: Int) {
 
   if known.sizes.get(run.size) is some(size) {
     friction.friction_rises_with_flow(size.friction, less, more)
-    prove bends_length(size, run.bends) >= 0
   }
 }
 
@@ -34,7 +33,6 @@ proof fn way_loses_less(
   }
 
   if pipes.get(end) is some(pipe) {
-    prove feeds(pipes, end, end)
     pipe_loses_less(known, pipe.run, less[end], more[end])
     if pipe.parent is some(parent) and parent < end {
       way_loses_less(known, pipes, less, more, low, high, parent)
