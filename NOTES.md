@@ -8,6 +8,10 @@
   nothing is saved, and a dropped connection loses the plan. `export` lets the installer keep a copy.
 - **May a pipe work as a siphon?** We assume not, since these systems are vented. A faucet fails
   if the way to it climbs above the lowest working level.
+- **Should the head be judged along the way, too?** Today it's only judged at faucets, and a high
+  point is compared with still water. So 30 m of thin pipe across the roof can lose 2 m of head
+  where it has only 0.05 m, and a faucet 9 m below still passes. That relies on suction in the pipe,
+  and a vent there would let air in. Judging it would fail some houses that pass now.
 
 ## Rules that must always hold
 1. Each pipe carries exactly the combined demand of the open faucets beyond it.

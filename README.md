@@ -62,22 +62,53 @@ Each connection has its own plan, and **the server saves nothing**, so `export` 
 There's no sign-in or encryption. [NOTES.md](NOTES.md) has the finer rules and the limits.
 
 ## What's proved
-These are about the calculations and the plan, for calls that return.
+The proofs begin at a command that has been parsed, and end at the figures and lists that a reply is
+written from. They cover the calls that return.
+
+**The plan**
+- Each pipe's length, drop, highest point and bends are those of the parts that were walked in it.
+  Pipes and faucets are joined where the walk stood, through any `back`, `goto` or `undo`.
+- The walk accepts a step exactly when it makes sense and is within the limits. No step moves a
+  faucet or a branch that's already there.
+- A command that's accepted changes the plan as it says, and in no other way. One that's refused
+  changes nothing.
+
+**The verdict**
 - Each pipe carries exactly the combined demand of the open faucets beyond it.
-- A faucet passes exactly when the lowest working level, plus the drops, less each pipe's friction,
-  is at least what it needs, and the way there stays under the water and within the tables. The
-  full level makes no difference.
-- A friction table gives no figure past its last row, and otherwise one between its neighbouring
-  rows.
-- A remedy is tried with the same faucets, tables and lowest level as the test.
-- A remedy can only be confirmed for the plan that it was worked out for, and its materials' costs
-  add up to its price.
-- A command that's refused leaves the plan as it was.
+- An open faucet is judged with all the open ones running, and a closed one by itself.
+- A friction table is read on the straight line between its rows, or from zero below the first, and
+  rounded up. It gives no figure past its last row.
+- A pipe loses that figure over its length and each of its bends, rounded up to a millimetre.
+- A faucet passes exactly when the lowest working level, plus the drops, less those losses, is at
+  least what it needs, and the way there stays within the tables and never climbs above that level.
+  The full level makes no difference.
+- A faucet that passed still passes when some of the open ones are shut, or the water is higher.
+
+**Remedies**
+- A remedy is tried with the same faucets, tables and lowest level as the test. A taller stand adds
+  its extra height to the drop and the length of each pipe that leaves the tank.
+- Offers are cheapest first. Any new stand is a taller one from the tables. The present stand and
+  each taller one either has an offer or is listed as having none. A system that passes is offered
+  nothing.
+- A remedy's materials are its stand, the pipe that reaches it, and each replaced pipe with all of
+  its fittings. There's no more or less of anything, each is at the tables' price, and their costs
+  add up to the price of the remedy.
+- `confirm` accepts just the numbers on the latest list, gives the remedy with that number, and only
+  does so for the plan that the list was worked out for.
 
 **Checked on every call:** each remedy is put in place and every faucet is judged again before it's
 offered. It's proved that no offer skips that check.
 
-**Only tested:** parsing and the wording of replies, turning the walk into pipes, the friction of
-one pipe and its bends, which faucets run while each one is judged, which materials a remedy needs,
-that the search finds the cheapest cure (against trying every combination), `undo`, `export`, that
-connections don't affect each other, and that no input causes a crash.
+**Only tested:**
+- How replies are written, including the figures as they're printed, the head to spare, the reason
+  that a faucet fails, and the notes about missing prices.
+- That the search finds a cure when there is one, finds the cheapest, and only uses wider pipes.
+- Parsing, `show`, `export`, the limits on tables and lines, and that valid commands are accepted,
+  apart from the walk's own rules and `confirm`.
+- The connection: that each line reaches its own installer's plan and no other, and timeouts.
+- That no input causes a crash.
+
+The replies to `test`, `remedies` and `confirm` are compared with a plain model, on hundreds of
+random houses of up to five pipes. The model, in [src/model.tests](src/model.tests), shares no code
+with the program, and tries every combination of sizes. On the largest plans, the tests check that
+replies come, and not that their figures are right.
