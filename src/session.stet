@@ -129,6 +129,14 @@ spec fn is_walked(before: Session, after: Session) -> Bool {
 }
 
 fn Session.system(self, open: Set<Text>) -> System {
+  claim succeeds == (@tank is not none)
+  claim if succeeds {
+    identical(result.tables, @tables)
+      and @tank == result.tank
+      and identical(result.layout, @survey.plumbing)
+      and identical(result.open, open)
+  }
+
   described = @tank else fail Refusal.no_tank
   System { tables: @tables, tank: described, layout: @survey.plumbing, open }
 }

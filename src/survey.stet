@@ -40,7 +40,7 @@ pub fn Survey.walk(edit self, tables: Tables, step: Step) {
   // No step moves a faucet or a branch that's already there.
   claim (old @plumbing.faucets).is_prefix_of(@plumbing.faucets)
   claim every at, pipe in old @plumbing.pipes {
-    if (old @plumbing).has_outlets(at) { @plumbing.pipes.get(at) == pipe }
+    if not is_bare(old @plumbing, at) { @plumbing.pipes.get(at) == pipe }
   }
 
   if @steps.size >= max_steps { fail Refusal.too_many("steps", max_steps) }
@@ -217,6 +217,12 @@ spec fn highest_point(parts: [Part]) -> Int {
   max(highest_point(parts[..parts.size - 1]), -descent(parts))
 }
 
+// Whether a pipe has no branch and no faucet at its end.
+spec fn is_bare(layout: Plumbing, at: Int) -> Bool {
+  (every pipe in layout.pipes { pipe.parent != at })
+    and every faucet in layout.faucets { faucet.pipe != at }
+}
+
 // The limits are written out, so that a slip in a constant can't change them.
 spec fn is_allowed(survey: Survey, tables: Tables, step: Step) -> Bool {
   pipes = survey.plumbing.pipes
@@ -227,8 +233,7 @@ spec fn is_allowed(survey: Survey, tables: Tables, step: Step) -> Bool {
       and pipes.size < 250
       and every pipe in pipes { pipe.name != name }
     :part(part) => survey.position is some(at)
-      and (every pipe in pipes { pipe.parent != at })
-      and (every faucet in faucets { faucet.pipe != at })
+      and is_bare(survey.plumbing, at)
       and (if part is :bend(kind, _) {
         tables.sizes.get(pipes[at].run.size) is some(size) and size.fittings.has(kind)
       })
