@@ -102,6 +102,35 @@ fn random_part(edit rng: Rng) -> Part {
   }
 }
 
+// A long line of pipes with short branches, and eight sizes whose friction is like real pipe's.
+// Every faucet is open, and no pipe climbs.
+pub fn random_building(edit rng: Rng) -> House {
+  var sizes = List<PipeSize>(), faucets = List<Faucet>()
+  for bore in [14, 20, 26, 33, 39, 51, 63, 76] {
+    rows = [400, 800, 1_600, 3_200, 6_400, 12_800].map(flow => {
+      (flow, min(flow * flow * 5_000 / bore.pow(5), 1_000_000))
+    })
+
+    price = (4_000 + 33 * bore * bore) * (80 + rng.below(40)) / 100
+    fittings = kinds.map(_ => Fitting { length: 30 * bore, price: price / 5 })
+    sizes.push(PipeSize { bore, price, rows, fittings })
+  }
+
+  var pipes: List<Pipe> = [Pipe { parent: none, size: 1, parts: [:drop(3_000)] }], hall = 0
+  for at in 1..25 + rng.below(20) {
+    parts: List<Part> = [:level(500 + rng.below(5_000)), :bend(rng.below(2), 1 + rng.below(2))]
+    pipes.push(Pipe { parent: hall, size: rng.below(2), parts })
+    if at % 3 == 0 {
+      demand = 300 + rng.below(500)
+      faucets.push(Faucet { pipe: at, demand, needs: 500 + rng.below(1_500), is_open: true })
+    }
+
+    if rng.below(3) > 0 { hall = at }
+  }
+
+  House { sizes, stands: [], stand: 0, low: 150, full: 1_200, pipes, faucets }
+}
+
 // ## The commands that enter a house
 
 pub fn House.script(self) -> Text {
@@ -333,6 +362,48 @@ fn House.combinations(self) -> List<List<Int>> {
   }
 
   all
+}
+
+// The price of a random building's cheapest cure, which has too many combinations to try them all.
+// Working back from the far end, it finds the least cost of each pipe and all beyond it, for each
+// head that the pipe might start with.
+pub fn House.least_price(self) -> Int? {
+  top = @low + 3_000
+  var beyond = List.filled(@pipes.size, List.filled(top + 1, some(0)))
+  for faucet in @faucets {
+    for head in 0..faucet.needs { beyond[faucet.pipe][head] = none }
+  }
+
+  var least = List<Int?>()
+  for at, pipe in reverse @pipes {
+    least = List.filled(top + 1, none)
+    for (cost, loss) in @ways_to_size(at) {
+      for head in loss..=top {
+        rest = beyond[at][head - loss] else continue
+        least[head] = min(cost + rest, least[head] else Int.max_value())
+      }
+    }
+
+    parent = pipe.parent else continue
+    for head, edit total in beyond[parent] {
+      total = if total is some(others) and least[head] is some(own) { others + own } else { none }
+    }
+  }
+
+  least[top]
+}
+
+// The cost and the loss of each size that a pipe could have, with every faucet open.
+fn House.ways_to_size(self, at: Int) -> List<(Int, Int)> {
+  pipe = @pipes[at]
+  var ways = List<(Int, Int)>(), sizes = @pipes.map(each => each.size)
+  for size in pipe.size..@sizes.size {
+    sizes[at] = size
+    loss = @loss_in(Pipe { ..pipe, size }, @flow_in(at, @faucets)) else continue
+    ways.push((total_cost(@purchases(Change { stand: none, sizes })), loss))
+  }
+
+  ways
 }
 
 // The house as he would walk it once the work is done.

@@ -1,6 +1,6 @@
 import random
 import ./fixtures { house_script }
-import ./model { Cure, House, random_house }
+import ./model { Cure, House, random_building, random_house }
 
 // Runs each line of the script, and returns the reply to the last one.
 fn Session.say(edit self, script: Str) -> Text {
@@ -142,8 +142,8 @@ test "a wider size with no price is pointed out, when it's the only cure on a st
 }
 
 // Returns the price of the first remedy on the list, in centavos.
-fn Session.first_price(edit self) -> Int? {
-  words = @say("remedies").words().list()
+fn first_price(listing: Str) -> Int? {
+  words = listing.words().list()
   if words[0] != "1" { return none }
   words[1].replace("$", "").replace(",", "").replace(".", "").to_int()
 }
@@ -176,7 +176,7 @@ test "a row of 16 showers is offered a cure within a twentieth of the cheapest" 
   }
 
   _ = session.say("test all")
-  expect session.first_price() is some(price) and price <= 2_675_500 * 105 / 100
+  expect first_price(session.say("remedies")) is some(price) and price <= 2_675_500 * 105 / 100
 }
 
 fn house_with_offers() -> Session {
@@ -397,4 +397,26 @@ test "on random houses, remedies and their materials are the model's cheapest" {
   expect offered.count(cure => cure.row.contains("stand, ")) >= 20
   expect offered.count(cure => cure.row.count(" in ") > 1) >= 20
   expect hopeless_houses >= 20
+}
+
+test "on random buildings, a remedy is the cheapest, or is said not to be and is close" {
+  set_time_limit(120s)
+  var rng = random.new(3), cut_short = 0
+  for _ in 0..40 {
+    plan = random_building(edit rng)
+    var session = Session()
+    _ = session.say("{plan.script()}\ntest all")
+    least = plan.least_price() else panic("the widest size cures these buildings")
+    listing = session.say("remedies")
+    price = first_price(listing) else panic("a cure was missed")
+    if listing.contains("too many choices") {
+      expect least <= price <= least * 105 / 100
+      cut_short += 1
+    } else {
+      expect price == least
+    }
+  }
+
+  // The comparison would show little if the search could try every choice.
+  expect cut_short >= 20
 }
