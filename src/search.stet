@@ -2,7 +2,8 @@
 // judged again before it's offered.
 //
 // Flows don't depend on sizes, so each size of a pipe costs each faucet a fixed amount of head. And
-// once the pipes above a joint are chosen, its branches can be solved one at a time.
+// once the pipes above a joint are chosen, its branches can be solved one at a time. A quick guess
+// comes first, so that there's an inexpensive cure even if the choices can't all be tried.
 import ./materials
 import ./plumbing { Pipe, Plumbing }
 import ./pressure { System, friction_in }
@@ -59,8 +60,9 @@ fn plan_nodes(system: System, lift: Metres, edit spare: List<Metres>) -> List<No
     pipe = system.layout.pipes[at]
     drop = changed_run(pipe, lift, none).drop
     var choices = choices_for(system.tables, pipe, lift, faucets.map(faucet => carried[faucet][at]))
+    if choices.is_empty() { return none }
     for i, faucet in faucets {
-      least = try choices.map(choice => choice.losses[i]).min()
+      least = choices.map(choice => choice.losses[i]).min() else panic("there's a choice")
       spare[faucet] += drop - least
       for edit choice in choices { choice.losses[i] -= least }
     }
@@ -98,6 +100,80 @@ fn choices_for(known: Tables, pipe: Pipe, lift: Metres, rates: [Flow]) -> List<C
     .sorted_by(choice => choice.cost)
 }
 
+// ## A quick guess
+
+data Guess {
+  picks: List<Size>,    // each pipe's choice
+  spare: List<Metres>,  // for each faucet, and negative while it's short of head
+}
+
+// A dearer choice for a pipe, and the millimetres of missing head that it wins for each centavo.
+data Upgrade { pick: Size = 0, worth: F64 = 0 }
+
+// Starts from the cheapest choices, and buys the upgrade that's worth most until every faucet
+// passes. That always finds a cure if each pipe has a size that's best for all of its faucets.
+fn quick_guess(nodes: [Node], spare: [Metres]) -> Work? {
+  var guess = Guess { picks: List.filled(nodes.size, 0), spare: copy spare }
+  for node in nodes {
+    for i, faucet in node.faucets { guess.spare[faucet] -= node.choices[0].losses[i] }
+  }
+
+  // An upgrade loses worth as others are bought, so only the leader has to be worked out again.
+  var upgrades = List.filled_by(nodes.size, pipe => guess.best_upgrade(nodes[pipe], pipe))
+  while guess.spare.any(head => head < 0) {
+    pipe = try upgrades.find_max_by(upgrade => upgrade.worth)
+    if upgrades[pipe].worth == 0 { return none }
+    if upgrades[pipe] == guess.best_upgrade(nodes[pipe], pipe) {
+      guess.choose(nodes[pipe], pipe, upgrades[pipe].pick)
+    }
+
+    upgrades[pipe] = guess.best_upgrade(nodes[pipe], pipe)
+  }
+
+  // Later upgrades may have made earlier ones needless, so each pipe goes back to the cheapest
+  // choice that leaves no faucet short. At worst that's the one that it has.
+  var work = Work {}
+  for pipe, node in nodes {
+    var pick: Size = 0
+    while guess.head_won(node, pipe, pick) < 0 { pick += 1 }
+    guess.choose(node, pipe, pick)
+    work = work.with_choice(pipe, node.choices[pick])
+  }
+
+  work
+}
+
+fn Guess.best_upgrade(self, node: Node, pipe: Size) -> Upgrade {
+  var best = Upgrade {}
+  for pick in @picks[pipe] + 1..node.choices.size {
+    extra = node.choices[pick].cost - node.choices[@picks[pipe]].cost
+    worth = F64(@head_won(node, pipe, pick).units) / F64(max(extra.units, 1))
+    if worth > best.worth { best = Upgrade { pick, worth } }
+  }
+
+  best
+}
+
+// How much less head the faucets would lack in all, if the pipe had this choice.
+fn Guess.head_won(self, node: Node, pipe: Size, pick: Size) -> Metres {
+  present = node.choices[@picks[pipe]]
+  var won = Metres(0)
+  for i, faucet in node.faucets {
+    after = @spare[faucet] + present.losses[i] - node.choices[pick].losses[i]
+    won += min(after, 0) - min(@spare[faucet], 0)
+  }
+
+  won
+}
+
+fn Guess.choose(edit self, node: Node, pipe: Size, pick: Size) {
+  for i, faucet in node.faucets {
+    @spare[faucet] += node.choices[@picks[pipe]].losses[i] - node.choices[pick].losses[i]
+  }
+
+  @picks[pipe] = pick
+}
+
 // ## Branch and bound
 
 data Search {
@@ -107,15 +183,10 @@ data Search {
 
 data Work { cost: Pesos = 0, new_sizes: List<(Size, Text)> = [] }
 
-// A low budget prunes nearly everything, so cheap work is found before the effort can run out.
+// Only work that's cheaper than the guess is looked for, which prunes most of the choices.
 fn Search.solve(edit self, nodes: [Node], outlets: [Size]) -> Work? {
-  dearest = nodes.sum(node => node.choices.last()?.cost else Pesos(0))
-  var budget = Pesos(100)
-  loop {
-    work = @solve_all(nodes, outlets, budget)
-    if work is not none or budget > dearest { return work }
-    budget = budget * 2
-  }
+  guess = quick_guess(nodes, @spare)
+  @solve_all(nodes, outlets, guess?.cost else Pesos.units(Int.max_value())) else guess
 }
 
 // Returns the cheapest work on these pipes and all beyond them, if it costs less than `budget`.

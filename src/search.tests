@@ -90,3 +90,29 @@ test "a search that runs out of effort says so, and still proposes a cure" {
   expect proposal.was_cut_short
   expect proposal.change is some(change) and change.applied_to(system).passes()
 }
+
+// The trickle lacks 2 m, and the gush has nothing to spare. Each wider size suits just one of them.
+test "a cure is found though each half of it makes things worse" {
+  system = house_system(["trickle"], """
+    size plain 30 1
+    friction plain 1:10 10:20
+    size slow 40 1
+    friction slow 1:0 10:25
+    size fast 50 1
+    friction fast 1:15 10:15
+    tank stand 0 low 40 full 40
+    pipe first plain
+    length 100
+    pipe second plain
+    length 100
+    faucet trickle 1 22
+    faucet gush 10 0
+    """)
+  expect cheapest(system, none).change?.new_sizes.values().sorted() == ["fast", "slow"]
+}
+
+test "a taller stand is no cure if a capped pipe can't be bought to reach it" {
+  system = house_system(["shower"], "size old 90\npipe capped old")
+  expect cheapest(system, Stand { height: 4, price: 5200 }).change is none
+  expect cheapest(system, none).change is not none
+}
