@@ -97,6 +97,15 @@ test "the installer may be silent for three hours, but not for five" {
   })
 }
 
+test "the installer may go off to measure in the middle of a line" {
+  with_server(() => {
+    _ = send("a", "size s 13\npipe main s\n")
+    _ = send("a", "length ")
+    wait(11m)
+    expect send("a", "4\n") == "ok at the end of main: 4 m of s, 0 m down\n"
+  })
+}
+
 test "a shutdown doesn't wait for an idle installer" {
   with_server(() => {
     _ = send("a", tank_line)
