@@ -106,6 +106,24 @@ test "the installer may go off to measure in the middle of a line" {
   })
 }
 
+test "wherever the installer pauses, and however often, he has four hours each time" {
+  pieces: List<Text> = ["", "\n", "# ro", "of\r", "\n", "tn", "x".repeat(3_000), "\nsh", "ow", "\n"]
+  last_pause = each(0..pieces.size)
+  with_server(() => {
+    _ = send("a", tank_line)
+    var replies = ""
+    for at, piece in pieces {
+      replies.add(send("a", piece))
+      wait(if at == last_pause { 4h + 1m } else { 4h - 1m })
+      reply = write_bytes("a", "", 1s)
+      expect reply.is_closed() == (at == last_pause)
+      if at == last_pause { break }
+    }
+
+    expect replies.contains("tank on a 0.3 m stand") == (last_pause == pieces.size - 1)
+  })
+}
+
 test "a shutdown doesn't wait for an idle installer" {
   with_server(() => {
     _ = send("a", tank_line)
