@@ -10,7 +10,6 @@ const max_line_size = 2_048
 
 pub const options: listener.Options = listener.Options {
   idle_timeout: 4h,  // The installer is off measuring, and would lose his plan.
-  request_read_timeout: 10m,
   shutdown_timeout: 4s,
   files_per_connection: 0,
   memory_per_connection: 16 << 20,  // The largest plan takes this while remedies are compared.
