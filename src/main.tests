@@ -38,6 +38,20 @@ test "a connection that doesn't begin with a command is closed" {
   })
 }
 
+test "a plan that an editor saved with a byte order mark is read" {
+  with_server(() => {
+    expect send("a", "\u{feff}{tank_line}") == greeting + tank_reply
+  })
+}
+
+test "a name in Latin-1 is refused for its encoding, and the dialogue goes on" {
+  with_server(() => {
+    reply = write_bytes("a", concat(["size ca", [u8(0xf1)], "o 13\n{tank_line}"]), 1s)
+    expect reply.bytes().utf8_lossy()
+      == "{greeting}error that line isn't in UTF-8; set your terminal or editor to it\n{tank_reply}"
+  })
+}
+
 test "the dialogue goes on after a typo or a line that's too long" {
   with_server(() => {
     _ = send("a", tank_line)
