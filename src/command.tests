@@ -20,6 +20,16 @@ test "any bytes are parsed or refused" (line: List<u8>) {
   _ = parse(line) catch _ { none }
 }
 
+test "a line that begins with a command is never called unknown" (rest: List<u8>) {
+  mark = each("", "\u{feff}")
+  for verb in Verb.all {
+    _ = parse(concat([mark, verb.name, " ", rest])) catch refusal {
+      expect refusal is not :unknown_command
+      none
+    }
+  }
+}
+
 test "the tables' entries are parsed" {
   expect parse("size ½ 14.5") == :enter(:size("½", 14.5, none))
   expect parse("size cu13 14.5 95.50") == :enter(:size("cu13", 14.5, 95.5))
