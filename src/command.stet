@@ -9,6 +9,7 @@ import ./units {
   Price,
 }
 
+const byte_order_mark = "\u{feff}"  // Some editors begin a file with one.
 const max_name_size = 40
 const max_rows = 100  // However they were typed, this many fit on a line when they're exported.
 
@@ -54,11 +55,10 @@ pub fn help_rows() -> List<List<Text>> { Verb.all.map(verb => [verb.form, verb.m
 
 // Returns none for a line that's blank or only has a comment.
 pub fn parse(line: [u8]) -> Command? {
-  (before_comment, _) = line.cut('#')
-  text = before_comment.utf8() else fail Refusal.unknown_command
-  words = text.words().list()
-  first = try words.first()
-  verb = Verb.from_name(first.lower_ascii()) else fail Refusal.unknown_command
+  (text, _) = (line.strip_prefix(byte_order_mark) else line).cut('#')
+  first = try text.words().first()
+  verb = Verb.from_name(first.utf8_lossy().lower_ascii()) else fail Refusal.unknown_command
+  words = (text.utf8() else fail Refusal.not_utf8).words().list()
   match (verb, words[1..]) {
     (:size, [name, bore]) => :enter(:size(parse_name(name), parse_bore(bore), none))
     (:size, [name, bore, price]) =>

@@ -2,6 +2,7 @@
 
 pub type Refusal =
   | unknown_command
+  | not_utf8
   | usage(form: Text)
   | bad_name
   | bad_distance
@@ -32,6 +33,7 @@ pub type Refusal =
 pub fn Refusal.message(self) -> Text {
   match self {
     :unknown_command => "unknown command; 'help' lists them"
+    :not_utf8 => "that line isn't in UTF-8; set your terminal or editor to it"
     :usage(form) => "write it as: {form}"
     :bad_name => "a name has up to 40 bytes, and no control characters"
     :bad_distance => "metres go from 0 to 1000, with up to 3 decimals, as in 2.5"
