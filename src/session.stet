@@ -47,6 +47,9 @@ pub fn Session.run(edit self, request: Command) -> Text {
     result == quote.remedies(kept)
   }
 
+  // A system that fails is never sent away without a list.
+  claim if request is :remedies and succeeds { (@comparison is none) == @system(@open).passes() }
+
   claim if request is :confirm(number) {
     if old @comparison is some(kept) and 1 <= number <= kept.offers.size {
       succeeds and result == quote.shopping_list(kept.system, kept.offers[number - 1])
@@ -158,6 +161,7 @@ fn Session.test(edit self, names: [Text]) -> Text {
 
 fn Session.compare_remedies(edit self) -> Text {
   claim if succeeds and @comparison is some(kept) { result == quote.remedies(kept) }
+  claim if succeeds { (@comparison is none) == @system(@open).passes() }
 
   if @open.is_empty() { fail Refusal.not_tested }
   system = @system(@open)
