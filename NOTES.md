@@ -12,6 +12,16 @@
   point is compared with still water. So 30 m of thin pipe across the roof can lose 2 m of head
   where it has only 0.05 m, and a faucet 9 m below still passes. That relies on suction in the pipe,
   and a vent there would let air in. Judging it would fail some houses that pass now.
+- **Should a refused step hold up the walk?** Today the next line is obeyed, which suits typing. But
+  in a pasted file, the lines after a refused `pipe` go to the pipe before it. Mistype the riser's
+  size in the example, and after four errors the shower is 1.4 m too low, and passes. Instead, `test`
+  could say how many lines were refused.
+- **Should entering a new `tank stand` move the tank?** Today it doesn't, since the drop down the
+  stand is part of the walk. So `tank stand 2` in the example changes no verdict, and makes the 4 m
+  stand a lift of only 2 m. Instead, the pipes that leave the tank could grow to match.
+- **Should `remedies` name a friction table that's too short,** as it does a missing price? Today a
+  wider size whose table doesn't reach the flow is passed over in silence. And if the present size's
+  table doesn't, a wider pipe is offered, though one more row might show that none is needed.
 
 ## Rules that must always hold
 1. Each pipe carries exactly the combined demand of the open faucets beyond it.
@@ -40,13 +50,15 @@
 - Materials leave out adapters between sizes, solder, offcuts and labour. Each pipe's cost is
   rounded to the nearest centavo.
 - A stand with no cure is named, and so is a missing price that may hide one. If a plan has too many
-  choices to try them all, the reply says so, and its remedies may not be the cheapest.
+  choices to try them all, the reply says so, and its remedies may not be the cheapest. That can
+  begin at about 12 pipes in a row.
 - Confirming a remedy doesn't change the plan, so the installer may confirm another.
 - After a step of the walk or an `undo`, `remedies` needs a new `test`.
 - A command's first word may be in any case. Names are exact, of up to 40 bytes, and no faucet may
   be called `all`. A number with too many decimals is refused, and not rounded.
-- An unknown command closes the connection only if no command came before it. Four hours of silence
-  closes it too. A line only counts once its newline arrives.
+- A command has to be in UTF-8, though its comment needn't be. A byte order mark before it is skipped.
+- An unknown command closes the connection only if no well-formed command came before it. Four hours
+  of silence closes it too, between lines or inside one. A line only counts once its newline arrives.
 - A plan has at most 16 sizes, each with 100 friction rows and 32 fittings, and 16 stands, 250
   pipes, 120 faucets and 4,000 steps. A line has at most 2,048 bytes. A number can be up to 1,000 m,
   1,000 mm, 10,000 L/min, 1,000,000 pesos or 100 bends.

@@ -34,6 +34,9 @@ ok $1,166.50 in materials for a 1 m stand
 ok goodbye
 ```
 
+When you send a file of your own, read all of the replies. A line that gets an `error` is left out,
+and the verdict is then about a different house.
+
 ## The dialogue
 Send one command on each line. Blank lines, and anything after `#`, are ignored. A reply is any
 number of indented lines, and then one that begins with `ok` or `error`. M is in metres, FLOW in
@@ -53,7 +56,7 @@ litres a minute and PRICE in pesos. Pressure is a head in metres of water: 10 m 
 | `back`, `goto PIPE` | Backs out to where this pipe began, or returns to the end of any pipe |
 | `undo`, `show` | Takes back the walk's last step, or draws the plumbing so far |
 | `test FAUCET ...`, `test all` | Opens those faucets together. Each of the others is judged alone. |
-| `remedies` | The cheapest cure for the last test, on the present stand and on each taller one |
+| `remedies` | The cheapest cure for the last test, on the present stand and on each taller one. It says if there were too many choices to be sure. |
 | `confirm NUMBER` | Lists that remedy's materials |
 | `export` | The commands that enter this plan again |
 | `help`, `quit` | Lists the commands, or hangs up |
@@ -87,9 +90,9 @@ written from. They cover the calls that return.
 **Remedies**
 - A remedy is tried with the same faucets, tables and lowest level as the test. A taller stand adds
   its extra height to the drop and the length of each pipe that leaves the tank.
-- Offers are cheapest first. Any new stand is a taller one from the tables. The present stand and
-  each taller one either has an offer or is listed as having none. A system that passes is offered
-  nothing.
+- Offers are cheapest first. Any new stand is a taller one from the tables. A system that passes
+  is offered nothing. For one that fails, the present stand and each taller one either has an offer
+  or is listed as having none.
 - A remedy's materials are its stand, the pipe that reaches it, and each replaced pipe with all of
   its fittings. There's no more or less of anything, each is at the tables' price, and their costs
   add up to the price of the remedy.
@@ -100,8 +103,8 @@ written from. They cover the calls that return.
 offered. It's proved that no offer skips that check.
 
 **Only tested:**
-- How replies are written, including the figures as they're printed, the head to spare, the reason
-  that a faucet fails, and the notes about missing prices.
+- How replies are written, including the words PASS and FAIL, the figures as they're printed, the
+  head to spare, the reason that a faucet fails, and the notes about missing prices.
 - That the search finds a cure when there is one, finds the cheapest, and only uses wider pipes.
 - Parsing, `show`, `export`, the limits on tables and lines, and that valid commands are accepted,
   apart from the walk's own rules and `confirm`.
@@ -110,5 +113,7 @@ offered. It's proved that no offer skips that check.
 
 The replies to `test`, `remedies` and `confirm` are compared with a plain model, on hundreds of
 random houses of up to five pipes. The model, in [src/model.tests](src/model.tests), shares no code
-with the program, and tries every combination of sizes. On the largest plans, the tests check that
-replies come, and not that their figures are right.
+with the program, and tries every combination of sizes. On 40 random buildings of up to 44 pipes,
+where there are often too many choices, the price is checked to be within 5% of the cheapest. Other
+plans may be further out. On the largest plans, the tests check that replies come, and not that
+their figures are right.
