@@ -174,3 +174,37 @@ test "a typo withdraws nothing" {
     expect send("a", "confirm 2\n").ends_with("ok $2,261.50 in materials for a 2 m stand\n")
   })
 }
+
+// ## Refused lines
+
+test "a shower that passes because of a typo comes with a warning, until the typo is seen" {
+  with_server(() => {
+    _ = send("a", house_script.replace("pipe riser cu13", "pipe riser cu31"))
+    verdict = "ok PASS, with the tank down to 0.15 m"
+    expect send("a", "test shower\n").ends_with("{verdict}; 4 lines were refused, see 'refused'\n")
+    expect send("a", "refused\n").lines() == [
+      "  line 40: your tables have no size cu31; add it with 'size'",
+      "  line 41: bath ends here, at a branch or a faucet; go on with a new 'pipe'",
+      "  line 42: bath ends here, at a branch or a faucet; go on with a new 'pipe'",
+      "  line 52: you're at the tank; leave it with 'pipe'",
+      "ok 4 lines were refused",
+    ]
+    expect send("a", "test shower\n").ends_with("{verdict}\n")
+    expect send("a", "refused\n") == "ok no lines were refused\n"
+  })
+}
+
+test "a cure that's cheap because of a typo comes with a warning, on that connection alone" {
+  with_server(() => {
+    _ = send("a", house_script.replace("length 4", "lenght 4"))
+    _ = send("b", house_script)
+    warning = "; 2 lines were refused, see 'refused'\n"
+    for line in ["test shower\n", "remedies\n", "export\n", "confirm 1\n"] {
+      expect send("a", line).ends_with(warning)
+      expect not send("b", line).contains("refused")
+    }
+
+    expect send("a", "confirm 1\n")
+      .ends_with("ok $955.50 in materials for main in cu19, bath in cu19{warning}")
+  })
+}
