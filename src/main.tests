@@ -1,4 +1,5 @@
 // These tests run the real main on a simulated network and clock.
+import random { Rng }
 import tasks
 import server/scenarios { checkpoint, close, send_sigterm, wait, write_bytes }
 import ./fixtures { house_script }
@@ -206,5 +207,109 @@ test "a cure that's cheap because of a typo comes with a warning, on that connec
 
     expect send("a", "confirm 1\n")
       .ends_with("ok $955.50 in materials for main in cu19, bath in cu19{warning}")
+  })
+}
+
+const sample_lines: List<Text> = [
+  "size cu32 32.8 420",
+  "friction cu13 20:40",
+  "fitting cu13 heater 3",
+  "stand 3 900",
+  "tank stand 0.3 low 0.15 full 1.2",
+  "tank stand 0.3 low 1 full 2",
+  "pipe yard cu13",
+  "length 2",
+  "drop 1",
+  "rise 0.1",
+  "bend tee",
+  "faucet hose 4 1",
+  "back",
+  "goto bath",
+  "undo",
+  "show",
+  "test",
+  "test shower",
+  "test all",
+  "test hose",
+  "remedies",
+  "remedies",
+  "confirm 1",
+  "confirm 2",
+  "confirm 9",
+  "export",
+  "help",
+  "quit now",
+  "refused",
+  "refused now",
+  "",
+  "# a note",
+]
+
+// Returns a line's first word in lower case, and its bytes. It's mistyped about half the time.
+fn random_line(edit rng: Rng) -> (Text, List<u8>) {
+  line = sample_lines[rng.below(sample_lines.size)]
+  (word, rest) = line.cut(' ')
+  match rng.below(14) {
+    0 | 1 => ("x{word}", concat(["x", line]))
+    2 => (word, concat([line, " 1,5"]))
+    3 => (word, concat([line, " ca", [u8(0xf1)], "o"]))
+    4 => (word, concat([line.pad_end(2_049)]))
+    5 => (word, concat(["\u{feff} \t", word.upper_ascii(), " ", rest else "", "\r"]))
+    6 => (word, concat([line, "# a note"]))
+    else => (word, concat([line]))
+  }
+}
+
+fn send_line(connection: Str, line: [u8]) -> Text {
+  write_bytes(connection, concat([line, "\n"]), 1s).bytes().utf8_lossy()
+}
+
+fn tally(count: Int) -> Text {
+  match count {
+    0 => "no lines were refused"
+    1 => "1 line was refused"
+    else => "{count} lines were refused"
+  }
+}
+
+// A careful twin sends only the lines that were accepted, and never asks what was refused.
+test "in any dialogue, refused lines add a warning to each answer, and change nothing else" {
+  set_time_limit(120s)
+  answering: List<Text> = ["test", "remedies", "confirm", "export"]
+  uncounted: List<Text> = answering + ["show", "help", "quit", "refused"]
+  with_server(() => {
+    var rng = random.new(4), warned = List<Text>(), listed = List<Size>()
+    for round in 0..10 {
+      (careless, twin) = ("careless-{round}", "twin-{round}")
+      for name in [careless, twin] { _ = send(name, "{house_script}test shower\nremedies\n") }
+      var waiting = List<Text>(), number = house_script.lines().size + 2
+      for _ in 0..200 {
+        (word, line) = random_line(edit rng)
+        number += 1
+        reply = send_line(careless, line)
+        if reply.strip_prefix("error ") is some(message) {
+          if line.size > 2_048 or not uncounted.has(word) {
+            waiting.push("  line {number}: {message}")
+          }
+        } else if word == "refused" {
+          expect reply == waiting.first_items(20).join("") + "ok {tally(waiting.size)}\n"
+          listed.push(waiting.size)
+          waiting.clear()
+        } else if answering.has(word) and not waiting.is_empty() {
+          plain = send_line(twin, line).trim_end()
+          expect reply == "{plain}; {tally(waiting.size)}, see 'refused'\n"
+          warned.push(word)
+        } else {
+          expect reply == send_line(twin, line)
+        }
+      }
+
+      close(careless)
+      close(twin)
+    }
+
+    // The comparison would show little unless it met each kind of answer, and of list.
+    for word in answering { expect warned.count(each => each == word) >= 5 }
+    expect listed.has(0) and listed.has(1) and listed.any(count => count > 20)
   })
 }
