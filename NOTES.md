@@ -12,10 +12,6 @@
   point is compared with still water. So 30 m of thin pipe across the roof can lose 2 m of head
   where it has only 0.05 m, and a faucet 9 m below still passes. That relies on suction in the pipe,
   and a vent there would let air in. Judging it would fail some houses that pass now.
-- **Should a refused step hold up the walk?** Today the next line is obeyed, which suits typing. But
-  in a pasted file, the lines after a refused `pipe` go to the pipe before it. Mistype the riser's
-  size in the example, and after four errors the shower is 1.4 m too low, and passes. Instead, `test`
-  could say how many lines were refused.
 - **Should entering a new `tank stand` move the tank?** Today it doesn't, since the drop down the
   stand is part of the walk. So `tank stand 2` in the example changes no verdict, and makes the 4 m
   stand a lift of only 2 m. Instead, the pipes that leave the tank could grow to match.
@@ -35,6 +31,8 @@
 6. The materials are those of the remedy that I confirmed, and add up to the price that I was
    quoted.
 7. A mistyped line never changes my plan, and nor does anybody else.
+8. I never get a verdict, a quote or an export without a warning while a counted line is waiting
+   for `refused`.
 
 ## Other rules
 - An open faucet draws its whole demand, however weak or dry it is. So a head can be negative.
@@ -54,6 +52,10 @@
   begin at about 12 pipes in a row.
 - Confirming a remedy doesn't change the plan, so the installer may confirm another.
 - After a step of the walk or an `undo`, `remedies` needs a new `test`.
+- A line that gets an `error` is counted, unless its first word is `test`, `remedies`, `confirm`,
+  `show`, `export`, `help`, `quit` or `refused`. One that's too long is always counted.
+- Only `refused` sets the count back to zero. The count is no part of the plan, so neither a refused
+  line nor `refused` withdraws a test or an offer.
 - A command's first word may be in any case. Names are exact, of up to 40 bytes, and no faucet may
   be called `all`. A number with too many decimals is refused, and not rounded.
 - A command has to be in UTF-8, though its comment needn't be. A byte order mark before it is skipped.

@@ -34,8 +34,10 @@ ok $1,166.50 in materials for a 1 m stand
 ok goodbye
 ```
 
-When you send a file of your own, read all of the replies. A line that gets an `error` is left out,
-and the verdict is then about a different house.
+A line that gets an `error` is left out and the next ones are still obeyed, so one typo in a file
+can make it a different house. The replies to `test`, `remedies`, `confirm` and `export` then end
+with a warning, such as `; 4 lines were refused, see 'refused'`. Asking `refused` stops the warning
+but doesn't mend the plan, so correct your file and send it again on a new connection.
 
 ## The dialogue
 Send one command on each line. Blank lines, and anything after `#`, are ignored. A reply is any
@@ -59,6 +61,7 @@ litres a minute and PRICE in pesos. Pressure is a head in metres of water: 10 m 
 | `remedies` | The cheapest cure for the last test, on the present stand and on each taller one. It says if there were too many choices to be sure. |
 | `confirm NUMBER` | Lists that remedy's materials |
 | `export` | The commands that enter this plan again |
+| `refused` | Lists the first 20 refused lines, and sets their count back to zero. Lines are numbered from the start of the connection, blank ones and comments too, so the numbers match your file. |
 | `help`, `quit` | Lists the commands, or hangs up |
 
 Each connection has its own plan, and **the server saves nothing**, so `export` a plan to keep it.

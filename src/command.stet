@@ -24,6 +24,7 @@ pub type Command =
   | remedies
   | confirm(number: Int)
   | export
+  | refused
   | help
   | quit
 
@@ -47,6 +48,7 @@ table Verb | form: Str                      | meaning: Str {
   remedies | "remedies"                     | "compare the ways to pass the last test"
   confirm  | "confirm NUMBER"               | "list the materials for that remedy"
   export   | "export"                       | "the commands that enter this plan again"
+  refused  | "refused"                      | "list the refused lines, and stop warning of them"
   help     | "help"                         | "this list"
   quit     | "quit"                         | "end the dialogue, and forget the plan"
 }
@@ -55,9 +57,8 @@ pub fn help_rows() -> List<List<Text>> { Verb.all.map(verb => [verb.form, verb.m
 
 // Returns none for a line that's blank or only has a comment.
 pub fn parse(line: [u8]) -> Command? {
-  (text, _) = (line.strip_prefix(byte_order_mark) else line).cut('#')
-  first = try text.words().first()
-  verb = Verb.from_name(first.utf8_lossy().lower_ascii()) else fail Refusal.unknown_command
+  text = command_text(line)
+  verb = verb_named(try text.words().first()) else fail Refusal.unknown_command
   words = (text.utf8() else fail Refusal.not_utf8).words().list()
   match (verb, words[1..]) {
     (:size, [name, bore]) => :enter(:size(parse_name(name), parse_bore(bore), none))
@@ -88,11 +89,24 @@ pub fn parse(line: [u8]) -> Command? {
     (:remedies, []) => :remedies
     (:confirm, [number]) => :confirm(number.to_int() else fail Refusal.unknown_remedy)
     (:export, []) => :export
+    (:refused, []) => :refused
     (:help, []) => :help
     (:quit, []) => :quit
     else => fail Refusal.usage(verb.form)
   }
 }
+
+// Whether the plan may be missing something if this line is refused. A first word that isn't a
+// command could have been meant as any of them.
+pub fn may_describe_plan(line: [u8]) -> Bool {
+  first = command_text(line).words().first() else return false
+  verb = verb_named(first) else return true
+  verb is not :test | :remedies | :confirm | :show | :export | :help | :quit | :refused
+}
+
+fn command_text(line: [u8]) -> [u8] { (line.strip_prefix(byte_order_mark) else line).cut('#').0 }
+
+fn verb_named(word: [u8]) -> Verb? { Verb.from_name(word.utf8_lossy().lower_ascii()) }
 
 fn tank_of(stand: Distance, low: Distance, full: Distance) -> Tank {
   if low > full { fail Refusal.levels_reversed }

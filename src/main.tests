@@ -172,7 +172,8 @@ test "a typo withdraws nothing" {
         .lines()
         .count(line => line.starts_with("error "))
       == 4
-    expect send("a", "confirm 2\n").ends_with("ok $2,261.50 in materials for a 2 m stand\n")
+    expect send("a", "confirm 2\n")
+      .ends_with("ok $2,261.50 in materials for a 2 m stand; 3 lines were refused, see 'refused'\n")
   })
 }
 
@@ -208,6 +209,31 @@ test "a cure that's cheap because of a typo comes with a warning, on that connec
     expect send("a", "confirm 1\n")
       .ends_with("ok $955.50 in materials for main in cu19, bath in cu19{warning}")
   })
+}
+
+test "a refused question isn't counted, and 'refused' withdraws nothing" {
+  with_server(() => {
+    _ = send("a", "{house_script}test nobody\ntest shower\nremedies\nconfirm 9\n")
+    receipt = "ok $1,166.50 in materials for a 1 m stand"
+    expect send("a", "confirm 1\n").ends_with("{receipt}\n")
+    expect send("a", "drop 1,5\nconfirm 1\n")
+      .ends_with("{receipt}; 1 line was refused, see 'refused'\n")
+    expect send("a", "refused\n").ends_with("ok 1 line was refused\n")
+    expect send("a", "confirm 1\n").ends_with("{receipt}\n")
+  })
+}
+
+test "'refused' lists the first 20 lines, and counts them all" {
+  count = each(20, 21, 25, 1_000)
+  with_server(() => {
+    _ = send("a", house_script + "oops\n".repeat(count))
+    listed = List.filled_by(20, i => "  line {53 + i}: unknown command; 'help' lists them\n")
+    expect send("a", "refused\n") == "{listed.join("")}ok {count} lines were refused\n"
+  })
+}
+
+test "help lists 'refused'" {
+  with_server(() => { expect send("a", "help\n").contains("\n  refused  ") })
 }
 
 const sample_lines: List<Text> = [
@@ -279,11 +305,11 @@ test "in any dialogue, refused lines add a warning to each answer, and change no
   uncounted: List<Text> = answering + ["show", "help", "quit", "refused"]
   with_server(() => {
     var rng = random.new(4), warned = List<Text>(), listed = List<Size>()
-    for round in 0..10 {
+    for round in 0..50 {
       (careless, twin) = ("careless-{round}", "twin-{round}")
       for name in [careless, twin] { _ = send(name, "{house_script}test shower\nremedies\n") }
       var waiting = List<Text>(), number = house_script.lines().size + 2
-      for _ in 0..200 {
+      for _ in 0..80 {
         (word, line) = random_line(edit rng)
         number += 1
         reply = send_line(careless, line)

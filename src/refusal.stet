@@ -3,6 +3,7 @@
 pub type Refusal =
   | unknown_command
   | not_utf8
+  | too_long(limit: Int)
   | usage(form: Text)
   | bad_name
   | bad_distance
@@ -34,6 +35,7 @@ pub fn Refusal.message(self) -> Text {
   match self {
     :unknown_command => "unknown command; 'help' lists them"
     :not_utf8 => "that line isn't in UTF-8; set your terminal or editor to it"
+    :too_long(limit) => "a line can have at most {limit} bytes"
     :usage(form) => "write it as: {form}"
     :bad_name => "a name has up to 40 bytes, and no control characters"
     :bad_distance => "metres go from 0 to 1000, with up to 3 decimals, as in 2.5"

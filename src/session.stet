@@ -34,6 +34,7 @@ pub fn Session.new() -> Session { Session {} }
 
 // Carries out a command, and returns its reply.
 pub fn Session.run(edit self, request: Command) -> Text {
+  proved require request is not :refused
   claim if fails { identical(self, old self) }
   claim if succeeds { is_carried_out(old self, request, self) }
 
@@ -99,6 +100,7 @@ pub fn Session.run(edit self, request: Command) -> Text {
       lines = export.commands(@tables, @tank, @survey.steps)
       reply("send those lines on a new connection to get this plan back", lines)
     }
+    :refused => panic("the dialogue answers this, since it isn't about the plan")
     :help => {
       legend = "M is in metres, FLOW in litres a minute, and PRICE in pesos"
       reply(legend, report.columns(command.help_rows()))
@@ -123,7 +125,7 @@ spec fn is_carried_out(before: Session, request: Command, after: Session) -> Boo
     :test_all => (every faucet in before.survey.plumbing.faucets { after.open.has(faucet.name) })
       and identical(after, Session { ..planned, open: after.open })
     :remedies => identical(after, planned)
-    :show | :confirm(_) | :export | :help | :quit => identical(after, before)
+    :show | :confirm(_) | :export | :refused | :help | :quit => identical(after, before)
   }
 }
 

@@ -1,12 +1,9 @@
-// Handles one connection, which has a session of its own. A reply is any number of indented lines,
+// Handles one connection, which has a dialogue of its own. A reply is any number of indented lines,
 // and then one that begins with "ok" or "error".
 import net
 import tasks
 import server/listener
-import ./command
-import ./session { Session }
-
-const max_line_size = 2_048
+import ./dialogue { Dialogue, max_line_size }
 
 pub const options: listener.Options = listener.Options {
   idle_timeout: 4h,  // The installer is off measuring, and would lose his plan.
@@ -17,29 +14,19 @@ pub const options: listener.Options = listener.Options {
 }
 
 pub fn handle_connection(edit connection: listener.Connection) {
-  var dialogue = Session(), has_begun = false
+  var dialogue = Dialogue()
   connection.send("ok rooftop tank pressure planner; 'help' lists the commands\n")
   loop {
     connection.mark_idle()  // A shutdown doesn't wait for a connection that is between requests.
     line = connection.read_line(max_line_size) catch :too_long {
       connection.skip_line()
-      connection.send("error a line can have at most {max_line_size} bytes\n")
+      connection.send("{dialogue.answer_too_long()}\n")
       continue
     }
 
-    parsed = command.parse(line) catch refusal {
-      connection.send("error {refusal.message()}\n")
-
-      // A stranger may be speaking another protocol. Later on, a typo mustn't cost him the plan.
-      if refusal is :unknown_command and not has_begun { return }
-      continue
-    }
-
-    request = parsed else continue
-    has_begun = true
-    reply = dialogue.run(request) catch refusal { "error {refusal.message()}" }
+    reply = dialogue.answer(line) else continue
     connection.send("{reply}\n")
-    if request is :quit { return }
+    if dialogue.is_over { return }
   }
 }
 

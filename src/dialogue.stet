@@ -1,0 +1,53 @@
+// Answers each line of one connection, and warns the installer while his plan may be missing some.
+import ./command { Command }
+import ./refusal { Refusal }
+import ./refused { RefusedLine, RefusedLines }
+import ./session { Session }
+
+pub const max_line_size = 2_048
+
+pub type Dialogue {
+  session: Session = Session(),
+  refused: RefusedLines = RefusedLines(),
+  lines_read: Size = 0,
+  has_begun: Bool = false,  // whether a well-formed command has arrived
+  pub readonly is_over: Bool = false,
+}
+
+pub fn Dialogue.new() -> Dialogue { Dialogue {} }
+
+// Returns none for a line that's blank or only has a comment.
+pub fn Dialogue.answer(edit self, line: [u8]) -> Text? {
+  @lines_read += 1
+  @obey(line) catch reason {
+    // A stranger may be speaking another protocol. Later on, a typo mustn't cost him the plan.
+    if reason is :unknown_command and not @has_begun { @is_over = true }
+    @refuse(reason, is_counted: command.may_describe_plan(line))
+  }
+}
+
+pub fn Dialogue.answer_too_long(edit self) -> Text {
+  @lines_read += 1
+  @refuse(:too_long(max_line_size), is_counted: true)
+}
+
+fn Dialogue.refuse(edit self, reason: Refusal, is_counted: Bool) -> Text {
+  if is_counted { @refused.add(RefusedLine { number: @lines_read, reason }) }
+  "error {reason.message()}"
+}
+
+fn Dialogue.obey(edit self, line: [u8]) -> Text? {
+  request = try command.parse(line)
+  @has_begun = true
+  if request is :quit { @is_over = true }
+  if request is :refused { return replace(edit @refused, RefusedLines()).listing() }
+
+  reply = @session.run(request)
+  if needs_warning(request) { reply + @refused.warning() } else { reply }
+}
+
+// Whether the reply is a verdict, a quote or an export.
+table needs_warning(request: Command) -> Bool {
+  :test(_) or :test_all or :remedies or :confirm(_) or :export                      => true
+  :enter(_) or :tank(_) or :walk(_) or :undo or :show or :refused or :help or :quit => false
+}

@@ -1,0 +1,36 @@
+// The refused lines that the installer hasn't asked about yet. The plan may be missing them.
+import ./refusal { Refusal }
+import ./report { reply }
+
+const max_listed = 20
+
+pub data RefusedLine { number: Size, reason: Refusal }
+
+pub type RefusedLines {
+  pub readonly count: Size = 0,
+  pub readonly earliest: List<RefusedLine> = [],
+}
+
+pub fn RefusedLines.new() -> RefusedLines { RefusedLines {} }
+
+pub fn RefusedLines.add(edit self, take line: RefusedLine) {
+  @count += 1
+  if @earliest.size < max_listed { @earliest.push(line) }
+}
+
+// Returns what goes at the end of an answer, which is nothing if no line was refused.
+pub fn RefusedLines.warning(self) -> Text {
+  if @count == 0 { "" } else { "; {@summary()}, see 'refused'" }
+}
+
+pub fn RefusedLines.listing(self) -> Text {
+  reply(@summary(), @earliest.map(line => "line {line.number}: {line.reason.message()}"))
+}
+
+fn RefusedLines.summary(self) -> Text {
+  match @count {
+    0 => "no lines were refused"
+    1 => "1 line was refused"
+    else => "{@count} lines were refused"
+  }
+}
