@@ -1,23 +1,7 @@
 # Notes
 
 ## Open questions
-- **What is "the whole system"?** We took the stricter reading. The chosen faucets have to pass
-  while they're all open, and every other faucet has to pass when it's opened by itself. So one
-  hopeless faucet blocks every remedy, even if it's closed.
-- **Should a plan outlive its connection?** SPEC.md mentions neither storage nor accounts, so
-  nothing is saved, and a dropped connection loses the plan. `export` lets the installer keep a copy.
-- **May a pipe work as a siphon?** We assume not, since these systems are vented. A faucet fails
-  if the way to it climbs above the lowest working level.
-- **Should the head be judged along the way, too?** Today it's only judged at faucets, and a high
-  point is compared with still water. So 30 m of thin pipe across the roof can lose 2 m of head
-  where it has only 0.05 m, and a faucet 9 m below still passes. That relies on suction in the pipe,
-  and a vent there would let air in. Judging it would fail some houses that pass now.
-- **Should entering a new `tank stand` move the tank?** Today it doesn't, since the drop down the
-  stand is part of the walk. So `tank stand 2` in the example changes no verdict, and makes the 4 m
-  stand a lift of only 2 m. Instead, the pipes that leave the tank could grow to match.
-- **Should `remedies` name a friction table that's too short,** as it does a missing price? Today a
-  wider size whose table doesn't reach the flow is passed over in silence. And if the present size's
-  table doesn't, a wider pipe is offered, though one more row might show that none is needed.
+None.
 
 ## Rules that must always hold
 1. Each pipe carries exactly the combined demand of the open faucets beyond it.
@@ -33,14 +17,23 @@
 7. A mistyped line never changes my plan, and nor does anybody else.
 8. I never get a verdict, a quote or an export without a warning while a counted line is waiting
    for `refused`.
+9. When my system fails, `remedies` names every friction table that's too short for a pipe that has
+   that size or could be widened to it.
 
 ## Other rules
+- The whole system passes when the chosen faucets pass while they're all open, and every other
+  faucet passes when it's opened by itself. So one hopeless faucet blocks every remedy, even if it's
+  closed.
+- No pipe works as a siphon. A faucet fails if the way to it climbs above the lowest working level.
+- The head that's left after friction is judged only at faucets.
+- Nothing is saved, so a dropped connection loses the plan.
 - An open faucet draws its whole demand, however weak or dry it is. So a head can be negative.
 - Friction follows a straight line between a table's rows, and from zero up to its first row. Each
   pipe's loss is rounded up to a millimetre. Velocity head isn't counted.
 - A faucet with exactly the head that it needs passes. Any safety margin is the installer's to add.
 - The walk starts at the outlet, so the drop down the present stand is part of it. The tank's
-  `stand` only says how much a new stand would lift it.
+  `stand` only says how much a new stand would lift it. Once the plan has a pipe, a `tank` line that
+  changes that height is told that the tank hasn't moved. The first `tank` line has none to change.
 - A pipe ends at its first branch or faucet. To go on from there takes a new pipe.
 - Entering a size, friction table, fitting, stand or tank again replaces it. None can be removed.
 - A taller stand lengthens each pipe that leaves the tank. That piece is bought, and has friction.
@@ -50,6 +43,11 @@
 - A stand with no cure is named, and so is a missing price that may hide one. If a plan has too many
   choices to try them all, the reply says so, and its remedies may not be the cheapest. That can
   begin at about 12 pipes in a row.
+- A friction table is too short if a pipe of that size, or of a smaller bore, is judged at a flow
+  beyond it, with the open faucets or with a closed one alone. A size with no table reaches no flow,
+  and a pipe with no faucet beyond it isn't judged. `remedies` names each such size once, with the
+  greatest such flow, in the order that the sizes were first entered. Those lines come after the
+  missing prices, and before the line about too many choices.
 - Confirming a remedy doesn't change the plan, so the installer may confirm another.
 - After a step of the walk or an `undo`, `remedies` needs a new `test`.
 - A line that gets an `error` is counted, unless its first word is `test`, `remedies`, `confirm`,

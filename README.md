@@ -67,6 +67,11 @@ litres a minute and PRICE in pesos. Pressure is a head in metres of water: 10 m 
 Each connection has its own plan, and **the server saves nothing**, so `export` a plan to keep it.
 There's no sign-in or encryption. [NOTES.md](NOTES.md) has the finer rules and the limits.
 
+**The head that's left after friction is judged only at faucets.** A high point on the way is just
+compared with still water. So a long, thin pipe across the roof can lose more head than it has
+there, and a faucet far below still passes. That relies on suction in the pipe, and a vent there
+would let air in.
+
 ## What's proved
 The proofs begin at a command that has been parsed, and end at the figures and lists that a reply is
 written from. They cover the calls that return.
