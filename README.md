@@ -64,6 +64,11 @@ litres a minute and PRICE in pesos. Pressure is a head in metres of water: 10 m 
 | `refused` | Lists the first 20 refused lines, and sets their count back to zero. Lines are numbered from the start of the connection, blank ones and comments too, so the numbers match your file. |
 | `help`, `quit` | Lists the commands, or hangs up |
 
+**A new `tank stand` doesn't move the tank,** since the drop down the stand is part of the walk. If
+you raise the stand, add its extra height to the walk too, as a `drop` at the start of each pipe
+that leaves the tank. A pipe can't grow once it has a branch or a faucet, so make both changes in
+your file or an `export`, and send that on a new connection.
+
 Each connection has its own plan, and **the server saves nothing**, so `export` a plan to keep it.
 There's no sign-in or encryption. [NOTES.md](NOTES.md) has the finer rules and the limits.
 

@@ -69,9 +69,15 @@ pub fn Session.run(edit self, request: Command) -> Text {
       reply(report.entry_summary(entry))
     }
     :tank(described) => {
+      notes: List<Text> = if @seems_to_move_tank(described) {
+        ["the tank hasn't moved: the walk's drops are as you entered them"]
+      } else {
+        []
+      }
+
       @tank = described
       @comparison = none
-      reply(report.tank_summary(described))
+      reply(report.tank_summary(described), notes)
     }
     :walk(step) => {
       @survey.walk(@tables, step)
@@ -131,6 +137,13 @@ spec fn is_carried_out(before: Session, request: Command, after: Session) -> Boo
 
 spec fn is_walked(before: Session, after: Session) -> Bool {
   identical(after.tables, before.tables) and after.tank == before.tank and after.open.is_empty()
+}
+
+// He may only be correcting a measurement, so a new height for the stand leaves the pipes alone.
+fn Session.seems_to_move_tank(self, described: Tank) -> Bool {
+  @tank is some(present)
+    and present.stand != described.stand
+    and not @survey.plumbing.pipes.is_empty()
 }
 
 fn Session.system(self, open: Set<Text>) -> System {

@@ -70,6 +70,32 @@ test "a faucet passes with exactly the head that it needs" {
   expect session.say("tank stand 0.3 low 0.751 full 9\ntest shower").contains("ok PASS")
 }
 
+const unmoved = "  the tank hasn't moved: the walk's drops are as you entered them\n"
+
+test "a new height for the stand doesn't move the tank, and the reply says so" {
+  var session = house()
+  stand = each("1", "0.301", "0")
+  expect session.say("tank stand {stand} low 0.15 full 1.2")
+    == "{unmoved}ok tank on a {stand} m stand, judged with 0.15 m of water"
+  expect session.ask("test shower")
+    .has("shower open 1.050 0.851 0.199 0.800 WEAK, though a full tank hides it")
+  expect session.say("tank stand {stand} low 0.2 full 1.2")
+    == "ok tank on a {stand} m stand, judged with 0.2 m of water"
+}
+
+test "the tank is only said not to have moved if the plan had both a pipe and a tank" {
+  tank = "tank stand 0.3 low 0 full 1"
+  (earlier, is_said) = each(
+    ("{tank}\npipe main s", true),
+    ("pipe main s\nback\n{tank}", true),
+    ("{tank}", false),
+    ("{tank}\npipe main s\nundo", false),
+    ("pipe main s", false),
+  )
+  var session = Session()
+  expect session.say("size s 13\n{earlier}\ntank stand 1 low 0 full 1").contains(unmoved) == is_said
+}
+
 test "a flow that's past the table is never guessed at" {
   var session = house()
   results = session.say("tank stand 0 low 900 full 900\ngoto bath\nfaucet tub 2.01 0\ntest all")
