@@ -58,7 +58,7 @@ litres a minute and PRICE in pesos. Pressure is a head in metres of water: 10 m 
 | `back`, `goto PIPE` | Backs out to where this pipe began, or returns to the end of any pipe |
 | `undo`, `show` | Takes back the walk's last step, or draws the plumbing so far |
 | `test FAUCET ...`, `test all` | Opens those faucets together. Each of the others is judged alone. |
-| `remedies` | The cheapest cure for the last test, on the present stand and on each taller one. It says if there were too many choices to be sure. |
+| `remedies` | The cheapest cure for the last test, on the present stand and on each taller one. It names any missing price or short friction table that may hide one, and says if there were too many choices to be sure. |
 | `confirm NUMBER` | Lists that remedy's materials |
 | `export` | The commands that enter this plan again |
 | `refused` | Lists the first 20 refused lines, and sets their count back to zero. Lines are numbered from the start of the connection, blank ones and comments too, so the numbers match your file. |

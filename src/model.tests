@@ -364,6 +364,35 @@ fn House.combinations(self) -> List<List<Int>> {
   all
 }
 
+// What `remedies` should say about the friction tables that are too short.
+pub fn House.short_tables(self) -> List<Text> {
+  var groups: List<List<Faucet>> = [@faucets.filter(faucet => faucet.is_open)]
+  for faucet in @faucets {
+    if not faucet.is_open { groups.push([faucet]) }
+  }
+
+  var lines = List<Text>()
+  for candidate, size in @sizes {
+    var beyond_table = List<Int>()
+    for at, pipe in @pipes {
+      if pipe.size != candidate and @sizes[pipe.size].bore >= size.bore { continue }
+      for running in groups {
+        flow = @flow_in(at, running)
+        if flow > 0 and @loss_in(Pipe { ..pipe, size: candidate }, flow) is none {
+          beyond_table.push(flow)
+        }
+      }
+    }
+
+    flow = short(beyond_table.max() else continue, 2)
+    lines.push(
+      "your tables have no friction for s{candidate} at {flow} L/min, which may hide a remedy"
+    )
+  }
+
+  lines
+}
+
 // The price of a random building's cheapest cure, which has too many combinations to try them all.
 // Working back from the far end, it finds the least cost of each pipe and all beyond it, for each
 // head that the pipe might start with.

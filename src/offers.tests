@@ -26,3 +26,13 @@ test "the installer is told when the search was cut short, and only then" {
   listing = quote.remedies(Comparison { ..compare(house_system(["shower"])), was_cut_short })
   expect listing.contains("too many choices to try them all") == was_cut_short
 }
+
+test "short tables are named after the missing prices, and before a search that was cut short" {
+  system = house_system(["shower"], "size cu25 26.8\nfriction cu25 4:0.1")
+  lines = quote.remedies(Comparison { ..compare(system), was_cut_short: true }).lines()
+  expect lines.last_items(4)[..3] == [
+    "  your tables have no price for cu25, which may hide a remedy",
+    "  your tables have no friction for cu25 at 8 L/min, which may hide a remedy",
+    "  there were too many choices to try them all, which may hide a remedy",
+  ]
+}

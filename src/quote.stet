@@ -3,7 +3,8 @@ import ./materials { Line }
 import ./offers { Comparison, Offer }
 import ./pressure { System }
 import ./remedy { Remedy }
-import ./report { columns, metres, pesos, reply }
+import ./report { columns, litres, metres, pesos, reply }
+import ./short_tables
 import ./tables { Stand }
 import ./units { Metres }
 
@@ -23,6 +24,12 @@ pub fn remedies(comparison: Comparison) -> Text {
   for stand in comparison.uncured { details.push("no cure was found on {stand_name(stand)}") }
   for item in missing_prices(system) {
     details.push("your tables have no price for {item}, which may hide a remedy")
+  }
+
+  for size, rate in short_tables.find(system) {
+    details.push(
+      "your tables have no friction for {size} at {litres(rate)}, which may hide a remedy"
+    )
   }
 
   if comparison.was_cut_short {

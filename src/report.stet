@@ -18,7 +18,7 @@ pub fn columns(rows: [List<Text>], alignments: [unicode.Align] = []) -> List<Tex
 }
 
 pub fn metres(amount: Metres) -> Text { "{amount.text().without_trailing_zeros()} m" }
-fn litres(rate: Flow) -> Text { "{rate.text().without_trailing_zeros()} L/min" }
+pub fn litres(rate: Flow) -> Text { "{rate.text().without_trailing_zeros()} L/min" }
 pub fn pesos(amount: Pesos) -> Text { "${amount.text().with_commas()}" }
 
 pub fn entry_summary(entry: Entry) -> Text {

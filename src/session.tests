@@ -167,6 +167,44 @@ test "a wider size with no price is pointed out, when it's the only cure on a st
   expect answer.contains("no price for cu19,") and answer.contains("no price for cu25,")
 }
 
+fn no_friction(size: Str, flow: Str) -> Text {
+  "your tables have no friction for {size} at {flow} L/min, which may hide a remedy"
+}
+
+fn friction_notes(lines: [Text]) -> List<Text> {
+  lines.filter(line => line.contains("no friction"))
+}
+
+test "a table that's too short for a closed faucet is named, in the order of the sizes" {
+  var session = house()
+  _ = session.say("friction cu25 4:0.1\nfriction cu19 4:0.35 7:1\ntest basin")
+  expect friction_notes(session.ask("remedies"))
+    == [no_friction("cu19", "8"), no_friction("cu25", "8")]
+
+  _ = session.say("friction cu19 4:0.35 8:1.25\ntest shower")
+  expect friction_notes(session.ask("remedies")) == [no_friction("cu25", "8")]
+}
+
+test "a pipe's own size is named, but not one that no pipe could become" {
+  var session = house()
+  _ = session.say("friction cu13 4:1.9 8:6.9\nsize cu10 {each("10", "14.5")} 60\ntest basin sink")
+  lines = session.ask("remedies")
+  expect lines[0].starts_with("1 $1,813.50 ") and lines[lines.size - 1].starts_with("ok 5 remedies")
+  expect friction_notes(lines) == [no_friction("cu13", "10")]
+}
+
+test "a size with no table is named, unless no water would go through it" {
+  var session = house()
+  _ = session.say("size cu32 32.8 420\nsize cu10 10 60\npipe capped cu10\nlength 1\ntest all")
+  expect friction_notes(session.ask("remedies")) == [no_friction("cu32", "18")]
+}
+
+test "a system that passes isn't told of short tables" {
+  var session = house()
+  expect session.say("friction cu25 4:0.1\ntank stand 0.3 low 1 full 2\ntest shower\nremedies")
+    == "ok the whole system passes, so it needs no remedy"
+}
+
 // Returns the price of the first remedy on the list, in centavos.
 fn first_price(listing: Str) -> Int? {
   words = listing.words().list()
@@ -366,6 +404,8 @@ test "on random houses, every figure of a test is the model's" {
 // Checks `remedies` and each `confirm` for a house that fails its test, and returns the offers.
 fn Session.check_remedies(edit self, plan: House) -> List<Cure> {
   lines = @ask("remedies")
+  expect friction_notes(lines) == plan.short_tables()
+
   var offered = List<Cure>()
   for outcome in plan.outcomes() {
     expect lines.has("no cure was found on {outcome.stand_name}") == outcome.cheapest.is_empty()
@@ -402,8 +442,8 @@ fn Session.check_remedies(edit self, plan: House) -> List<Cure> {
 
 test "on random houses, remedies and their materials are the model's cheapest" {
   set_time_limit(120s)
-  var rng = random.new(2), offered = List<Cure>(), hopeless_houses = 0
-  for _ in 0..400 {
+  var rng = random.new(2), offered = List<Cure>(), hopeless_houses = 0, short_tables = List<Size>()
+  for _ in 0..800 {
     plan = random_house(edit rng)
     var session = Session()
     _ = session.say("{plan.script()}\n{plan.test_command()}")
@@ -415,6 +455,7 @@ test "on random houses, remedies and their materials are the model's cheapest" {
     cures = session.check_remedies(plan)
     if cures.is_empty() { hopeless_houses += 1 }
     offered.append(cures)
+    short_tables.push(plan.short_tables().size)
   }
 
   // The comparison would show little unless stands, pipes and both together were all offered.
@@ -423,6 +464,11 @@ test "on random houses, remedies and their materials are the model's cheapest" {
   expect offered.count(cure => cure.row.contains("stand, ")) >= 20
   expect offered.count(cure => cure.row.count(" in ") > 1) >= 20
   expect hopeless_houses >= 20
+
+  // It also needs houses with no short table, with one and with several.
+  for named in 0..=2 {
+    expect short_tables.count(count => min(count, 2) == named) >= 20
+  }
 }
 
 test "on random buildings, a remedy is the cheapest, or is said not to be and is close" {
