@@ -89,6 +89,13 @@ written from. They cover the calls that return.
 - A command that's accepted changes the plan as it says, and in no other way. One that's refused
   changes nothing.
 
+**Refused lines**
+- A line that gets an `error` changes neither the plan, the test nor the offers.
+- Once a line is counted, every `ok` reply to `test`, `remedies`, `confirm` and `export` ends with
+  the warning, until `refused` is asked. Nothing else lowers the count, and only an `error` raises
+  it. Which errors are counted is only tested.
+- `refused` sets the count to zero, and leaves the plan, the test and the offers alone.
+
 **The verdict**
 - Each pipe carries exactly the combined demand of the open faucets beyond it.
 - An open faucet is judged with all the open ones running, and a closed one by itself.
@@ -109,6 +116,8 @@ written from. They cover the calls that return.
 - A remedy's materials are its stand, the pipe that reaches it, and each replaced pipe with all of
   its fittings. There's no more or less of anything, each is at the tables' price, and their costs
   add up to the price of the remedy.
+- A friction table is found to be too short exactly when a pipe of that size, or of a smaller bore,
+  is judged at a flow beyond it. It's found with the greatest such flow.
 - `confirm` accepts just the numbers on the latest list, gives the remedy with that number, and only
   does so for the plan that the list was worked out for.
 
@@ -118,6 +127,8 @@ offered. It's proved that no offer skips that check.
 **Only tested:**
 - How replies are written, including the words PASS and FAIL, the figures as they're printed, the
   head to spare, the reason that a faucet fails, and the notes about missing prices.
+- The lines that name the short tables, and their order. The note that the tank hasn't moved. The
+  lines that `refused` lists, and the count as it's printed.
 - That the search finds a cure when there is one, finds the cheapest, and only uses wider pipes.
 - Parsing, `show`, `export`, the limits on tables and lines, and that valid commands are accepted,
   apart from the walk's own rules and `confirm`.

@@ -18,6 +18,30 @@ pub fn Dialogue.new() -> Dialogue { Dialogue {} }
 
 // Returns none for a line that's blank or only has a comment.
 pub fn Dialogue.answer(edit self, line: [u8]) -> Text? {
+  spec request = command.parse(line) catch _ { none }
+  claim @lines_read == old @lines_read + 1
+
+  // No verdict, quote or export comes without a warning while a counted line is waiting.
+  claim if request is some(:test(_) | :test_all | :remedies | :confirm(_) | :export) {
+    result is some(reply)
+      and (reply.starts_with("error ") or reply.ends_with((old @refused).warning()))
+  }
+
+  // Only `refused` lowers the count, and it lists what was waiting.
+  claim if request is some(:refused) {
+    result == (old @refused).listing() and @refused.count == 0 and identical(@session, old @session)
+  } else {
+    @refused.count >= old @refused.count and (old @refused.earliest).is_prefix_of(@refused.earliest)
+  }
+
+  // An error leaves the plan, the test and the offers alone, and is counted if it may matter.
+  claim if result is some(reply) and reply.starts_with("error ") {
+    identical(@session, old @session)
+      and @refused.count == old @refused.count + if command.may_describe_plan(line) { 1 } else { 0 }
+  } else {
+    @refused.count <= old @refused.count
+  }
+
   @lines_read += 1
   @obey(line) catch reason {
     // A stranger may be speaking another protocol. Later on, a typo mustn't cost him the plan.
@@ -27,6 +51,9 @@ pub fn Dialogue.answer(edit self, line: [u8]) -> Text? {
 }
 
 pub fn Dialogue.answer_too_long(edit self) -> Text {
+  claim @lines_read == old @lines_read + 1
+  claim identical(@session, old @session) and @refused.count == old @refused.count + 1
+
   @lines_read += 1
   @refuse(:too_long(max_line_size), is_counted: true)
 }

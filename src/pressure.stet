@@ -87,7 +87,7 @@ spec fn is_clear(known: Tables, pipes: [Pipe], rates: [Int], level: Int, end: In
 
 // The flow in a pipe while a faucet is judged. If that's open, all the open ones run. If it's
 // closed, it runs and no other does.
-spec fn rate_for(system: System, faucet: Faucet, pipe: Int) -> Int {
+pub spec fn rate_for(system: System, faucet: Faucet, pipe: Int) -> Int {
   pipes = system.layout.pipes
   if system.open.has(faucet.name) {
     return demand_beyond(pipes, system.layout.faucets, system.open, pipe)

@@ -10,6 +10,7 @@ pub type RefusedLines {
   pub readonly count: Size = 0,
   pub readonly earliest: List<RefusedLine> = [],
 }
+  claim @earliest.size == min(@count, 20)
 
 pub fn RefusedLines.new() -> RefusedLines { RefusedLines {} }
 
@@ -20,6 +21,8 @@ pub fn RefusedLines.add(edit self, take line: RefusedLine) {
 
 // Returns what goes at the end of an answer, which is nothing if no line was refused.
 pub fn RefusedLines.warning(self) -> Text {
+  claim if @count == 0 { result == "" } else { result.ends_with(", see 'refused'") }
+
   if @count == 0 { "" } else { "; {@summary()}, see 'refused'" }
 }
 

@@ -36,7 +36,9 @@ pub fn Session.new() -> Session { Session {} }
 pub fn Session.run(edit self, request: Command) -> Text {
   proved require request is not :refused
   claim if fails { identical(self, old self) }
-  claim if succeeds { is_carried_out(old self, request, self) }
+  claim if succeeds {
+    is_carried_out(old self, request, self) and report.is_ok_reply(result)
+  }
 
   // A test's reply is about the plan as it is now.
   claim if request is :test(_) | :test_all and succeeds {

@@ -39,8 +39,12 @@ pub fn Tables.fitting(self, size: Str, kind: Str) -> Fitting? {
 
 pub fn Tables.pipe_price(self, size: Str) -> Price? { @sizes.get(size)?.price_per_metre }
 
+pub fn Tables.bore(self, size: Str) -> Bore {
+  @sizes.get(size)?.bore else panic("a pipe's size is in the tables")
+}
+
 pub fn Tables.wider_than(self, size: Str) -> List<Text> {
-  bore = @sizes.get(size)?.bore else panic("a pipe's size is in the tables")
+  bore = @bore(size)
   @sizes.filter_map((name, other) => if other.bore > bore { some(name) } else { none })
 }
 
