@@ -1,7 +1,14 @@
 # Notes
 
 ## Open questions
-None.
+1. Should a vent also be judged while faucets on other branches run? The ticket judges its head only
+   for the faucets at or beyond it, and so does the program. But a faucet elsewhere can pull the
+   head below zero at a tee that they share, and a vent on the still branch would then draw air
+   though it reads `good`. For example, take examples/house.txt down to its `tank` line, and then
+   `pipe run cu13`, `drop 0.3`, `length 20`, `pipe spur cu13`, `vent edge cu13 1.8`, `back`,
+   `pipe down cu19`, `drop 3` and `faucet shower 8 0.8`. That passes, but with the vent entered at
+   the end of `run` it's `AIR` at -0.951. A small, closed faucet on the spur doesn't change that.
+   Until this is settled, rule 10 only covers the flows that the ticket names.
 
 ## Rules that must always hold
 1. Each pipe carries exactly the combined demand of the open faucets beyond it.
@@ -19,13 +26,16 @@ None.
    for `refused`.
 9. When my system fails, `remedies` names every friction table that's too short for a pipe that has
    that size or could be widened to it.
+10. No system passes, and no remedy is offered, with a vent that would draw air at the lowest
+    working level, or whose top is less than 0.2 m above the full level.
+11. The materials include exactly the vent pipe that the remedy needs, and still add up to its price.
 
 ## Other rules
-- The whole system passes when the chosen faucets pass while they're all open, and every other
-  faucet passes when it's opened by itself. So one hopeless faucet blocks every remedy, even if it's
-  closed.
+- The whole system passes when the chosen faucets pass while they're all open, every other
+  faucet passes when it's opened by itself, and every vent is good. So one hopeless faucet blocks
+  every remedy, even if it's closed.
 - No pipe works as a siphon. A faucet fails if the way to it climbs above the lowest working level.
-- The head that's left after friction is judged only at faucets.
+- The head that's left after friction is judged only at faucets and vents.
 - Nothing is saved, so a dropped connection loses the plan.
 - An open faucet draws its whole demand, however weak or dry it is. So a head can be negative.
 - Friction follows a straight line between a table's rows, and from zero up to its first row. Each
@@ -34,12 +44,20 @@ None.
 - The walk starts at the outlet, so the drop down the present stand is part of it. The tank's
   `stand` only says how much a new stand would lift it. Once the plan has a pipe, a `tank` line that
   changes that height is told that the tank hasn't moved. The first `tank` line has none to change.
-- A pipe ends at its first branch or faucet. To go on from there takes a new pipe.
+- A pipe ends at its first branch, faucet or vent. To go on from there takes a new pipe.
 - Entering a size, friction table, fitting, stand or tank again replaces it. None can be removed.
 - A taller stand lengthens each pipe that leaves the tank. That piece is bought, and has friction.
+- A vent carries no flow, has no friction and is never widened, so its size needs no friction table.
+- A vent may have the same name as a faucet or a pipe, but not as another vent.
+- A vent with a head of exactly zero, or a clearance of exactly 0.2 m, is good. One that's both
+  unknown and short reads `UNKNOWN, SHORT`.
+- The head to spare is the least at any faucet, or at any vent that has a head. A faucet wins a tie
+  with a vent. Between two faucets, or two vents, the name that sorts first wins.
 - A pipe is widened whole, to a size with a larger bore, and all of its fittings are bought new.
-- Materials leave out adapters between sizes, solder, offcuts and labour. Each pipe's cost is
-  rounded to the nearest centavo.
+- Materials leave out adapters between sizes, solder, offcuts and labour. The cost of each pipe, and
+  of each vent's extra pipe, is rounded to the nearest centavo.
+- A vent's size is named as having no price only if the vent would be short on the present stand or
+  on a taller one.
 - A stand with no cure is named, and so is a missing price that may hide one. If a plan has too many
   choices to try them all, the reply says so, and its remedies may not be the cheapest. That can
   begin at about 12 pipes in a row.
@@ -60,5 +78,5 @@ None.
 - An unknown command closes the connection only if no well-formed command came before it. Four hours
   of silence closes it too, between lines or inside one. A line only counts once its newline arrives.
 - A plan has at most 16 sizes, each with 100 friction rows and 32 fittings, and 16 stands, 250
-  pipes, 120 faucets and 4,000 steps. A line has at most 2,048 bytes. A number can be up to 1,000 m,
-  1,000 mm, 10,000 L/min, 1,000,000 pesos or 100 bends.
+  pipes, 120 faucets, 40 vents and 4,000 steps. A line has at most 2,048 bytes. A number that's typed
+  can be up to 1,000 m, 1,000 mm, 10,000 L/min, 1,000,000 pesos or 100 bends.
