@@ -55,6 +55,7 @@ litres a minute and PRICE in pesos. Pressure is a head in metres of water: 10 m 
 | `length M`, `drop M`, `rise M` | Follows it on the level, straight down or straight up. Each adds to its length. |
 | `bend KIND [COUNT]` | Passes a fitting |
 | `faucet NAME FLOW M` | A faucet here, with its demand and the head that it needs |
+| `vent NAME SIZE M` | An air vent (jarro de aire) that rises M straight up from here |
 | `back`, `goto PIPE` | Backs out to where this pipe began, or returns to the end of any pipe |
 | `undo`, `show` | Takes back the walk's last step, or draws the plumbing so far |
 | `test FAUCET ...`, `test all` | Opens those faucets together. Each of the others is judged alone. |
@@ -66,8 +67,8 @@ litres a minute and PRICE in pesos. Pressure is a head in metres of water: 10 m 
 
 **A new `tank stand` doesn't move the tank,** since the drop down the stand is part of the walk. If
 you raise the stand, add its extra height to the walk too, as a `drop` at the start of each pipe
-that leaves the tank. A pipe can't grow once it has a branch or a faucet, so make both changes in
-your file or an `export`, and send that on a new connection.
+that leaves the tank. A pipe can't grow once it has a branch, a faucet or a vent, so make both
+changes in your file or an `export`, and send that on a new connection.
 
 Each connection has its own plan, and **the server saves nothing**, so `export` a plan to keep it.
 There's no sign-in or encryption. [NOTES.md](NOTES.md) has the finer rules and the limits.

@@ -40,6 +40,7 @@ table Verb | form: Str                      | meaning: Str {
   rise     | "rise M"                       | "follow it straight up"
   bend     | "bend KIND [COUNT]"            | "pass a fitting from your tables"
   faucet   | "faucet NAME FLOW M"           | "a faucet, its demand and the head it needs"
+  vent     | "vent NAME SIZE M"             | "an air vent that rises from where you stand"
   back     | "back"                         | "back out to where this pipe began"
   goto     | "goto PIPE"                    | "return to the end of any pipe"
   undo     | "undo"                         | "take back the last step of the walk"
@@ -80,6 +81,8 @@ pub fn parse(line: [u8]) -> Command? {
     (:bend, [kind, count]) => :walk(:part(:bend(parse_name(kind), parse_count(count))))
     (:faucet, [name, demand, head]) =>
       :walk(:faucet(parse_faucet_name(name), parse_flow(demand), parse_distance(head)))
+    (:vent, [name, size, height]) =>
+      :walk(:vent(parse_name(name), parse_name(size), parse_distance(height)))
     (:back, []) => :walk(:back)
     (:goto, [pipe]) => :walk(:go_to(parse_name(pipe)))
     (:undo, []) => :undo

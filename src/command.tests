@@ -5,6 +5,9 @@ expect parse("tank stand 0 low 2 full 1") fails :levels_reversed
 expect parse("tank 0 1 2") fails :usage("tank stand M low M full M")
 expect parse("bend elbow 0") fails :bad_count
 expect parse("faucet all 8 1") fails :reserved_name
+expect parse("vent roof cu13 1.8") == :walk(:vent("roof", "cu13", 1.8))
+expect parse("vent roof 1.8") fails :usage("vent NAME SIZE M")
+expect parse("vent roof cu13 -1") fails :bad_distance
 expect parse("test") fails :usage(_)
 expect parse("tnak") fails :unknown_command
 expect parse([0xff]) fails :unknown_command

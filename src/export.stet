@@ -39,6 +39,7 @@ fn step_command(step: Step) -> Text {
     :part(:rise(length)) => "rise {length}"
     :part(:bend(kind, count)) => "bend {kind} {count}"
     :faucet(name, demand, min_head) => "faucet {name} {demand} {min_head}"
+    :vent(name, size, height) => "vent {name} {size} {height}"
     :back => "back"
     :go_to(pipe) => "goto {pipe}"
   }

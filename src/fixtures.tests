@@ -1,4 +1,4 @@
-// The example house, for the tests of the modules below the session.
+// The plans that several modules' tests share.
 import ./command
 import ./pressure { System }
 import ./survey { Survey }
@@ -26,4 +26,18 @@ pub fn house_system(open: [Text], more_lines: Str = "") -> System {
     layout: walk.plumbing,
     open: Set.of(open),
   }
+}
+
+// The example house's tables and tank, with a vent at the far end of a thin pipe across the roof.
+pub fn roof_run(length: Str = "4", vent_height: Str = "1.8") -> Text {
+  house_script.cut_text("pipe main").0 + """
+    pipe run cu13
+    drop 0.3
+    length {length}
+    vent edge cu13 {vent_height}
+    pipe down cu19
+    drop 3
+    faucet shower 8 0.8
+
+    """
 }

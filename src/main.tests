@@ -2,7 +2,7 @@
 import random { Rng }
 import tasks
 import server/scenarios { checkpoint, close, send_sigterm, wait, write_bytes }
-import ./fixtures { house_script }
+import ./fixtures { house_script, roof_run }
 
 with scenarios
 
@@ -234,6 +234,34 @@ test "'refused' lists the first 20 lines, and counts them all" {
 
 test "help lists 'refused'" {
   with_server(() => { expect send("a", "help\n").contains("\n  refused  ") })
+}
+
+test "help lists 'vent'" {
+  with_server(() => {
+    expect send("a", "help\n").contains("\n  vent NAME SIZE M  ")
+  })
+}
+
+test "a refused vent is counted, and one that's undone no longer ends its pipe" {
+  with_server(() => {
+    _ = send("a", roof_run())
+    expect send("a", "vent edge cu13 2\nvent extra cu31 2\n").lines() == [
+      "error there's already a vent called edge",
+      "error your tables have no size cu31; add it with 'size'",
+    ]
+    expect send("a", "refused\n").ends_with("ok 2 lines were refused\n")
+    expect send("a", "pipe stub cu13\nvent extra cu13 2\nlength 1\n")
+      .ends_with("error stub ends here, at a vent; go on with a new 'pipe'\n")
+    _ = send("a", "undo\nlength 1\n")
+    expect send("a", "show\n").lines()[1..] == [
+      "  pipe run: 4.3 m of cu13, 0.3 m down",
+      "    vent edge: 1.8 m of cu13",
+      "    pipe down: 3 m of cu19, 3 m down",
+      "      faucet shower: 8 L/min, needs 0.8 m",
+      "      pipe stub: 1 m of cu13, 0 m down",
+      "ok at the end of stub: 1 m of cu13, 0 m down",
+    ]
+  })
 }
 
 const sample_lines: List<Text> = [

@@ -1,4 +1,4 @@
-// The pipes and faucets, which form a tree below the tank.
+// The pipes, faucets and vents, which form a tree below the tank.
 import ./units { Demand, Distance, Length, Metres }
 
 pub data Bend { kind: Text, count: Size }
@@ -42,12 +42,20 @@ pub data Pipe { name: Text, parent: Size?, run: Run }
 // A faucet is at the end of its pipe, and needs `min_head` there while it draws its demand.
 pub data Faucet { name: Text, pipe: Size, demand: Demand, min_head: Distance }
 
-pub type Plumbing { pub readonly pipes: List<Pipe> = [], pub readonly faucets: List<Faucet> = [] }
+// A vent is an open pipe that rises straight up from the end of `pipe`. No water flows in it.
+pub data Vent { name: Text, pipe: Size, size: Text, height: Length }
+
+pub type Plumbing {
+  pub readonly pipes: List<Pipe> = [],
+  pub readonly faucets: List<Faucet> = [],
+  pub readonly vents: List<Vent> = [],
+}
   // A pipe comes after its parent, so every faucet has one way back to the tank.
   claim every at, pipe in @pipes {
     if pipe.parent is some(parent) { parent < at }
   }
   claim every faucet in @faucets { faucet.pipe < @pipes.size }
+  claim every vent in @vents { vent.pipe < @pipes.size }
 
   // Faucets are opened by name, so opening one never opens another.
   claim every at, faucet in @faucets {
@@ -70,11 +78,19 @@ pub fn Plumbing.add_faucet(edit self, take faucet: Faucet) {
   @faucets.push(faucet)
 }
 
+pub fn Plumbing.add_vent(edit self, take vent: Vent) {
+  require vent.pipe < @pipes.size
+
+  @vents.push(vent)
+}
+
 pub fn Plumbing.set_run(edit self, pipe: Size, take run: Run) { @pipes[pipe].run = run }
 
 pub fn Plumbing.find_pipe(self, name: Str) -> Size? { @pipes.find_where(pipe => pipe.name == name) }
 
 pub fn Plumbing.has_faucet(self, name: Str) -> Bool { @faucets.any(faucet => faucet.name == name) }
+
+pub fn Plumbing.has_vent(self, name: Str) -> Bool { @vents.any(vent => vent.name == name) }
 
 // Returns the pipes that begin at the end of `start`, or at the tank if that's none.
 pub fn Plumbing.branches(self, start: Size?) -> List<Size> {

@@ -21,6 +21,7 @@ pub type Refusal =
   | name_taken(what: Text, name: Text)
   | at_tank
   | pipe_has_ended(name: Text)
+  | ends_at_vent(name: Text)
   | nothing_to_undo
   | reserved_name
   | unknown_faucet(name: Text)
@@ -53,6 +54,7 @@ pub fn Refusal.message(self) -> Text {
     :name_taken(what, name) => "there's already a {what} called {name}"
     :at_tank => "you're at the tank; leave it with 'pipe'"
     :pipe_has_ended(name) => "{name} ends here, at a branch or a faucet; go on with a new 'pipe'"
+    :ends_at_vent(name) => "{name} ends here, at a vent; go on with a new 'pipe'"
     :nothing_to_undo => "the walk has no steps to undo"
     :reserved_name => "a faucet can't be called all, since 'test all' opens every one"
     :unknown_faucet(name) => "there's no faucet called {name}"

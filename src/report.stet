@@ -61,7 +61,8 @@ fn run_summary(run: Run) -> Text {
   "{metres(run.length)} of {run.size}, {height}{bends}"
 }
 
-// Returns an indented line for each pipe and faucet beyond `start`, which is none for the tank.
+// Returns an indented line for each pipe, faucet and vent beyond `start`, which is none for the
+// tank.
 pub fn tree(layout: Plumbing, start: Size? = none, indent: Str = "") -> List<Text> {
   var lines = List<Text>()
   for faucet in layout.faucets {
@@ -69,6 +70,11 @@ pub fn tree(layout: Plumbing, start: Size? = none, indent: Str = "") -> List<Tex
     lines.push(
       "{indent}faucet {faucet.name}: {litres(faucet.demand)}, needs {metres(faucet.min_head)}"
     )
+  }
+
+  for vent in layout.vents {
+    if start != vent.pipe { continue }
+    lines.push("{indent}vent {vent.name}: {metres(vent.height)} of {vent.size}")
   }
 
   for at in layout.branches(start) {

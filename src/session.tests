@@ -278,6 +278,7 @@ test "any change to the plan withdraws the offers" {
       "friction cu19 30:90",
       "tank stand 0.3 low 0 full 1",
       "goto bath\nfaucet tub 9 9",
+      "goto main\nvent roof cu13 9",
       "undo",
       "test all",
     )
@@ -327,7 +328,7 @@ fn Session.exported_copy(edit self) -> Session {
 test "an exported plan comes back the same" {
   var session = house()
   _ = session.say(
-    "size galv½ 15.8\nfitting galv½ codo 0.5\ngoto bath\npipe baño galv½\nbend codo 3"
+    "size galv½ 15.8\nfitting galv½ codo 0.5\ngoto bath\npipe baño galv½\nbend codo 3\nvent jarro galv½ 4"
   )
   restored = session.exported_copy()
   expect restored == session
@@ -349,6 +350,7 @@ fn odd_line(kind: u8, a: u8, b: u8) -> Text {
     "{["length", "drop", "rise"][a % 3]} {metres}",
     "bend elbow {b}",
     "faucet f{a % 5} {litres} {metres}",
+    "vent v{a % 5} {size} {metres}",
     "goto {["main", "riser", "p0"][a % 3]}",
     "test {["all", "shower", "f0 sink"][a % 3]}",
     "back",

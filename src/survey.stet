@@ -1,11 +1,12 @@
 // The installer's walk down the plumbing, which builds it up a step at a time.
-import ./plumbing { Faucet, Pipe, Plumbing, Run, bends_of_kind }
+import ./plumbing { Faucet, Pipe, Plumbing, Run, Vent, bends_of_kind }
 import ./refusal { Refusal }
 import ./tables { Tables }
 import ./units { BendCount, Demand, Distance }
 
 const max_pipes = 250
 const max_faucets = 120
+const max_vents = 40
 const max_steps = 4_000
 
 pub type Part =
@@ -18,6 +19,7 @@ pub type Step =
   | pipe(name: Text, size: Text)
   | part(Part)
   | faucet(name: Text, demand: Demand, min_head: Distance)
+  | vent(name: Text, size: Text, height: Distance)
   | back
   | go_to(pipe: Text)
 
@@ -37,8 +39,9 @@ pub fn Survey.walk(edit self, tables: Tables, step: Step) {
   claim succeeds == is_allowed(old self, tables, step)
   claim if succeeds { @steps == old @steps + [step] } else { identical(self, old self) }
 
-  // No step moves a faucet or a branch that's already there.
+  // No step moves a faucet, a vent or a branch that's already there.
   claim (old @plumbing.faucets).is_prefix_of(@plumbing.faucets)
+  claim (old @plumbing.vents).is_prefix_of(@plumbing.vents)
   claim every at, pipe in old @plumbing.pipes {
     if not is_bare(old @plumbing, at) { @plumbing.pipes.get(at) == pipe }
   }
@@ -54,6 +57,10 @@ pub fn Survey.walk(edit self, tables: Tables, step: Step) {
     :faucet(name, demand, min_head) => {
       pipe = @current_pipe()
       add_faucet(edit @plumbing, Faucet { name, pipe, demand, min_head })
+    }
+    :vent(name, size, height) => {
+      pipe = @current_pipe()
+      add_vent(edit @plumbing, tables, Vent { name, pipe, size, height })
     }
     :back => @position = @plumbing.pipes[@current_pipe()].parent
     :go_to(name) => {
@@ -92,8 +99,9 @@ fn start_pipe(edit layout: Plumbing, tables: Tables, take pipe: Pipe) -> Size {
 }
 
 fn add_part(edit layout: Plumbing, tables: Tables, at: Size, part: Part) {
-  // Going on with the same pipe would move the branches and faucets that are already at its end.
+  // Going on with the same pipe would move whatever is already at its end.
   if layout.has_outlets(at) { fail Refusal.pipe_has_ended(layout.pipes[at].name) }
+  if layout.vents.any(vent => vent.pipe == at) { fail Refusal.ends_at_vent(layout.pipes[at].name) }
 
   run = layout.pipes[at].run
   if part is :bend(kind, _) and tables.fitting(run.size, kind) is none {
@@ -125,15 +133,23 @@ fn add_faucet(edit layout: Plumbing, take faucet: Faucet) {
   layout.add_faucet(faucet)
 }
 
+fn add_vent(edit layout: Plumbing, tables: Tables, take vent: Vent) {
+  if not tables.sizes.has(vent.size) { fail Refusal.unknown_size(vent.size) }
+  if layout.has_vent(vent.name) { fail Refusal.name_taken("vent", vent.name) }
+  if layout.vents.size >= max_vents { fail Refusal.too_many("vents", max_vents) }
+  layout.add_vent(vent)
+}
+
 // ## What a walk means
 
 // A pipe as it was walked, with each of its parts in order.
 spec data Leg { name: Text, size: Text, parent: Int?, parts: List<Part> }
 spec data Tap { name: Text, leg: Int, demand: Demand, min_head: Distance }
-spec data Route { legs: List<Leg>, taps: List<Tap>, position: Int? }
+spec data Stack { name: Text, leg: Int, size: Text, height: Int }  // a vent
+spec data Route { legs: List<Leg>, taps: List<Tap>, stacks: List<Stack>, position: Int? }
 
 spec fn retrace(steps: [Step]) -> Route {
-  last = steps.last() else return Route { legs: [], taps: [], position: none }
+  last = steps.last() else return Route { legs: [], taps: [], stacks: [], position: none }
   after_step(retrace(steps[..steps.size - 1]), last)
 }
 
@@ -156,6 +172,10 @@ spec fn after_step(route: Route, step: Step) -> Route {
       ..route,
       taps: route.taps + [Tap { name, leg: here, demand, min_head }],
     }
+    :vent(name, size, height) => Route {
+      ..route,
+      stacks: route.stacks + [Stack { name, leg: here, size, height: height.units }],
+    }
     :back => Route { ..route, position: route.legs.get(here)?.parent }
     :go_to(name) => Route { ..route, position: route.legs.find_where(leg => leg.name == name) }
   }
@@ -164,6 +184,7 @@ spec fn after_step(route: Route, step: Step) -> Route {
 spec fn is_built_from(layout: Plumbing, route: Route) -> Bool {
   layout.pipes.size == route.legs.size
     and layout.faucets.size == route.taps.size
+    and layout.vents.size == route.stacks.size
     and (every at, pipe in layout.pipes {
       pipe.name == route.legs[at].name
         and pipe.parent == route.legs[at].parent
@@ -177,6 +198,10 @@ spec fn is_built_from(layout: Plumbing, route: Route) -> Bool {
         demand: faucet.demand,
         min_head: faucet.min_head,
       }
+    })
+    and (every at, vent in layout.vents {
+      route.stacks[at]
+        == Stack { name: vent.name, leg: vent.pipe, size: vent.size, height: vent.height.units }
     })
 }
 
@@ -217,16 +242,18 @@ spec fn highest_point(parts: [Part]) -> Int {
   max(highest_point(parts[..parts.size - 1]), -descent(parts))
 }
 
-// Whether a pipe has no branch and no faucet at its end.
+// Whether a pipe has no branch, faucet or vent at its end.
 spec fn is_bare(layout: Plumbing, at: Int) -> Bool {
   (every pipe in layout.pipes { pipe.parent != at })
-    and every faucet in layout.faucets { faucet.pipe != at }
+    and (every faucet in layout.faucets { faucet.pipe != at })
+    and every vent in layout.vents { vent.pipe != at }
 }
 
 // The limits are written out, so that a slip in a constant can't change them.
 spec fn is_allowed(survey: Survey, tables: Tables, step: Step) -> Bool {
   pipes = survey.plumbing.pipes
   faucets = survey.plumbing.faucets
+  vents = survey.plumbing.vents
   if survey.steps.size >= 4_000 { return false }
   match step {
     :pipe(name, size) => tables.sizes.has(size)
@@ -240,6 +267,10 @@ spec fn is_allowed(survey: Survey, tables: Tables, step: Step) -> Bool {
     :faucet(name, ..) => survey.position is not none
       and faucets.size < 120
       and every faucet in faucets { faucet.name != name }
+    :vent(name, size, _) => survey.position is not none
+      and tables.sizes.has(size)
+      and vents.size < 40
+      and every vent in vents { vent.name != name }
     :back => survey.position is not none
     :go_to(name) => any pipe in pipes { pipe.name == name }
   }

@@ -17,6 +17,7 @@ fn walked(steps: [Step]) -> Survey {
 
 fn pipe(name: Str) -> Step { :pipe(name, "cu13") }
 fn faucet(name: Str) -> Step { :faucet(name, 8, 1) }
+fn vent(name: Str) -> Step { :vent(name, "cu13", 2) }
 
 test "lengths, bends, drops and rises add up in their pipe" {
   parts: List<Part> = [
@@ -53,13 +54,24 @@ test "a pipe can't grow past a branch or a faucet" {
   expect walked([pipe("main"), faucet("tap"), :part(:drop(3))]) fails :pipe_has_ended("main")
 }
 
+test "a vent ends its pipe, which may still have branches, faucets and other vents" {
+  expect walked([pipe("main"), vent("a"), :part(:drop(3))]) fails :ends_at_vent("main")
+  survey = walked([pipe("a"), vent("a"), faucet("a"), vent("all"), pipe("b"), vent("b")])
+  expect survey.plumbing.vents.map(each => each.pipe) == [0, 0, 1]
+}
+
 test "a step that makes no sense is refused" {
-  expect walked([each(Step.back, Step.part(:level(1)), faucet("tap"))]) fails :at_tank
+  expect walked([each(Step.back, Step.part(:level(1)), faucet("tap"), vent("roof"))]) fails :at_tank
   expect walked([:pipe("main", "cu31")]) fails :unknown_size("cu31")
   expect walked([:go_to("main")]) fails :unknown_pipe("main")
   expect walked([pipe("main"), :part(:bend("tee", 1))]) fails :unknown_fitting("cu13", "tee")
   expect walked([pipe("main"), pipe("main")]) fails :name_taken("pipe", "main")
   expect walked([pipe("main"), faucet("tap"), faucet("tap")]) fails :name_taken("faucet", "tap")
+  expect walked([pipe("main"), :vent("roof", "cu31", 2)]) fails :unknown_size("cu31")
+  expect walked([pipe("a"), vent("roof"), pipe("b"), vent("roof")]) fails :name_taken(
+    "vent",
+    "roof",
+  )
 }
 
 test "a survey has room for just what its limits say" {
@@ -68,6 +80,8 @@ test "a survey has room for just what its limits say" {
   expect survey.walk(known, pipe("extra")) fails :too_many("pipes", 250)
   for i in 0..120 { survey.walk(known, faucet("f{i}")) }
   expect survey.walk(known, faucet("extra")) fails :too_many("faucets", 120)
+  for i in 0..40 { survey.walk(known, vent("v{i}")) }
+  expect survey.walk(known, vent("extra")) fails :too_many("vents", 40)
   while survey.steps.size < 4_000 { survey.walk(known, :go_to("p0")) }
   expect survey.walk(known, :back) fails :too_many("steps", 4_000)
 }
@@ -77,6 +91,7 @@ test "undo takes back each step in turn" {
     pipe("main"),
     :part(:rise(2)),
     :part(:bend("elbow", 1)),
+    vent("roof"),
     faucet("tap"),
     :back,
   ]
