@@ -41,3 +41,9 @@ pub fn roof_run(length: Str = "4", vent_height: Str = "1.8") -> Text {
 
     """
 }
+
+// The example house, with a vent where its main pipe turns down from the roof.
+pub fn vented_house(vent_size: Str = "cu13") -> Text {
+  lines = house_script.lines()
+  "{lines[..32].join("\n")}\nvent roof {vent_size} 1.8\npipe column cu13\n{lines[32..].join("\n")}\n"
+}

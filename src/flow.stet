@@ -11,6 +11,16 @@ pub spec fn feeds(pipes: [Pipe], through: Int, end: Int) -> Bool {
   through == end or (pipe.parent is some(parent) and parent < end and feeds(pipes, through, parent))
 }
 
+pub fn is_on_way(layout: Plumbing, through: Size, end: Size) -> Bool {
+  var next: Size? = end
+  while next is some(at) {
+    if at == through { return true }
+    next = layout.pipes[at].parent
+  }
+
+  false
+}
+
 pub spec fn demand_beyond(pipes: [Pipe], faucets: [Faucet], open: Set<Text>, pipe: Int) -> Int {
   faucets.sum(faucet => {
     if open.has(faucet.name) and feeds(pipes, pipe, faucet.pipe) { faucet.demand.units } else { 0 }

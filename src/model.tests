@@ -19,8 +19,9 @@ data Stand { height: Int, price: Int }
 type Part = level(Int) | drop(Int) | rise(Int) | bend(kind: Int, count: Int)
 data Pipe { parent: Int?, size: Int, parts: List<Part> }
 data Faucet { pipe: Int, demand: Int, needs: Int, is_open: Bool }
+data Vent { pipe: Int, size: Int, height: Int }
 
-// Sizes, pipes and faucets are named by their places, as in s0, p1 and f2.
+// Sizes, pipes, faucets and vents are named by their places, as in s0, p1, f2 and v3.
 pub type House {
   sizes: List<PipeSize>,
   stands: List<Stand>,
@@ -29,6 +30,7 @@ pub type House {
   full: Int,
   pipes: List<Pipe>,
   faucets: List<Faucet>,
+  vents: List<Vent> = [],
 }
 
 // ## Random houses
@@ -64,6 +66,24 @@ pub fn random_house(edit rng: Rng) -> House {
     pipes,
     faucets,
   }
+}
+
+// Most of its vents end near the full level, and some are tall enough for any stand. Half of the
+// time its faucets need no head, so that it's the vents that decide.
+pub fn random_vented_house(edit rng: Rng) -> House {
+  var house = random_house(edit rng)
+  if rng.below(2) == 0 {
+    for edit faucet in house.faucets { faucet.needs = 0 }
+  }
+
+  for _ in 0..1 + rng.below(3) {
+    pipe = rng.below(house.pipes.size)
+    clearance = if rng.below(4) == 0 { 3_000 } else { rng.below(1_000) - 100 }
+    height = max(clearance - house.clearance(Vent { pipe, size: 0, height: 0 }), 0)
+    house.vents.push(Vent { pipe, size: rng.below(3), height })
+  }
+
+  house
 }
 
 // Bores may tie, and a wider size usually has less friction but needn't.
@@ -174,6 +194,11 @@ fn House.walk(self) -> List<Text> {
     lines.push("faucet f{at} {fixed(faucet.demand, 2)} {fixed(faucet.needs, 3)}")
   }
 
+  for at, vent in @vents {
+    lines.push("goto p{vent.pipe}")
+    lines.push("vent v{at} s{vent.size} {fixed(vent.height, 3)}")
+  }
+
   lines
 }
 
@@ -230,8 +255,10 @@ fn House.loss_in(self, pipe: Pipe, flow: Int) -> Int? {
 
 type Reading = wet(height: Int, loss: Int) | dry(pipe: Int) | unknown(size: Int, flow: Int)
 
-// Follows the water from the tank to a faucet, one part at a time.
-fn House.reading(self, faucet: Faucet) -> Reading {
+fn House.reading(self, faucet: Faucet) -> Reading { @reading_at(faucet.pipe, faucet) }
+
+// Follows the water to the end of a pipe, one part at a time, while a faucet is judged.
+fn House.reading_at(self, end: Int, faucet: Faucet) -> Reading {
   running: List<Faucet> = if faucet.is_open {
     @faucets.filter(other => other.is_open)
   } else {
@@ -239,7 +266,7 @@ fn House.reading(self, faucet: Faucet) -> Reading {
   }
 
   var height = @low, loss = 0
-  for at in @way_to(faucet.pipe) {
+  for at in @way_to(end) {
     pipe = @pipes[at]
     for part in pipe.parts {
       if part is :drop(length) { height += length }
@@ -261,10 +288,48 @@ fn House.margin(self, faucet: Faucet) -> Int? {
   if height - loss >= faucet.needs { height - loss - faucet.needs } else { none }
 }
 
+// The head at a vent's foot for each faucet at or beyond it, or none if any of those is unknown.
+fn House.heads(self, vent: Vent) -> List<Int>? {
+  var heads = List<Int>()
+  for faucet in @faucets {
+    if not @way_to(faucet.pipe).has(vent.pipe) { continue }
+    :wet(height, loss) = @reading_at(vent.pipe, faucet) else return none
+    heads.push(height - loss)
+  }
+
+  heads
+}
+
+fn House.least_head(self, vent: Vent) -> Int? { (try @heads(vent)).min() }
+
+fn House.clearance(self, vent: Vent) -> Int {
+  var top = vent.height
+  for at in @way_to(vent.pipe) {
+    for part in @pipes[at].parts {
+      if part is :drop(length) { top -= length }
+      if part is :rise(length) { top += length }
+    }
+  }
+
+  top - @full
+}
+
+fn House.faults(self, vent: Vent) -> List<Text> {
+  var faults = List<Text>()
+  if @heads(vent) is none { faults.push("UNKNOWN") }
+  if @least_head(vent) is some(head) and head < 0 { faults.push("AIR") }
+  if @clearance(vent) < 200 { faults.push("SHORT") }
+  faults
+}
+
 pub fn House.failing(self) -> List<Text> {
   var names = List<Text>()
   for at, faucet in @faucets {
     if @margin(faucet) is none { names.push("f{at}") }
+  }
+
+  for at, vent in @vents {
+    if not @faults(vent).is_empty() { names.push("vent v{at}") }
   }
 
   names
@@ -284,6 +349,13 @@ pub fn House.test_reply(self) -> List<Text> {
   lines.push("faucet judged height friction head needs")
   for at, faucet in @faucets {
     lines.push("f{at} {if faucet.is_open { "open" } else { "alone" }} {@figures(faucet)}")
+  }
+
+  if not @vents.is_empty() { lines.push("vent head clearance") }
+  for at, vent in @vents {
+    head = @least_head(vent).map(least => fixed(least, 3)) else "-"
+    faults = if @faults(vent).is_empty() { "good" } else { @faults(vent).join(", ") }
+    lines.push("v{at} {head} {fixed(@clearance(vent), 3)} {faults}")
   }
 
   verdict = if @passes() { "PASS" } else { "FAIL at {@failing().join(", ")}" }

@@ -1,9 +1,9 @@
 // Test mode: what head is left at each faucet, and whether that's enough.
-part proofs/pressure
+part vents, proofs/pressure
 
-import ./flow { demand_beyond, feeds, flows }
+import ./flow { demand_beyond, feeds, flows, is_on_way }
 import ./friction { table_reading }
-import ./plumbing { Bend, Faucet, Pipe, Plumbing, Run }
+import ./plumbing { Bend, Faucet, Pipe, Plumbing, Run, Vent }
 import ./tables { PipeSize, Tables }
 import ./tank { Tank }
 import ./units { Flow, Metres }
@@ -156,9 +156,11 @@ pub fn System.serves(self, faucet: Faucet) -> Bool {
 }
 
 pub fn System.passes(self) -> Bool {
-  claim result == every faucet in @layout.faucets { has_pressure(self, faucet) }
+  claim result
+    == ((every faucet in @layout.faucets { has_pressure(self, faucet) })
+      and every vent in @layout.vents { @is_good(vent) })
 
-  @layout.faucets.all(faucet => @serves(faucet))
+  @layout.faucets.all(faucet => @serves(faucet)) and @layout.vents.all(vent => @is_good(vent))
 }
 
 // No faucet passes on the strength of water that may not be there.

@@ -1,7 +1,7 @@
 // The wording of the replies.
 import unicode
 import ./flow { flows }
-import ./plumbing { Faucet, Plumbing, Run }
+import ./plumbing { Faucet, Plumbing, Run, Vent }
 import ./pressure { System }
 import ./survey { Survey }
 import ./tables { Entry }
@@ -94,15 +94,14 @@ pub fn test_results(system: System) -> Text {
   verdict = if system.passes() { "PASS" } else { "FAIL at {failing_names(system)}" }
   reply(
     "{verdict}, with the tank down to {metres(system.tank.low)}",
-    pipe_rows(system) + faucet_rows(system),
+    pipe_rows(system) + faucet_rows(system) + vent_rows(system),
   )
 }
 
 pub fn failing_names(system: System) -> Text {
-  system.layout.faucets
-    .filter(faucet => not system.serves(faucet))
-    .map(faucet => faucet.name)
-    .join(", ")
+  faucets = system.layout.faucets.filter(faucet => not system.serves(faucet))
+  vents = system.layout.vents.filter(vent => not system.is_good(vent))
+  (faucets.map(faucet => faucet.name) + vents.map(vent => "vent {vent.name}")).join(", ")
 }
 
 fn pipe_rows(system: System) -> List<Text> {
@@ -150,4 +149,25 @@ fn faucet_row(system: System, faucet: Faucet) -> List<Text> {
 
 fn weakness(tank: Tank, shortfall: Metres) -> Text {
   if shortfall <= tank.full - tank.low { "WEAK, though a full tank hides it" } else { "WEAK" }
+}
+
+fn vent_rows(system: System) -> List<Text> {
+  if system.layout.vents.is_empty() { return [] }
+  var rows: List<List<Text>> = [["vent", "head", "clearance"]]
+  for vent in system.layout.vents { rows.push(vent_row(system, vent)) }
+  columns(rows, [:left, :right, :right])
+}
+
+fn vent_row(system: System, vent: Vent) -> List<Text> {
+  head = system.head_at(vent)
+  var faults = List<Text>()
+  if not head.is_good() {
+    faults.push(if head is :unknown { "UNKNOWN" } else { "AIR" })
+  }
+
+  if system.is_short(vent) { faults.push("SHORT") }
+
+  figure = if head is :least(least) { "{least}" } else { "-" }
+  verdict = if faults.is_empty() { "good" } else { faults.join(", ") }
+  [vent.name, figure, "{system.clearance(vent)}", verdict]
 }

@@ -1,6 +1,6 @@
 import random
-import ./fixtures { house_script }
-import ./model { Cure, House, random_building, random_house }
+import ./fixtures { house_script, roof_run, vented_house }
+import ./model { Cure, House, random_building, random_house, random_vented_house }
 
 // Runs each line of the script, and returns the reply to the last one.
 fn Session.say(edit self, script: Str) -> Text {
@@ -379,6 +379,84 @@ test "in any dialogue, a refused line changes nothing, and the plan can be expor
   expect restored == Session { ..session, open: Set(), comparison: none }
 }
 
+// ## Air vents
+
+fn entered(script: Str) -> Session {
+  var session = Session()
+  _ = session.say(script)
+  session
+}
+
+fn failure_at(names: Str) -> Text { "ok FAIL at {names}, with the tank down to 0.15 m" }
+
+test "vents are judged after the faucets, and named after them" {
+  var session = entered(vented_house())
+  expect session.say("test shower").ends_with("""
+      sink    alone    5.050     0.656  4.394  1.000  good
+      vent   head  clearance
+      roof  0.111      0.300  good
+    ok FAIL at shower, with the tank down to 0.15 m
+    """)
+  expect session.ask("test shower sink").last_items(2)
+    == ["roof -0.518 0.300 AIR", failure_at("shower, vent roof")]
+}
+
+test "a long run across the roof draws air at its vent, though the shower is good" {
+  var session = entered(roof_run(length: "20"))
+  expect session.ask("test shower").last_items(4) == [
+    "shower open 3.450 1.439 2.011 0.800 good",
+    "vent head clearance",
+    "edge -0.951 0.300 AIR",
+    failure_at("vent edge"),
+  ]
+}
+
+test "a vent passes with no head to spare, and with exactly 0.2 m of clearance" {
+  (length, height, row) = each(
+    ("4", "1.8", "edge 0.153 0.300 good"),
+    ("6.221", "1.8", "edge 0.000 0.300 good"),
+    ("6.222", "1.8", "edge -0.001 0.300 AIR"),
+    ("4", "1.7", "edge 0.153 0.200 good"),
+    ("4", "1.699", "edge 0.153 0.199 SHORT"),
+  )
+  var session = entered(roof_run(length, height))
+  lines = session.ask("test shower")
+  expect lines.has(row)
+  expect lines.has("ok PASS, with the tank down to 0.15 m") == row.ends_with("good")
+}
+
+test "a closed faucet can make a vent draw air, and a higher full level can make it short too" {
+  var session = entered("{roof_run()}faucet tub 12 0.5")
+  expect session.ask("test shower").last_items(2)
+    == ["edge -0.178 0.300 AIR", failure_at("vent edge")]
+  expect session.ask("tank stand 0.3 low 0.15 full 1.4\ntest shower")
+    .has("edge -0.178 0.100 AIR, SHORT")
+}
+
+test "a vent's head is never guessed at" {
+  var session = entered("{roof_run()}faucet tub 21 0.5")
+  expect session.ask("test shower").last_items(2)
+    == ["edge - 0.300 UNKNOWN", failure_at("tub, vent edge")]
+}
+
+const idle_spur = "back\npipe spur cu13\nlength 1\nvent idle cu19 1\n"
+
+test "a vent with no faucet at or beyond it is only judged by its clearance" {
+  var session = entered(roof_run() + idle_spur)
+  expect session.ask("test shower").last_items(2)
+    == ["idle - -0.500 SHORT", failure_at("vent idle")]
+  expect session.ask("undo\nrise 1\nvent dry cu19 1\ntest shower").has("dry - 0.500 good")
+}
+
+// This is NOTES.md's open question. At the end of `run`, the same vent has a head of -0.951.
+test "a vent on a still branch isn't judged while the faucets on other branches run" {
+  (closed_faucet, row) =
+    each(("", "edge - 0.300 good"), ("faucet tap 1 0", "edge 0.353 0.300 good"))
+  spur = "pipe spur cu13\nvent edge cu13 1.8\n{closed_faucet}\nback"
+  var session = entered(roof_run(length: "20").replace("vent edge cu13 1.8", spur))
+  expect session.ask("test shower").last_items(2) == [row, "ok PASS, with the tank down to 0.15 m"]
+}
+
 // ## Against a plain model
 
 // Returns the reply's lines, without the spaces that line up its columns.
@@ -400,6 +478,22 @@ test "on random houses, every figure of a test is the model's" {
   // The comparison would show little if these houses were all alike.
   for sign in ["ok PASS", "alone", "WEAK\n", "hides it", "DRY", "UNKNOWN"] {
     expect replies.count(text => text.contains(sign)) >= 20
+  }
+}
+
+test "on random houses with vents, every figure of a test is the model's" {
+  var rng = random.new(5), rows = List<Text>()
+  for _ in 0..800 {
+    plan = random_vented_house(edit rng)
+    var session = entered(plan.script())
+    lines = session.ask(plan.test_command())
+    expect lines == plan.test_reply()
+    rows.append(lines.filter(line => line.starts_with("v")))
+  }
+
+  // The comparison would show little unless it met each verdict.
+  for verdict in ["good", "AIR", "UNKNOWN", "SHORT", "AIR, SHORT", "UNKNOWN, SHORT"] {
+    expect rows.count(row => row.words().list()[3..].join(" ") == verdict) >= 20
   }
 }
 
