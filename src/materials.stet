@@ -1,5 +1,5 @@
 // What has to be bought for a remedy.
-import ./plumbing { Pipe, bends_of_kind }
+import ./plumbing { Pipe, Vent, bends_of_kind }
 import ./pressure { System }
 import ./remedy { Remedy, changed_run }
 import ./tables { Tables }
@@ -24,9 +24,14 @@ pub fn for_remedy(system: System, change: Remedy) -> Bill? {
   spec pipes = system.layout.pipes
   spec lift = lift_of(system, change)
   claim if result is some(bill) { is_bill_for(system, change, bill) }
-  claim (result is not none) == every at, pipe in pipes {
-    is_priced(system.tables, pipe, lift, change.new_sizes.get(at))
-  }
+  claim (result is not none)
+    == ((every at, pipe in pipes {
+      is_priced(system.tables, pipe, lift, change.new_sizes.get(at))
+    })
+      and every vent in system.layout.vents {
+        pressure.lack_of(system, vent, lift) == 0
+          or price_of(system.tables, :pipe(vent.size)) is not none
+      })
 
   var bill = Bill {}
   if change.stand is some(stand) { bill.add(:stand(stand.height), 1, stand.price) }
@@ -38,6 +43,12 @@ pub fn for_remedy(system: System, change: Remedy) -> Bill? {
 
     part = try for_pipe(system.tables, pipe, change.lift(system.tank), change.new_sizes.get(at))
     bill.merge_all(part.lines)
+  }
+
+  for vent in system.layout.vents {
+    extra = change.raise(system, vent)
+    if extra == 0 { continue }
+    bill.add(:pipe(vent.size), Quantity.units(extra.units), try system.tables.pipe_price(vent.size))
   }
 
   bill
@@ -131,9 +142,21 @@ fn Bill.merge(edit self, line: Line) {
 
 // The bill has the quantity that's needed of everything, which may be none, at the tables' prices.
 pub spec fn is_bill_for(system: System, change: Remedy, bill: Bill) -> Bool {
+  is_bill_with_vents(system, change, system.layout.vents, bill)
+}
+
+// The same, for the stand, all the pipes and just these vents. Each vent's cost is rounded by
+// itself.
+spec fn is_bill_with_vents(system: System, change: Remedy, vents: [Vent], bill: Bill) -> Bool {
+  pipes = system.layout.pipes
   every item: Item {
-    quantity_of(bill.lines, item) == needed(system, change, system.layout.pipes.size, item)
-      and cost_of(bill.lines, item) == charged(system, change, system.layout.pipes.size, item)
+    price = price_of(system.tables, item) else 0
+    quantity_of(bill.lines, item)
+        == needed(system, change, pipes.size, item)
+          + vents.sum(vent => vent_needs(system, change, vent, item))
+      and cost_of(bill.lines, item)
+        == charged(system, change, pipes.size, item)
+          + vents.sum(vent => cost(vent_needs(system, change, vent, item), price))
   }
 }
 
@@ -183,6 +206,11 @@ spec fn pipe_needs(pipe: Pipe, lift: Int, new_size: Text?, item: Item) -> Int {
     :fitting(size, kind) if new_size == size => 1_000 * bends_of_kind(pipe.run.bends, kind)
     else => 0
   }
+}
+
+// A vent needs what it would lack on the remedy's stand, in its own size.
+spec fn vent_needs(system: System, change: Remedy, vent: Vent, item: Item) -> Int {
+  if item == :pipe(vent.size) { pressure.lack_of(system, vent, lift_of(system, change)) } else { 0 }
 }
 
 spec fn is_priced(known: Tables, pipe: Pipe, lift: Int, new_size: Text?) -> Bool {

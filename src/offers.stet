@@ -71,7 +71,7 @@ pub fn compare(system: System) -> Comparison {
   Comparison { system, offers, uncured, was_cut_short }
 }
 
-fn stands_to_try(system: System) -> List<Stand?> {
+pub fn stands_to_try(system: System) -> List<Stand?> {
   claim every stand: Stand? { result.has(stand) == is_candidate(system, stand) }
 
   var stands: List<Stand?> = [none]

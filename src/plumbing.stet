@@ -86,6 +86,8 @@ pub fn Plumbing.add_vent(edit self, take vent: Vent) {
 
 pub fn Plumbing.set_run(edit self, pipe: Size, take run: Run) { @pipes[pipe].run = run }
 
+pub fn Plumbing.raise_vent(edit self, vent: Size, extra: Length) { @vents[vent].height += extra }
+
 pub fn Plumbing.find_pipe(self, name: Str) -> Size? { @pipes.find_where(pipe => pipe.name == name) }
 
 pub fn Plumbing.has_faucet(self, name: Str) -> Bool { @faucets.any(faucet => faucet.name == name) }

@@ -6,7 +6,7 @@ import ./friction { table_reading }
 import ./plumbing { Bend, Faucet, Pipe, Plumbing, Run, Vent }
 import ./tables { PipeSize, Tables }
 import ./tank { Tank }
-import ./units { Flow, Metres }
+import ./units { Flow, Length, Metres }
 
 // All that a verdict depends on.
 pub data System { tables: Tables, tank: Tank, layout: Plumbing, open: Set<Text> }

@@ -68,6 +68,11 @@ fn describe(system: System, change: Remedy) -> Text {
   var parts = List<Text>()
   if change.stand is not none { parts.push(stand_name(change.stand)) }
   for at, size in change.new_sizes { parts.push("{system.layout.pipes[at].name} in {size}") }
+  for vent in system.layout.vents {
+    extra = change.raise(system, vent)
+    if extra > 0 { parts.push("vent {vent.name} raised {metres(extra)}") }
+  }
+
   parts.join(", ")
 }
 
@@ -82,7 +87,8 @@ fn tightest(cured: System) -> Text {
   "{metres(margin)} to spare at {name}"
 }
 
-// Returns what keeps a pipe from reaching a taller stand, or from being widened.
+// Returns what keeps a pipe from reaching a taller stand, or from being widened, or a vent from
+// being raised.
 fn missing_prices(system: System) -> Set<Text> {
   var missing = Set<Text>()
   for pipe in system.layout.pipes {
@@ -98,6 +104,11 @@ fn missing_prices(system: System) -> Set<Text> {
         }
       }
     }
+  }
+
+  for vent in system.layout.vents {
+    is_raised = offers.stands_to_try(system).any(stand => Remedy { stand }.raise(system, vent) > 0)
+    if is_raised and system.tables.pipe_price(vent.size) is none { missing.add(vent.size) }
   }
 
   missing

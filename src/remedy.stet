@@ -1,9 +1,9 @@
 // A change that might cure a system, and what the system is like once it's made.
-import ./plumbing { Pipe, Run }
+import ./plumbing { Pipe, Run, Vent }
 import ./pressure { System }
 import ./tables { Stand }
 import ./tank { Tank }
-import ./units { Metres }
+import ./units { Length, Metres }
 
 pub data Remedy {
   stand: Stand? = none,
@@ -15,6 +15,11 @@ pub fn Remedy.lift(self, present: Tank) -> Metres {
   claim present.stand + result == (@stand?.height else present.stand)
 
   if @stand is some(stand) { stand.height - present.stand } else { 0 }
+}
+
+// Returns how much a vent is raised, which is just what it would lack on this remedy's stand.
+pub fn Remedy.raise(self, system: System, vent: Vent) -> Length {
+  system.height_lacking(vent, @lift(system.tank))
 }
 
 // A pipe that leaves a lifted tank gains a vertical piece at its start, which has friction too.
@@ -55,6 +60,8 @@ pub fn Remedy.applied_to(self, system: System) -> System {
   for at, pipe in system.layout.pipes {
     changed.layout.set_run(at, changed_run(pipe, @lift(system.tank), @new_sizes.get(at)))
   }
+
+  for at, vent in system.layout.vents { changed.layout.raise_vent(at, @raise(system, vent)) }
 
   changed
 }

@@ -457,6 +457,75 @@ test "a vent on a still branch isn't judged while the faucets on other branches 
   expect session.ask("test shower").last_items(2) == [row, "ok PASS, with the tank down to 0.15 m"]
 }
 
+// Returns the price that begins each remedy's row.
+fn prices(lines: [Text]) -> List<Text> {
+  lines.filter(line => line.contains(" to spare at ")).map(line => Text(line.words().list()[1]))
+}
+
+test "a taller stand comes with the pipe that raises a vent" {
+  var session = entered(vented_house())
+  lines = session.ask("test shower\nremedies")
+  expect prices(lines) == ["$1,223.50", "$1,718.50", "$1,813.50", "$2,413.50", "$5,893.50"]
+  expect not lines[2].contains("stand") and not lines[2].contains("raised")
+  expect session.say("confirm 1") == """
+      1 stand of 1 m      $1,100.00
+      1.3 m of cu13 pipe    $123.50
+    ok $1,223.50 in materials for a 1 m stand, vent roof raised 0.6 m
+    """
+}
+
+test "raising a vent may be the whole remedy" {
+  var session = entered(roof_run(vent_height: "1.699"))
+  expect session.say("test shower\nremedies\nconfirm 1") == """
+      0.001 m of cu13 pipe  $0.10
+    ok $0.10 in materials for vent edge raised 0.001 m
+    """
+}
+
+test "each vent's cost is rounded by itself" {
+  var session = entered("{roof_run(vent_height: "1.699")}back\nvent corner cu13 1.699")
+  expect session.say("test shower\nremedies\nconfirm 1") == """
+      0.002 m of cu13 pipe  $0.20
+    ok $0.20 in materials for vent edge raised 0.001 m, vent corner raised 0.001 m
+    """
+}
+
+test "each vent is raised in its own size, and an exported plan gets the same answers" {
+  var session = entered(roof_run() + idle_spur)
+  var restored = session.exported_copy()
+  for line in ["test shower", "remedies", "confirm 1", "confirm 2"] {
+    expect restored.say(line) == session.say(line)
+  }
+
+  expect session.say("confirm 1").ends_with("ok $108.50 in materials for vent idle raised 0.7 m")
+  expect session.ask("confirm 2") == [
+    "1 stand of 1 m $1,100.00",
+    "1.3 m of cu13 pipe $123.50",
+    "1.4 m of cu19 pipe $217.00",
+    "ok $1,440.50 in materials for a 1 m stand, vent edge raised 0.6 m, vent idle raised 1.4 m",
+  ]
+}
+
+test "a stand is no cure if a vent that it would spill from has no price" {
+  var session = entered("size pvc 10\n{vented_house(vent_size: "pvc")}")
+  lines = session.ask("test shower\nremedies")
+  expect prices(lines) == ["$1,813.50"]
+  expect lines[1..lines.size - 1] == [
+    "no cure was found on a 1 m stand",
+    "no cure was found on a 1.5 m stand",
+    "no cure was found on a 2 m stand",
+    "no cure was found on a 4 m stand",
+    "your tables have no price for pvc, which may hide a remedy",
+  ]
+}
+
+// By hand: its foot is 2.3 m down, and the tallest stand puts the full level 4.9 m up.
+test "a vent that's tall enough for every stand needs no price" {
+  (height, is_named) = each(("7.4", false), ("7.399", true))
+  var session = entered("{house_script}size pvc 10\ngoto main\nvent tall pvc {height}")
+  expect session.say("test shower\nremedies").contains("no price for pvc") == is_named
+}
+
 // ## Against a plain model
 
 // Returns the reply's lines, without the spaces that line up its columns.

@@ -50,6 +50,23 @@ pub fn System.clearance(self, vent: Vent) -> Metres {
   top - @tank.full
 }
 
-pub fn System.is_short(self, vent: Vent) -> Bool { @clearance(vent) < min_clearance }
+// Returns how much taller a vent has to be, if the tank goes up by `lift`.
+pub fn System.height_lacking(self, vent: Vent, lift: Metres = 0) -> Length {
+  max(min_clearance + lift - @clearance(vent), 0)
+}
+
+pub fn System.is_short(self, vent: Vent) -> Bool { @height_lacking(vent) > 0 }
 
 pub fn System.is_good(self, vent: Vent) -> Bool { @head_at(vent).is_good() and not @is_short(vent) }
+
+// ## What makes a vent good
+// These are in millimetres, and call none of the program's code.
+
+spec fn clearance_of(system: System, vent: Vent) -> Int {
+  vent.height.units - depth(system.layout.pipes, vent.pipe) - system.tank.full.units
+}
+
+// How far a vent would be from clearing the full level by 0.2 m, if the tank went up by `lift`.
+pub spec fn lack_of(system: System, vent: Vent, lift: Int) -> Int {
+  max(200 - (clearance_of(system, vent) - lift), 0)
+}
