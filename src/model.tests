@@ -518,6 +518,11 @@ fn House.rebuilt(self, change: Change) -> House {
     }
   }
 
+  for at, vent in @vents {
+    clearance = built.clearance(vent)
+    if clearance < 200 { built.vents[at].height += 200 - clearance }
+  }
+
   built
 }
 
@@ -532,7 +537,8 @@ fn House.purchases(self, change: Change) -> List<Purchase> {
     })
   }
 
-  for at, pipe in @rebuilt(change).pipes {
+  built = @rebuilt(change)
+  for at, pipe in built.pipes {
     size = @sizes[pipe.size]
     reused = if pipe.size == @pipes[at].size { @pipes[at].parts.size } else { 0 }
     var length = 0
@@ -546,13 +552,20 @@ fn House.purchases(self, change: Change) -> List<Purchase> {
       }
     }
 
-    if length > 0 {
-      cost = size.price.map(price => (price * length + 500) / 1_000)
-      bought.push(Purchase { what: "m of s{pipe.size} pipe", amount: length, cost })
-    }
+    if length > 0 { bought.push(@pipe_purchase(pipe.size, length)) }
+  }
+
+  for at, vent in built.vents {
+    length = vent.height - @vents[at].height
+    if length > 0 { bought.push(@pipe_purchase(vent.size, length)) }
   }
 
   bought
+}
+
+fn House.pipe_purchase(self, size: Int, length: Int) -> Purchase {
+  cost = @sizes[size].price.map(price => (price * length + 500) / 1_000)
+  Purchase { what: "m of s{size} pipe", amount: length, cost }
 }
 
 fn House.cure(self, change: Change) -> Cure {
@@ -578,15 +591,28 @@ fn total_cost(bought: [Purchase]) -> Int {
 }
 
 fn House.tightest(self) -> Text {
-  margins = @faucets.map(faucet => @margin(faucet) else panic("the house passes"))
-  at = margins.find_min_by(margin => margin) else panic("a house has a faucet")
-  "{short(margins[at], 3)} m to spare at f{at}"
+  var margins = List<(Int, Text)>()
+  for at, faucet in @faucets {
+    margins.push((@margin(faucet) else panic("the house passes"), "f{at}"))
+  }
+
+  for at, vent in @vents {
+    if @least_head(vent) is some(head) { margins.push((head, "vent v{at}")) }
+  }
+
+  (margin, name) = margins.min_by(each => each.0) else panic("a house has a faucet")
+  "{short(margin, 3)} m to spare at {name}"
 }
 
 fn House.describe(self, change: Change) -> Text {
   var work: List<Text> = if change.stand is none { [] } else { [stand_name(change.stand)] }
   for at, size in change.sizes {
     if size != @pipes[at].size { work.push("p{at} in s{size}") }
+  }
+
+  for at, vent in @rebuilt(change).vents {
+    extra = vent.height - @vents[at].height
+    if extra != 0 { work.push("vent v{at} raised {short(extra, 3)} m") }
   }
 
   work.join(", ")

@@ -76,7 +76,7 @@ fn describe(system: System, change: Remedy) -> Text {
   parts.join(", ")
 }
 
-// Names the faucet with the least head to spare.
+// Names the faucet or vent with the least head to spare. A faucet wins a tie.
 fn tightest(cured: System) -> Text {
   margins: List<(Metres, Text)> = cured.layout.faucets.map(faucet => {
     :flowing(height, loss) = cured.supply(faucet) else panic("an offer serves every faucet")
@@ -84,6 +84,14 @@ fn tightest(cured: System) -> Text {
   })
 
   (margin, name) = margins.min() else panic("a system that was tested has a faucet")
+  vent_margins = cured.layout.vents.filter_map(vent => {
+    if cured.head_at(vent) is :least(head) { some((head, vent.name)) } else { none }
+  })
+
+  if vent_margins.min() is some((head, vent)) and head < margin {
+    return "{metres(head)} to spare at vent {vent}"
+  }
+
   "{metres(margin)} to spare at {name}"
 }
 

@@ -1,9 +1,10 @@
 // Finds the cheapest pipes to widen, for one choice of stand. It only proposes: its answer is
 // judged again before it's offered.
 //
-// Flows don't depend on sizes, so each size of a pipe costs each faucet a fixed amount of head. And
-// once the pipes above a joint are chosen, its branches can be solved one at a time. A quick guess
-// comes first, so that there's an inexpensive cure even if the choices can't all be tried.
+// Flows don't depend on sizes, so each size of a pipe costs each faucet and vent a fixed amount of
+// head. And once the pipes above a joint are chosen, its branches can be solved one at a time. A
+// quick guess comes first, so that there's an inexpensive cure even if the choices can't all be
+// tried. Raising the vents costs the same whichever pipes are widened, so it's left out.
 import ./materials
 import ./plumbing { Pipe, Plumbing }
 import ./pressure { System, friction_in }
@@ -11,7 +12,7 @@ import ./remedy { Remedy, changed_run }
 import ./tables { Stand, Tables }
 import ./units { Flow, Metres, Pesos }
 
-// The search is exponential at worst. Trying one size for one faucet takes one unit of effort.
+// The search is exponential at worst. Trying one size for one need takes one unit of effort.
 const usual_effort = 4_000_000
 
 pub data Proposal {
@@ -23,12 +24,9 @@ pub fn cheapest(system: System, stand: Stand?, effort: Int = usual_effort) -> Pr
   claim if result.change is some(change) { change.stand == stand }
 
   lift = Remedy { stand }.lift(system.tank)
-  var search = Search {
-    spare: system.layout.faucets.map(faucet => system.tank.low - faucet.min_head),
-    effort,
-  }
-
-  nodes = plan_nodes(system, lift, edit search.spare) else return Proposal { change: none }
+  needs = needs_of(system)
+  var search = Search { spare: needs.map(need => system.tank.low - need.min_head), effort }
+  nodes = plan_nodes(system, needs, lift, edit search.spare) else return Proposal { change: none }
   work = search.solve(nodes, system.layout.branches(none))
   Proposal {
     change: work.map(found => Remedy { stand, new_sizes: Map.of_pairs(found.new_sizes.sorted()) }),
@@ -36,10 +34,29 @@ pub fn cheapest(system: System, stand: Stand?, effort: Int = usual_effort) -> Pr
   }
 }
 
+// ## What a cure has to meet
+
+// The head that has to be left at the end of a pipe, while each pipe carries these flows.
+data Need { pipe: Size, min_head: Metres, carried: List<Flow> }
+
+fn needs_of(system: System) -> List<Need> {
+  var needs = system.layout.faucets.map(faucet => {
+    Need { pipe: faucet.pipe, min_head: faucet.min_head, carried: system.flows_for(faucet) }
+  })
+
+  for vent in system.layout.vents {
+    for faucet in system.hardest_on(vent) {
+      needs.push(Need { pipe: vent.pipe, min_head: 0, carried: system.flows_for(faucet) })
+    }
+  }
+
+  needs
+}
+
 // ## The choices for each pipe
 
 data Node {
-  faucets: List<Size>,  // those that are beyond the pipe
+  needs: List<Size>,  // those that are beyond the pipe
   branches: List<Size>,
   choices: List<Choice>,  // cheapest first
 }
@@ -47,36 +64,41 @@ data Node {
 data Choice {
   new_size: Text?,
   cost: Pesos,
-  losses: List<Metres>,  // for each of the node's faucets
+  losses: List<Metres>,  // for each of the node's needs
 }
 
-// Returns a node for each pipe, or none if no choice of sizes can work. It adds to each faucet's
+// Returns a node for each pipe, or none if no choice of sizes can work. It adds to each need's
 // `spare` the head that it would gain with the best choices, so a choice's losses are only what
 // it loses beyond those.
-fn plan_nodes(system: System, lift: Metres, edit spare: List<Metres>) -> List<Node>? {
-  carried = system.layout.faucets.map(faucet => system.flows_for(faucet))
+fn plan_nodes(
+  system: System,
+  needs: [Need],
+  lift: Metres,
+  edit spare: List<Metres>,
+) -> List<Node>? {
   var nodes = List<Node>()
-  for at, faucets in faucets_beyond(system.layout) {
+  for at, beyond in needs_beyond(system.layout, needs) {
     pipe = system.layout.pipes[at]
     drop = changed_run(pipe, lift, none).drop
-    var choices = choices_for(system.tables, pipe, lift, faucets.map(faucet => carried[faucet][at]))
+    var choices =
+      choices_for(system.tables, pipe, lift, beyond.map(need => needs[need].carried[at]))
     if choices.is_empty() { return none }
-    for i, faucet in faucets {
+    for i, need in beyond {
       least = choices.map(choice => choice.losses[i]).min() else panic("there's a choice")
-      spare[faucet] += drop - least
+      spare[need] += drop - least
       for edit choice in choices { choice.losses[i] -= least }
     }
 
-    nodes.push(Node { faucets, branches: system.layout.branches(at), choices })
+    nodes.push(Node { needs: beyond, branches: system.layout.branches(at), choices })
   }
 
   if spare.any(head => head < 0) { none } else { nodes }
 }
 
-fn faucets_beyond(layout: Plumbing) -> List<List<Size>> {
+fn needs_beyond(layout: Plumbing, needs: [Need]) -> List<List<Size>> {
   var beyond = List.filled(layout.pipes.size, List<Size>())
-  for i, faucet in layout.faucets {
-    var next: Size? = faucet.pipe
+  for i, need in needs {
+    var next: Size? = need.pipe
     while next is some(at) {
       beyond[at].push(i)
       next = layout.pipes[at].parent
@@ -104,18 +126,18 @@ fn choices_for(known: Tables, pipe: Pipe, lift: Metres, rates: [Flow]) -> List<C
 
 data Guess {
   picks: List<Size>,    // each pipe's choice
-  spare: List<Metres>,  // for each faucet, and negative while it's short of head
+  spare: List<Metres>,  // for each need, and negative while it's short of head
 }
 
 // A dearer choice for a pipe, and the millimetres of missing head that it wins for each centavo.
 data Upgrade { pick: Size = 0, worth: F64 = 0 }
 
-// Starts from the cheapest choices, and buys the upgrade that's worth most until every faucet
-// passes. That always finds a cure if each pipe has a size that's best for all of its faucets.
+// Starts from the cheapest choices, and buys the upgrade that's worth most until every need
+// is met. That always finds a cure if each pipe has a size that's best for all of its needs.
 fn quick_guess(nodes: [Node], spare: [Metres]) -> Work? {
   var guess = Guess { picks: List.filled(nodes.size, 0), spare: copy spare }
   for node in nodes {
-    for i, faucet in node.faucets { guess.spare[faucet] -= node.choices[0].losses[i] }
+    for i, need in node.needs { guess.spare[need] -= node.choices[0].losses[i] }
   }
 
   // An upgrade loses worth as others are bought, so only the leader has to be worked out again.
@@ -131,7 +153,7 @@ fn quick_guess(nodes: [Node], spare: [Metres]) -> Work? {
   }
 
   // Later upgrades may have made earlier ones needless, so each pipe goes back to the cheapest
-  // choice that leaves no faucet short. At worst that's the one that it has.
+  // choice that leaves no need short. At worst that's the one that it has.
   var work = Work {}
   for pipe, node in nodes {
     var pick: Size = 0
@@ -154,21 +176,21 @@ fn Guess.best_upgrade(self, node: Node, pipe: Size) -> Upgrade {
   best
 }
 
-// How much less head the faucets would lack in all, if the pipe had this choice.
+// How much less head the needs would lack in all, if the pipe had this choice.
 fn Guess.head_won(self, node: Node, pipe: Size, pick: Size) -> Metres {
   present = node.choices[@picks[pipe]]
   var won = Metres(0)
-  for i, faucet in node.faucets {
-    after = @spare[faucet] + present.losses[i] - node.choices[pick].losses[i]
-    won += min(after, 0) - min(@spare[faucet], 0)
+  for i, need in node.needs {
+    after = @spare[need] + present.losses[i] - node.choices[pick].losses[i]
+    won += min(after, 0) - min(@spare[need], 0)
   }
 
   won
 }
 
 fn Guess.choose(edit self, node: Node, pipe: Size, pick: Size) {
-  for i, faucet in node.faucets {
-    @spare[faucet] += node.choices[@picks[pipe]].losses[i] - node.choices[pick].losses[i]
+  for i, need in node.needs {
+    @spare[need] += node.choices[@picks[pipe]].losses[i] - node.choices[pick].losses[i]
   }
 
   @picks[pipe] = pick
@@ -177,7 +199,7 @@ fn Guess.choose(edit self, node: Node, pipe: Size, pick: Size) {
 // ## Branch and bound
 
 data Search {
-  spare: List<Metres>,  // the head that each faucet can still afford to lose
+  spare: List<Metres>,  // the head that each need can still afford to lose
   effort: Int,          // Once it's negative, the search no longer backtracks.
 }
 
@@ -210,7 +232,7 @@ fn Search.solve_pipe(edit self, nodes: [Node], pipe: Size, budget: Pesos) -> Wor
     if left <= 0 { break }
     if not @try_choice(node, choice) { continue }
     rest = @solve_all(nodes, node.branches, left)
-    for i, faucet in node.faucets { @spare[faucet] += choice.losses[i] }
+    for i, need in node.needs { @spare[need] += choice.losses[i] }
 
     if rest is some(found) { best = found.with_choice(pipe, choice) }
     if @effort < 0 { break }
@@ -219,14 +241,14 @@ fn Search.solve_pipe(edit self, nodes: [Node], pipe: Size, budget: Pesos) -> Wor
   best
 }
 
-// Takes the choice's losses out of the spare head, unless a faucet can't afford that.
+// Takes the choice's losses out of the spare head, unless a need can't afford that.
 fn Search.try_choice(edit self, node: Node, choice: Choice) -> Bool {
-  @effort -= node.faucets.size + 1
-  for i, faucet in node.faucets {
-    if choice.losses[i] > @spare[faucet] { return false }
+  @effort -= node.needs.size + 1
+  for i, need in node.needs {
+    if choice.losses[i] > @spare[need] { return false }
   }
 
-  for i, faucet in node.faucets { @spare[faucet] -= choice.losses[i] }
+  for i, need in node.needs { @spare[need] -= choice.losses[i] }
   true
 }
 

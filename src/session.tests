@@ -526,6 +526,38 @@ test "a vent that's tall enough for every stand needs no price" {
   expect session.say("test shower\nremedies").contains("no price for pvc") == is_named
 }
 
+test "a vent that draws air is cured by a stand, a wider pipe or both" {
+  var session = entered(roof_run(length: "20"))
+  lines = session.ask("test shower\nremedies")
+  expect lines[0]
+    == "1 $1,718.50 0.166 m to spare at vent edge a 1.5 m stand, vent edge raised 1.1 m"
+  expect lines[2].starts_with("3 $3,146.50 ") and lines[2].ends_with(" edge run in cu19")
+  expect lines[3].starts_with("4 $4,412.00 ")
+  expect lines[3].ends_with(" edge a 1 m stand, run in cu19, vent edge raised 0.6 m")
+}
+
+test "a vent is cured for a closed faucet too, and a new full level withdraws that offer" {
+  var session = entered("{roof_run()}faucet tub 12 0.5")
+  expect session.ask("test shower").count(line => line.ends_with(" good")) == 2
+  expect session.say("remedies\nconfirm 1").ends_with("ok $666.50 in materials for run in cu19")
+  expect session.say("tank stand 0.3 low 0.15 full 1.4\nconfirm 1") fails :nothing_on_offer
+  expect session.say("test shower\nremedies\nconfirm 1")
+    .ends_with("ok $676.00 in materials for run in cu19, vent edge raised 0.1 m")
+}
+
+test "a vent that's beyond one size's table is cured by a size whose table reaches it" {
+  var session = entered("{roof_run()}faucet tub 21 0.5")
+  expect session.ask("test shower\nremedies")[0]
+    == "1 $666.50 0.124 m to spare at vent edge run in cu19"
+}
+
+test "a faucet wins a tie with a vent for the least head to spare" {
+  var session = entered("{roof_run(vent_height: "1.6")}back\nvent corner cu13 1.8")
+  expect session.ask("test shower\nremedies")[0].contains("0.153 m to spare at vent corner ")
+  expect session.ask("faucet yard 8 0\ntest shower\nremedies")[0]
+    .contains("0.153 m to spare at yard ")
+}
+
 // ## Against a plain model
 
 // Returns the reply's lines, without the spaces that line up its columns.
@@ -634,6 +666,33 @@ test "on random houses, remedies and their materials are the model's cheapest" {
   for named in 0..=2 {
     expect short_tables.count(count => min(count, 2) == named) >= 20
   }
+}
+
+test "on random houses with vents, remedies and their materials are the model's cheapest" {
+  set_time_limit(120s)
+  var rng = random.new(6), offered = List<Cure>(), widened_for_vents = 0
+  for _ in 0..800 {
+    plan = random_vented_house(edit rng)
+    var session = entered("{plan.script()}\n{plan.test_command()}")
+    if plan.passes() {
+      expect session.say("remedies") == "ok the whole system passes, so it needs no remedy"
+      continue
+    }
+
+    cures = session.check_remedies(plan)
+    if plan.failing().all(name => name.starts_with("vent ")) {
+      widened_for_vents += cures.count(cure => cure.row.contains(" in "))
+    }
+
+    offered.append(cures)
+  }
+
+  // The comparison would show little unless vents shaped these remedies in each way that they can.
+  expect widened_for_vents >= 20
+  expect offered.count(cure => cure.row.contains("to spare at vent")) >= 20
+  expect offered.count(cure => cure.receipt.contains("materials for vent")) >= 20
+  expect offered.count(cure => cure.row.count(" raised ") > 1) >= 20
+  expect offered.count(cure => cure.row.ends_with("stand")) >= 20
 }
 
 test "on random buildings, a remedy is the cheapest, or is said not to be and is close" {
