@@ -11,6 +11,7 @@ from concurrent.futures import ThreadPoolExecutor
 
 PORT = int(os.environ["PORT"])
 SIZES, FITTINGS, ROWS, STANDS, PIPES, FAUCETS, STEPS = 16, 32, 100, 16, 250, 120, 4000
+VENTS = 40
 
 
 class Installer:
@@ -48,8 +49,11 @@ def full_tables():
         yield f"stand {s / 10} {900 * s}"
 
 
-def full_walk(is_chain):
-    """The pipes are all in one line, which is the worst case, or else form a binary tree."""
+def full_walk(is_chain, vents):
+    """The pipes are all in one line, which is the worst case, or else form a binary tree.
+
+    The vents are on the last pipes before the faucets begin, and every stand has to raise them.
+    """
     steps = []
     for p in range(PIPES):
         if p > 0:
@@ -58,12 +62,14 @@ def full_walk(is_chain):
         steps += [f"bend {name('b', (p + b) % FITTINGS)}" for b in range(11)]
         if p >= PIPES - FAUCETS:
             steps.append(f"faucet {name('f', p)} {4 + p / 100:.2f} 2.5")
+        elif p >= PIPES - FAUCETS - vents:
+            steps.append(f"vent {name('v', p)} {name('s', p % SIZES)} 1")
     return steps + [f"goto {name('p', 0)}"] * (STEPS - len(steps))
 
 
-def plan_largest(is_chain):
+def plan_largest(is_chain, vents):
     installer = Installer()
-    for line in [*full_tables(), "tank stand 0 low 0.1 full 1", *full_walk(is_chain)]:
+    for line in [*full_tables(), "tank stand 0 low 0.1 full 1", *full_walk(is_chain, vents)]:
         installer.say(line)
     installer.say("back", "error a plan can have at most 4000 steps")
 
@@ -73,7 +79,11 @@ def plan_largest(is_chain):
         twin.say(line)
     assert twin.say("show") == installer.say("show")
 
+    # With a faucet closed, each vent is judged at a second set of flows.
+    opened = " ".join(name("f", p) for p in range(PIPES - 45, PIPES))
+    some_closed = [(f"test {opened}", "ok FAIL"), ("remedies", f"ok {STANDS + 1} remedies")]
     for line, expected in [
+        *(some_closed if vents else []),
         ("test all", "ok FAIL"),
         ("remedies", f"ok {STANDS + 1} remedies"),
         ("confirm 1", "ok $"),
@@ -81,7 +91,8 @@ def plan_largest(is_chain):
     ]:
         started = time.monotonic()
         installer.say(line, expected)
-        print(f"{'chain' if is_chain else 'tree'}: {line} took {time.monotonic() - started:.2f} s")
+        plan = f"{'chain' if is_chain else 'tree'} with {vents} vents"
+        print(f"{plan}: {line[:9]} took {time.monotonic() - started:.2f} s")
 
 
 def main():
@@ -91,7 +102,8 @@ def main():
         assert server.stdout.readline().startswith(b"listening")
         bystander, longest_wait = Installer(), 0
         with ThreadPoolExecutor() as pool:
-            plans = [pool.submit(plan_largest, is_chain) for is_chain in (True, False)]
+            shapes = [(True, 0), (False, 0), (True, VENTS), (False, VENTS)]
+            plans = [pool.submit(plan_largest, *shape) for shape in shapes]
             while not all(plan.done() for plan in plans):
                 started = time.monotonic()
                 assert bystander.say("show") == ["  no tank yet\n", "ok at the tank\n"]
