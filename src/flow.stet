@@ -12,8 +12,14 @@ pub spec fn feeds(pipes: [Pipe], through: Int, end: Int) -> Bool {
 }
 
 pub fn is_on_way(layout: Plumbing, through: Size, end: Size) -> Bool {
+  require end < layout.pipes.size
+  claim result == feeds(layout.pipes, through, end)
+
   var next: Size? = end
   while next is some(at) {
+    invariant feeds(layout.pipes, through, end)
+      == (next is some(rest) and feeds(layout.pipes, through, rest))
+
     if at == through { return true }
     next = layout.pipes[at].parent
   }

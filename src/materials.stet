@@ -45,7 +45,9 @@ pub fn for_remedy(system: System, change: Remedy) -> Bill? {
     bill.merge_all(part.lines)
   }
 
-  for vent in system.layout.vents {
+  for at, vent in system.layout.vents {
+    invariant is_bill_with_vents(system, change, system.layout.vents[..at], bill)
+
     extra = change.raise(system, vent)
     if extra == 0 { continue }
     bill.add(:pipe(vent.size), Quantity.units(extra.units), try system.tables.pipe_price(vent.size))

@@ -48,7 +48,7 @@ pub fn friction_in(known: Tables, run: Run, carried: Flow) -> Metres? {
 }
 
 // How many millimetres the end of a pipe is below the tank's outlet.
-spec fn depth(pipes: [Pipe], end: Int) -> Int {
+pub spec fn depth(pipes: [Pipe], end: Int) -> Int {
   decreases max(end, 0)
 
   pipe = pipes.get(end) else return 0
@@ -158,7 +158,9 @@ pub fn System.serves(self, faucet: Faucet) -> Bool {
 pub fn System.passes(self) -> Bool {
   claim result
     == ((every faucet in @layout.faucets { has_pressure(self, faucet) })
-      and every vent in @layout.vents { @is_good(vent) })
+      and every vent in @layout.vents {
+        draws_no_air(self, vent) and clearance_of(self, vent) >= 200
+      })
 
   @layout.faucets.all(faucet => @serves(faucet)) and @layout.vents.all(vent => @is_good(vent))
 }

@@ -1,6 +1,6 @@
 // A change that might cure a system, and what the system is like once it's made.
 import ./plumbing { Pipe, Run, Vent }
-import ./pressure { System }
+import ./pressure { System, clearance_of, depth, lack_of }
 import ./tables { Stand }
 import ./tank { Tank }
 import ./units { Length, Metres }
@@ -55,6 +55,23 @@ pub fn Remedy.applied_to(self, system: System) -> System {
       and result.layout.pipes[at].run == changed_run(pipe, @lift(system.tank), @new_sizes.get(at))
   }
 
+  // Each vent gains just what it would lack, and the tank holds as much as before.
+  claim result.layout.vents.size == system.layout.vents.size
+    and result.tank.full == system.tank.full
+  claim every at, vent in system.layout.vents {
+    raised = result.layout.vents[at]
+    raised == Vent { ..vent, height: raised.height }
+      and raised.height.units == vent.height.units + lack_of(system, vent, @lift(system.tank).units)
+  }
+
+  // No remedy pours the tank out through a vent, or sells pipe that a vent doesn't need.
+  claim every at, vent in result.layout.vents {
+    clearance = clearance_of(result, vent)
+    clearance == 200 or (clearance > 200 and vent == system.layout.vents[at])
+  } by {
+    lift_deepens(system.layout.pipes, result.layout.pipes, @lift(system.tank).units, vent.pipe)
+  }
+
   var changed = system
   if @stand is some(stand) { changed.tank.stand = stand.height }
   for at, pipe in system.layout.pipes {
@@ -64,4 +81,20 @@ pub fn Remedy.applied_to(self, system: System) -> System {
   for at, vent in system.layout.vents { changed.layout.raise_vent(at, @raise(system, vent)) }
 
   changed
+}
+
+// Lifting the tank puts the end of every pipe that much further below it.
+proof fn lift_deepens(before: [Pipe], after: [Pipe], lift: Int, end: Int) {
+  decreases max(end, 0)
+  require after.size == before.size, 0 <= end < before.size
+  require every at, pipe in before {
+    after[at].parent == pipe.parent
+      and (if pipe.parent is some(parent) { parent < at })
+      and after[at].run.drop.units
+        == pipe.run.drop.units + if pipe.parent is none { lift } else { 0 }
+  }
+
+  claim depth(after, end) == depth(before, end) + lift
+
+  if before[end].parent is some(parent) { lift_deepens(before, after, lift, parent) }
 }

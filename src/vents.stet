@@ -19,6 +19,16 @@ pub fn VentHead.is_good(self) -> Bool {
 // Returns the faucets at or beyond a vent that leave it the least head. Two are enough, since the
 // open ones all run together, and a closed one that draws less never causes more friction.
 pub fn System.hardest_on(self, vent: Vent) -> List<Faucet> {
+  claim every faucet in result {
+    @layout.faucets.has(faucet) and is_beyond(self, vent, faucet)
+  }
+
+  claim every faucet in @layout.faucets {
+    if is_beyond(self, vent, faucet) {
+      any other in result { is_as_hard(self, other, faucet) }
+    }
+  }
+
   beyond = @layout.faucets.filter(faucet => is_on_way(@layout, vent.pipe, faucet.pipe))
   closed = beyond.filter(faucet => not @open.has(faucet.name))
 
@@ -30,6 +40,24 @@ pub fn System.hardest_on(self, vent: Vent) -> List<Faucet> {
 
 // Returns the least head at a vent's foot, while any faucet at or beyond it is judged.
 pub fn System.head_at(self, vent: Vent) -> VentHead {
+  claim (result is :idle) == every faucet in @layout.faucets { not is_beyond(self, vent, faucet) }
+  claim (result is :unknown) == any faucet in @layout.faucets {
+    is_beyond(self, vent, faucet) and foot_head(self, vent, faucet) is none
+  }
+
+  // No faucet leaves it less than this, and one leaves it just this.
+  claim if result is :least(least) {
+    (every faucet in @layout.faucets {
+      if is_beyond(self, vent, faucet) {
+        foot_head(self, vent, faucet) is some(head) and least.units <= head
+      }
+    })
+      and any faucet in @layout.faucets {
+        is_beyond(self, vent, faucet) and foot_head(self, vent, faucet) == least.units
+      }
+  }
+
+  proof harder_leaves_less(self, vent)
   var heads = List<Metres>()
   for faucet in @hardest_on(vent) {
     :flowing(height, loss) = @supply_at(@flows_for(faucet), vent.pipe) else return :unknown
@@ -41,8 +69,13 @@ pub fn System.head_at(self, vent: Vent) -> VentHead {
 
 // Returns how far a vent's top is above the tank's full level.
 pub fn System.clearance(self, vent: Vent) -> Metres {
+  claim result.units == clearance_of(self, vent)
+
   var top: Metres = vent.height, next: Size? = vent.pipe
   while next is some(at) {
+    invariant top.units - depth(@layout.pipes, next else -1)
+      == vent.height.units - depth(@layout.pipes, vent.pipe)
+
     top -= @layout.pipes[at].run.drop
     next = @layout.pipes[at].parent
   }
@@ -52,17 +85,62 @@ pub fn System.clearance(self, vent: Vent) -> Metres {
 
 // Returns how much taller a vent has to be, if the tank goes up by `lift`.
 pub fn System.height_lacking(self, vent: Vent, lift: Metres = 0) -> Length {
+  claim result.units == lack_of(self, vent, lift.units)
+
   max(min_clearance + lift - @clearance(vent), 0)
 }
 
 pub fn System.is_short(self, vent: Vent) -> Bool { @height_lacking(vent) > 0 }
 
-pub fn System.is_good(self, vent: Vent) -> Bool { @head_at(vent).is_good() and not @is_short(vent) }
+pub fn System.is_good(self, vent: Vent) -> Bool {
+  claim result == (draws_no_air(self, vent) and clearance_of(self, vent) >= 200)
+
+  @head_at(vent).is_good() and not @is_short(vent)
+}
+
+// A test is the worst case for a vent too. One that passed it draws no air later, when some of the
+// open faucets are shut or the tank has filled up.
+pub proof fn test_is_worst_case_for_vent(tested: System, later: System, vent: Vent) {
+  require identical(tested.tables, later.tables), identical(tested.layout, later.layout)
+  require tested.tank.low <= later.tank.low
+  require every name in later.open { tested.open.has(name) }
+  claim if draws_no_air(tested, vent) { draws_no_air(later, vent) }
+
+  prove every faucet in tested.layout.faucets {
+    if is_beyond(tested, vent, faucet) and foot_head(tested, vent, faucet) is some(before) {
+      foot_head(later, vent, faucet) is some(after) and before <= after
+    }
+  } by {
+    foot_gains_later(tested, later, vent, faucet)
+  }
+}
 
 // ## What makes a vent good
 // These are in millimetres, and call none of the program's code.
 
-spec fn clearance_of(system: System, vent: Vent) -> Int {
+spec fn is_beyond(system: System, vent: Vent, faucet: Faucet) -> Bool {
+  feeds(system.layout.pipes, vent.pipe, faucet.pipe)
+}
+
+// The head at a vent's foot while a faucet is judged, or none if the way is dry or beyond the
+// tables.
+spec fn foot_head(system: System, vent: Vent, faucet: Faucet) -> Int? {
+  pipes = system.layout.pipes
+  rates = rates_for(system, faucet)
+  level = system.tank.low.units
+  if not is_clear(system.tables, pipes, rates, level, vent.pipe) { return none }
+  level + depth(pipes, vent.pipe) - lost(system.tables, pipes, rates, vent.pipe)
+}
+
+spec fn draws_no_air(system: System, vent: Vent) -> Bool {
+  every faucet in system.layout.faucets {
+    if is_beyond(system, vent, faucet) {
+      foot_head(system, vent, faucet) is some(head) and head >= 0
+    }
+  }
+}
+
+pub spec fn clearance_of(system: System, vent: Vent) -> Int {
   vent.height.units - depth(system.layout.pipes, vent.pipe) - system.tank.full.units
 }
 

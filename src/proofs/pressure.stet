@@ -1,4 +1,4 @@
-// Why less water in the pipes, or more in the tank, never takes a faucet's pressure away.
+// Why less water in the pipes, or more in the tank, never takes pressure from a faucet or vent.
 part of pressure
 
 proof fn pipe_loses_less(known: Tables, run: Run, less: Int, more: Int) {
@@ -45,5 +45,88 @@ proof fn pipe_carries_less(tested: System, later: System, faucet: Faucet, pipe: 
   require every name in later.open { tested.open.has(name) }
   claim if feeds(tested.layout.pipes, pipe, faucet.pipe) {
     0 < rate_for(later, faucet, pipe) <= rate_for(tested, faucet, pipe)
+  }
+}
+
+// Whether judging one faucet takes at least as much water as judging another, wherever their ways
+// are the same.
+spec fn is_as_hard(system: System, hard: Faucet, easy: Faucet) -> Bool {
+  system.open.has(hard.name) == system.open.has(easy.name)
+    and (system.open.has(hard.name) or easy.demand <= hard.demand)
+}
+
+proof fn way_goes_on(pipes: [Pipe], middle: Int, end: Int) {
+  decreases max(end, 0)
+  claim every start in 0..pipes.size {
+    if feeds(pipes, start, middle) and feeds(pipes, middle, end) { feeds(pipes, start, end) }
+  }
+
+  if pipes.get(end) is some(pipe) and pipe.parent is some(parent) and parent < end {
+    way_goes_on(pipes, middle, parent)
+  }
+}
+
+proof fn harder_leaves_less(system: System, vent: Vent) {
+  claim every hard in system.layout.faucets {
+    every easy in system.layout.faucets { leaves_no_more(system, vent, hard, easy) }
+  } by {
+    one_leaves_less(system, vent, hard, easy)
+  }
+}
+
+spec fn leaves_no_more(system: System, vent: Vent, hard: Faucet, easy: Faucet) -> Bool {
+  if is_beyond(system, vent, hard)
+      and is_beyond(system, vent, easy)
+      and is_as_hard(system, hard, easy)
+      and foot_head(system, vent, hard) is some(low) {
+    foot_head(system, vent, easy) is some(high) and low <= high
+  }
+}
+
+proof fn one_leaves_less(system: System, vent: Vent, hard: Faucet, easy: Faucet) {
+  claim leaves_no_more(system, vent, hard, easy)
+
+  pipes = system.layout.pipes
+  level = system.tank.low.units
+  if is_beyond(system, vent, hard)
+      and is_beyond(system, vent, easy)
+      and is_as_hard(system, hard, easy)
+      and not system.open.has(hard.name) {
+    way_goes_on(pipes, vent.pipe, hard.pipe)
+    way_goes_on(pipes, vent.pipe, easy.pipe)
+    way_loses_less(
+      system.tables,
+      pipes,
+      rates_for(system, easy),
+      rates_for(system, hard),
+      level,
+      level,
+      vent.pipe,
+    )
+  }
+}
+
+proof fn foot_gains_later(tested: System, later: System, vent: Vent, faucet: Faucet) {
+  require identical(tested.tables, later.tables), identical(tested.layout, later.layout)
+  require tested.layout.faucets.has(faucet), tested.tank.low <= later.tank.low
+  require every name in later.open { tested.open.has(name) }
+  claim if is_beyond(tested, vent, faucet) and foot_head(tested, vent, faucet) is some(before) {
+    foot_head(later, vent, faucet) is some(after) and before <= after
+  }
+
+  if is_beyond(tested, vent, faucet) {
+    pipes = tested.layout.pipes
+    less = rates_for(later, faucet)
+    more = rates_for(tested, faucet)
+    way_goes_on(pipes, vent.pipe, faucet.pipe)
+    prove every pipe in 0..pipes.size {
+      if feeds(pipes, pipe, vent.pipe) { 0 < less[pipe] <= more[pipe] }
+    } by {
+      pipe_carries_less(tested, later, faucet, pipe)
+    }
+
+    way_loses_less(
+      tested.tables, pipes, less, more, tested.tank.low.units, later.tank.low.units, vent.pipe,
+    )
   }
 }
