@@ -119,6 +119,8 @@ proof fn foot_gains_later(tested: System, later: System, vent: Vent, faucet: Fau
     less = rates_for(later, faucet)
     more = rates_for(tested, faucet)
     way_goes_on(pipes, vent.pipe, faucet.pipe)
+
+    // The way to the vent is part of the way to the faucet, so each pipe on it carries no more.
     prove every pipe in 0..pipes.size {
       if feeds(pipes, pipe, vent.pipe) { 0 < less[pipe] <= more[pipe] }
     } by {
