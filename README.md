@@ -58,8 +58,8 @@ litres a minute and PRICE in pesos. Pressure is a head in metres of water: 10 m 
 | `vent NAME SIZE M` | An air vent (jarro de aire) that rises M straight up from here |
 | `back`, `goto PIPE` | Backs out to where this pipe began, or returns to the end of any pipe |
 | `undo`, `show` | Takes back the walk's last step, or draws the plumbing so far |
-| `test FAUCET ...`, `test all` | Opens those faucets together. Each of the others is judged alone. |
-| `remedies` | The cheapest cure for the last test, on the present stand and on each taller one. It names any missing price or short friction table that may hide one, and says if there were too many choices to be sure. |
+| `test FAUCET ...`, `test all` | Opens those faucets together. Each of the others is judged alone, and then the vents are judged. |
+| `remedies` | The cheapest cure for the last test, on the present stand and on each taller one, with any vents raised to suit. It names any missing price or short friction table that may hide one, and says if there were too many choices to be sure. |
 | `confirm NUMBER` | Lists that remedy's materials |
 | `export` | The commands that enter this plan again |
 | `refused` | Lists the first 20 refused lines, and sets their count back to zero. Lines are numbered from the start of the connection, blank ones and comments too, so the numbers match your file. |
@@ -67,16 +67,71 @@ litres a minute and PRICE in pesos. Pressure is a head in metres of water: 10 m 
 
 **A new `tank stand` doesn't move the tank,** since the drop down the stand is part of the walk. If
 you raise the stand, add its extra height to the walk too, as a `drop` at the start of each pipe
-that leaves the tank. A pipe can't grow once it has a branch, a faucet or a vent, so make both
-changes in your file or an `export`, and send that on a new connection.
+that leaves the tank, and give each vent that you raised its new height. A pipe can't grow once it
+has a branch, a faucet or a vent, so make these changes in your file or an `export`, and send that
+on a new connection.
 
 Each connection has its own plan, and **the server saves nothing**, so `export` a plan to keep it.
 There's no sign-in or encryption. [NOTES.md](NOTES.md) has the finer rules and the limits.
 
-**The head that's left after friction is judged only at faucets.** A high point on the way is just
-compared with still water. So a long, thin pipe across the roof can lose more head than it has
-there, and a faucet far below still passes. That relies on suction in the pipe, and a vent there
-would let air in.
+**The head that's left after friction is judged at faucets and vents, and nowhere else.** Any other
+high point on the way is just compared with still water. So a long, thin pipe across the roof can
+lose more head than it has there, and a faucet far below still passes. That relies on suction in the
+pipe, so if the house has a vent there, enter it.
+
+## Air vents
+**Enter a vent at its tee on the flowing pipe,** and then go on with a new `pipe`. Its head is only
+judged for the faucets at or beyond that point. So if you give it a spur of its own, it has no head
+and can read `good`, though it would draw air.
+
+Here a shower is fed by 20 m of thin pipe across the roof, with the example house's tables and tank:
+
+    exec 3<> /dev/tcp/127.0.0.1/7070
+    { sed '/^tank/q' examples/house.txt; cat; } >&3 << END
+    pipe run cu13
+    drop 0.3
+    length 20
+    vent edge cu13 1.8
+    pipe down cu19
+    drop 3
+    faucet shower 8 0.8
+    test shower
+    remedies
+    confirm 1
+    quit
+    END
+    tail -n 15 <&3
+
+```text
+  faucet  judged  height  friction   head  needs
+  shower  open     3.450     1.439  2.011  0.800  good
+  vent    head  clearance
+  edge  -0.951      0.300  AIR
+ok FAIL at vent edge, with the tank down to 0.15 m
+  1  $1,718.50  0.166 m to spare at vent edge  a 1.5 m stand, vent edge raised 1.1 m
+  2  $2,413.50  0.632 m to spare at vent edge  a 2 m stand, vent edge raised 1.6 m
+  3  $3,146.50  0.196 m to spare at vent edge  run in cu19
+  4  $4,412.00  0.887 m to spare at vent edge  a 1 m stand, run in cu19, vent edge raised 0.6 m
+  5  $5,893.50  2.494 m to spare at vent edge  a 4 m stand, vent edge raised 3.6 m
+ok 5 remedies, cheapest first; 'confirm' one by its number
+  1 stand of 1.5 m    $1,500.00
+  2.3 m of cu13 pipe    $218.50
+ok $1,718.50 in materials for a 1.5 m stand, vent edge raised 1.1 m
+ok goodbye
+```
+
+A vent's head is the least that's left at its foot, with the tank at its lowest working level, while
+any faucet at or beyond it is judged. Its clearance is the height of its top above the full level.
+The system only passes if every vent is `good`.
+
+| Verdict | What it means |
+|-|-|
+| `AIR` | Its head is below zero, so it would draw air. |
+| `UNKNOWN` | The way to it is dry, or beyond your friction tables. |
+| `SHORT` | Its clearance is below 0.2 m, so it could spill. |
+
+A taller stand lifts the water and not the vents. So a remedy raises each vent that would be short
+by just what it lacks, and buys that pipe in the vent's own size.
 
 ## What's proved
 The proofs begin at a command that has been parsed, and end at the figures and lists that a reply is
@@ -84,9 +139,9 @@ written from. They cover the calls that return.
 
 **The plan**
 - Each pipe's length, drop, highest point and bends are those of the parts that were walked in it.
-  Pipes and faucets are joined where the walk stood, through any `back`, `goto` or `undo`.
+  Pipes, faucets and vents are joined where the walk stood, through any `back`, `goto` or `undo`.
 - The walk accepts a step exactly when it makes sense and is within the limits. No step moves a
-  faucet or a branch that's already there.
+  faucet, a vent or a branch that's already there.
 - A command that's accepted changes the plan as it says, and in no other way. One that's refused
   changes nothing.
 
@@ -107,27 +162,35 @@ written from. They cover the calls that return.
   least what it needs, and the way there stays within the tables and never climbs above that level.
   The full level makes no difference.
 - A faucet that passed still passes when some of the open ones are shut, or the water is higher.
+- A vent's head is the least at its foot for any faucet at or beyond it. It's unknown exactly when
+  the way there is dry or beyond the tables for one of them, and there's none if it has no such faucet.
+- A vent is good exactly when its top is at least 0.2 m above the full level, and each of those
+  faucets leaves it a known head of zero or more. They still do when some of the open faucets are
+  shut, or the water is higher. Nothing is proved of its head while only other faucets run.
+- A system passes exactly when every faucet passes and every vent is good.
 
 **Remedies**
 - A remedy is tried with the same faucets, tables and lowest level as the test. A taller stand adds
   its extra height to the drop and the length of each pipe that leaves the tank.
+- A remedy leaves every vent's top at least 0.2 m above the lifted tank's full level. One that it
+  raises ends exactly there, and none is lowered, moved or widened.
 - Offers are cheapest first. Any new stand is a taller one from the tables. A system that passes
   is offered nothing. For one that fails, the present stand and each taller one either has an offer
   or is listed as having none.
-- A remedy's materials are its stand, the pipe that reaches it, and each replaced pipe with all of
-  its fittings. There's no more or less of anything, each is at the tables' price, and their costs
-  add up to the price of the remedy.
+- A remedy's materials are its stand, the pipe that reaches it, each replaced pipe with all of its
+  fittings, and the pipe that raises each vent. There's no more or less of anything, each is at the
+  tables' price, and their costs add up to the price of the remedy.
 - A friction table is found to be too short exactly when a pipe of that size, or of a smaller bore,
   is judged at a flow beyond it. It's found with the greatest such flow.
 - `confirm` accepts just the numbers on the latest list, gives the remedy with that number, and only
   does so for the plan that the list was worked out for.
 
-**Checked on every call:** each remedy is put in place and every faucet is judged again before it's
-offered. It's proved that no offer skips that check.
+**Checked on every call:** each remedy is put in place and every faucet and vent is judged again
+before it's offered. It's proved that no offer skips that check.
 
 **Only tested:**
 - How replies are written, including the words PASS and FAIL, the figures as they're printed, the
-  head to spare, the reason that a faucet fails, and the notes about missing prices.
+  head to spare, the reason that a faucet or a vent fails, and the notes about missing prices.
 - The lines that name the short tables, and their order. The note that the tank hasn't moved. The
   lines that `refused` lists, and the count as it's printed.
 - That the search finds a cure when there is one, finds the cheapest, and only uses wider pipes.
@@ -137,8 +200,8 @@ offered. It's proved that no offer skips that check.
 - That no input causes a crash.
 
 The replies to `test`, `remedies` and `confirm` are compared with a plain model, on hundreds of
-random houses of up to five pipes. The model, in [src/model.tests](src/model.tests), shares no code
-with the program, and tries every combination of sizes. On 40 random buildings of up to 44 pipes,
-where there are often too many choices, the price is checked to be within 5% of the cheapest. Other
-plans may be further out. On the largest plans, the tests check that replies come, and not that
-their figures are right.
+random houses of up to five pipes, with and without vents. The model, in
+[src/model.tests](src/model.tests), shares no code with the program, and tries every combination of
+sizes. On 40 random buildings of up to 44 pipes and no vents, where there are often too many choices,
+the price is checked to be within 5% of the cheapest. Other plans may be further out. On the largest
+plans, the tests check that replies come, and not that their figures are right.
