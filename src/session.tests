@@ -558,6 +558,21 @@ test "a faucet wins a tie with a vent for the least head to spare" {
     .contains("0.153 m to spare at yard ")
 }
 
+// By hand: each of the 40 vents lacks 3,958,000 m + 1,000 m + 0.2 m, at a million a metre.
+test "the deepest vents are raised and priced exactly" {
+  var session = entered("""
+    size gold 1000 1000000
+    friction gold 10000:0
+    tank stand 0 low 0 full 1000
+    pipe main gold
+    {"drop 1000\n".repeat(3_958)}
+    faucet tap 10000 1000
+    {List.filled_by(40, i => "vent v{i} gold 0").join("\n")}
+    """)
+  expect session.ask("test tap\nremedies\nconfirm 1")[0]
+    == "158360008 m of gold pipe $158,360,008,000,000.00"
+}
+
 // ## Against a plain model
 
 // Returns the reply's lines, without the spaces that line up its columns.
