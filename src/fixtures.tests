@@ -42,6 +42,27 @@ pub fn roof_run(length: Str = "4", vent_height: Str = "1.8") -> Text {
     """
 }
 
+// The same tables and tank, with a roof pipe that forks. The vent is on the basin's branch, and the
+// shower is on the other.
+pub fn roof_fork(length: Str = "10") -> Text {
+  house_script.cut_text("pipe main").0 + """
+    pipe run cu13
+    drop 0.3
+    length {length}
+    pipe east cu13
+    length 1
+    vent edge cu13 1.8
+    pipe kitchen cu13
+    drop 3
+    faucet basin 4 0.5
+    goto run
+    pipe down cu19
+    drop 3
+    faucet shower 8 0.8
+
+    """
+}
+
 // The example house, with a vent where its main pipe turns down from the roof.
 pub fn vented_house(vent_size: Str = "cu13") -> Text {
   lines = house_script.lines()

@@ -1,5 +1,5 @@
 import random
-import ./fixtures { house_script, roof_run, vented_house }
+import ./fixtures { house_script, roof_fork, roof_run, vented_house }
 import ./model { Cure, House, random_building, random_house, random_vented_house }
 
 // Runs each line of the script, and returns the reply to the last one.
@@ -441,20 +441,11 @@ test "a vent's head is never guessed at" {
 
 const idle_spur = "back\npipe spur cu13\nlength 1\nvent idle cu19 1\n"
 
-test "a vent with no faucet at or beyond it is only judged by its clearance" {
+test "a vent on a spur has the head at its tee, and the clearance at its own top" {
   var session = entered(roof_run() + idle_spur)
   expect session.ask("test shower").last_items(2)
-    == ["idle - -0.500 SHORT", failure_at("vent idle")]
-  expect session.ask("undo\nrise 1\nvent dry cu19 1\ntest shower").has("dry - 0.500 good")
-}
-
-// This is NOTES.md's open question. At the end of `run`, the same vent has a head of -0.951.
-test "a vent on a still branch isn't judged while the faucets on other branches run" {
-  (closed_faucet, row) =
-    each(("", "edge - 0.300 good"), ("faucet tap 1 0", "edge 0.353 0.300 good"))
-  spur = "pipe spur cu13\nvent edge cu13 1.8\n{closed_faucet}\nback"
-  var session = entered(roof_run(length: "20").replace("vent edge cu13 1.8", spur))
-  expect session.ask("test shower").last_items(2) == [row, "ok PASS, with the tank down to 0.15 m"]
+    == ["idle 0.153 -0.500 SHORT", failure_at("vent idle")]
+  expect session.ask("undo\nrise 1\nvent dry cu19 1\ntest shower").has("dry 0.153 0.500 good")
 }
 
 // Returns the price that begins each remedy's row.
@@ -571,6 +562,87 @@ test "the deepest vents are raised and priced exactly" {
     """)
   expect session.ask("test tap\nremedies\nconfirm 1")[0]
     == "158360008 m of gold pipe $158,360,008,000,000.00"
+}
+
+// ## Vents and the faucets on other branches
+
+const pass = "ok PASS, with the tank down to 0.15 m"
+
+test "a faucet on another branch makes a vent draw air, whether it's open or closed" {
+  var session = entered(roof_fork())
+  expect session.ask("test {each("shower", "basin")}").last_items(2)
+    == ["edge -0.261 0.300 AIR", failure_at("vent edge")]
+
+  lines = session.ask("remedies")
+  expect lines[0] == "1 $1,223.50 0.391 m to spare at vent edge a 1 m stand, vent edge raised 0.6 m"
+  expect lines[1].starts_with("2 $1,596.50 ") and lines[1].ends_with(" edge run in cu19")
+  expect session.ask("test all").has("edge -1.073 0.300 AIR")
+}
+
+test "no stand is sold that leaves another branch pulling air into a vent" {
+  var session = entered(roof_fork(length: "20").replace("cu19\ndrop 3", "cu19\ndrop 1.5"))
+  lines = session.ask("test shower\nremedies")
+  expect lines[0]
+    == "1 $1,718.50 0.166 m to spare at vent edge a 1.5 m stand, vent edge raised 1.1 m"
+  expect lines[3].starts_with("4 $4,412.00 ")
+  expect lines[3].ends_with(" a 1 m stand, run in cu19, vent edge raised 0.6 m")
+}
+
+test "a vent draws air through its spur, even one that climbs above the water" {
+  (length, row, verdict) = each(
+    ("20", "edge -0.951 0.300 AIR", failure_at("vent edge")),
+    ("4", "edge 0.153 0.300 good", Text(pass)),
+  )
+  spur = "pipe spur cu13\nrise 1\nlength 0.5\nvent edge cu13 0.8\nback"
+  var session = entered(roof_run(length).replace("vent edge cu13 1.8", spur))
+  expect session.ask("test shower").last_items(2) == [row, verdict]
+}
+
+test "a small, closed faucet on a vent's spur doesn't hide the air" {
+  spur = "pipe spur cu13\nvent edge cu13 1.8\n{each("", "faucet tap 1 0")}\nback"
+  var session = entered(roof_run(length: "20").replace("vent edge cu13 1.8", spur))
+  expect session.ask("test shower").last_items(2)
+    == ["edge -0.951 0.300 AIR", failure_at("vent edge")]
+}
+
+test "another branch may leave a vent no head, but not a millimetre less" {
+  var enough = entered(roof_fork(length: "6.221")), too_long = entered(roof_fork(length: "6.222"))
+  expect enough.ask("test shower").last_items(2) == ["edge 0.000 0.300 good", pass]
+  expect too_long.ask("test shower").has("edge -0.001 0.300 AIR")
+
+  cheapest = too_long.ask("remedies")[0]
+  expect cheapest.starts_with("1 $1,010.91 ") and cheapest.ends_with(" edge run in cu19")
+}
+
+test "which faucet is the hardest on a vent can change with the remedy" {
+  var session = entered(roof_fork(length: "4").replace("length 1\n", "length 20\n"))
+  expect session.ask("test shower").has("edge -0.012 0.300 AIR")
+
+  lines = session.ask("remedies")
+  expect lines[0] == "1 $666.50 0.054 m to spare at vent edge run in cu19"
+  expect lines[4].starts_with("5 ")
+  expect lines[4].contains(" 3.598 m to spare at vent edge a 4 m stand,")
+}
+
+test "a vent's head is unknown if another branch takes the way to it beyond the tables" {
+  var session = entered("{roof_fork(length: "4")}faucet tub 21 0.5")
+  expect session.ask("test shower").has("edge - 0.300 UNKNOWN")
+  expect session.ask("remedies")[0] == "1 $666.50 0.124 m to spare at vent edge run in cu19"
+}
+
+test "a vent's head includes the drop down its own branch" {
+  script = roof_fork()
+    .replace("length 1\nvent edge cu13 1.8", "drop 2\nvent edge cu13 3.8")
+    .replace("kitchen cu13\ndrop 3", "kitchen cu13\ndrop 1")
+  var session = entered(script)
+  expect session.ask("test shower").last_items(2) == ["edge 1.739 0.300 good", pass]
+}
+
+test "a vent is only judged by its clearance if no pipe on the way to it feeds a faucet" {
+  stub = "back\nback\npipe stub cu13\nlength 1\nvent lone cu13 1.4"
+  var session = entered(roof_fork(length: "4") + stub)
+  expect session.ask("test shower").last_items(3)
+    == ["edge 0.153 0.300 good", "lone - 0.200 good", pass]
 }
 
 // ## Against a plain model
