@@ -86,6 +86,31 @@ pub fn random_vented_house(edit rng: Rng) -> House {
   house
 }
 
+// A roof whose pipes fork, with several vents at different heights and many faucets that are mostly
+// closed. The faucets need no head and the vents are tall, so it's air that decides.
+pub fn random_forked_roof(edit rng: Rng) -> House {
+  var house = House { ..random_house(edit rng), pipes: [], faucets: [] }
+  for at in 0..6 {
+    parent: Int? = if at == 0 { none } else { max(at - 1 - rng.below(3), 0) }
+    parts: List<Part> = [:drop(rng.below(300)), :level(rng.below(9_000))]
+    house.pipes.push(Pipe { parent, size: rng.below(3), parts })
+  }
+
+  // Each faucet hangs far below the roof, where no vent is.
+  for at in 0..5 {
+    pipe = house.pipes.size
+    widest = house.sizes.find_max_by(size => size.bore) else panic("there are sizes")
+    house.pipes.push(Pipe { parent: rng.below(6), size: widest, parts: [:drop(9_000)] })
+    house.faucets.push(Faucet { pipe, demand: 1 + rng.below(900), needs: 0, is_open: at == 0 })
+  }
+
+  for _ in 0..3 {
+    house.vents.push(Vent { pipe: rng.below(6), size: 0, height: 9_000 })
+  }
+
+  house
+}
+
 // Bores may tie, and a wider size usually has less friction but needn't.
 fn random_size(edit rng: Rng) -> PipeSize {
   width = 1 + rng.below(5)
@@ -275,6 +300,7 @@ fn House.reading_at(self, end: Int, faucet: Faucet) -> Reading {
     }
 
     flow = @flow_in(at, running)
+    if flow == 0 { continue }
     own = @loss_in(pipe, flow) else return :unknown(pipe.size, flow)
     loss += own
   }
@@ -288,12 +314,13 @@ fn House.margin(self, faucet: Faucet) -> Int? {
   if height - loss >= faucet.needs { height - loss - faucet.needs } else { none }
 }
 
-// The head at a vent's foot for each faucet at or beyond it, or none if any of those is unknown.
+// The head at a vent's tee for each faucet in the house, or none if any of those is unknown. A vent
+// that has no tee has no heads.
 fn House.heads(self, vent: Vent) -> List<Int>? {
   var heads = List<Int>()
+  tee = @way_to(vent.pipe).last_where(pipe => @flow_in(pipe, @faucets) > 0) else return heads
   for faucet in @faucets {
-    if not @way_to(faucet.pipe).has(vent.pipe) { continue }
-    :wet(height, loss) = @reading_at(vent.pipe, faucet) else return none
+    :wet(height, loss) = @reading_at(tee, faucet) else return none
     heads.push(height - loss)
   }
 

@@ -23,8 +23,9 @@ spec fn bends_length(size: PipeSize, bends: [Bend]) -> Int {
 }
 
 // How many millimetres of head a pipe loses at a flow, or none if the tables lack its size, one of
-// its bends or that flow.
+// its bends or that flow. Still water loses nothing.
 spec fn pipe_loss(known: Tables, run: Run, rate: Int) -> Int? {
+  if rate == 0 { return 0 }
   size = try known.sizes.get(run.size)
   gradient = try table_reading(size.friction.rows, rate)
   if any bend in run.bends { not size.fittings.has(bend.kind) } { return none }
@@ -180,16 +181,5 @@ pub proof fn test_is_worst_case(tested: System, later: System, faucet: Faucet) {
   require every name in later.open { tested.open.has(name) }
   claim if has_pressure(tested, faucet) { has_pressure(later, faucet) }
 
-  pipes = tested.layout.pipes
-  less = rates_for(later, faucet)
-  more = rates_for(tested, faucet)
-  prove every pipe in 0..pipes.size {
-    if feeds(pipes, pipe, faucet.pipe) { 0 < less[pipe] <= more[pipe] }
-  } by {
-    pipe_carries_less(tested, later, faucet, pipe)
-  }
-
-  way_loses_less(
-    tested.tables, pipes, less, more, tested.tank.low.units, later.tank.low.units, faucet.pipe,
-  )
+  head_gains_later(tested, later, faucet, faucet.pipe)
 }

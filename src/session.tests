@@ -1,6 +1,8 @@
 import random
 import ./fixtures { house_script, roof_fork, roof_run, vented_house }
-import ./model { Cure, House, random_building, random_house, random_vented_house }
+import ./model {
+  Cure, House, random_building, random_forked_roof, random_house, random_vented_house,
+}
 
 // Runs each line of the script, and returns the reply to the last one.
 fn Session.say(edit self, script: Str) -> Text {
@@ -780,6 +782,22 @@ test "on random houses with vents, remedies and their materials are the model's 
   expect offered.count(cure => cure.receipt.contains("materials for vent")) >= 20
   expect offered.count(cure => cure.row.count(" raised ") > 1) >= 20
   expect offered.count(cure => cure.row.ends_with("stand")) >= 20
+}
+
+test "on random forked roofs, the heads and the cheapest remedies are the model's" {
+  set_time_limit(120s)
+  var rng = random.new(7), offered = List<Cure>()
+  for _ in 0..300 {
+    plan = random_forked_roof(edit rng)
+    var session = entered(plan.script())
+    expect session.ask(plan.test_command()) == plan.test_reply()
+    if not plan.passes() and plan.failing().all(name => name.starts_with("vent ")) {
+      offered.append(session.check_remedies(plan))
+    }
+  }
+
+  // The comparison would show little unless several pipes had to be widened for the vents.
+  expect offered.count(cure => cure.row.count(" in ") > 1) >= 20
 }
 
 test "on random buildings, a remedy is the cheapest, or is said not to be and is close" {

@@ -40,22 +40,7 @@ pub fn System.hardest_on(self, vent: Vent) -> List<Faucet> {
 
 // Returns the least head at a vent's foot, while any faucet at or beyond it is judged.
 pub fn System.head_at(self, vent: Vent) -> VentHead {
-  claim (result is :idle) == every faucet in @layout.faucets { not is_beyond(self, vent, faucet) }
-  claim (result is :unknown) == any faucet in @layout.faucets {
-    is_beyond(self, vent, faucet) and foot_head(self, vent, faucet) is none
-  }
-
-  // No faucet leaves it less than this, and one leaves it just this.
-  claim if result is :least(least) {
-    (every faucet in @layout.faucets {
-      if is_beyond(self, vent, faucet) {
-        foot_head(self, vent, faucet) is some(head) and least.units <= head
-      }
-    })
-      and any faucet in @layout.faucets {
-        is_beyond(self, vent, faucet) and foot_head(self, vent, faucet) == least.units
-      }
-  }
+  claim is_head_of(self, vent, result)
 
   proof harder_leaves_less(self, vent)
   var heads = List<Metres>()
@@ -106,12 +91,29 @@ pub proof fn test_is_worst_case_for_vent(tested: System, later: System, vent: Ve
   require every name in later.open { tested.open.has(name) }
   claim if draws_no_air(tested, vent) { draws_no_air(later, vent) }
 
-  prove every faucet in tested.layout.faucets {
-    if is_beyond(tested, vent, faucet) and foot_head(tested, vent, faucet) is some(before) {
-      foot_head(later, vent, faucet) is some(after) and before <= after
+  if tee_of(tested.layout, vent.pipe) is some(tee) {
+    prove every faucet in tested.layout.faucets {
+      if head_while(tested, faucet, tee) is some(before) {
+        head_while(later, faucet, tee) is some(after) and before <= after
+      }
+    } by {
+      head_gains_later(tested, later, faucet, tee)
     }
-  } by {
-    foot_gains_later(tested, later, vent, faucet)
+  }
+}
+
+// The harm, stated without a tee. If any faucet at all moves water in a pipe on the way to a vent
+// that passed, then the moving water still has a head of zero or more at some point on that way,
+// and there's only still water between there and the vent.
+pub proof fn no_faucet_pulls_air(system: System, vent: Vent, faucet: Faucet, moving: Int) {
+  require system.layout.faucets.has(faucet), draws_no_air(system, vent)
+  require feeds(system.layout.pipes, moving, vent.pipe), rate_for(system, faucet, moving) > 0
+  claim any point in moving..=vent.pipe {
+    feeds(system.layout.pipes, point, vent.pipe)
+      and (head_while(system, faucet, point) is some(head) and head >= 0)
+      and every later in point + 1..=vent.pipe {
+        if feeds(system.layout.pipes, later, vent.pipe) { rate_for(system, faucet, later) == 0 }
+      }
   }
 }
 
@@ -122,21 +124,59 @@ spec fn is_beyond(system: System, vent: Vent, faucet: Faucet) -> Bool {
   feeds(system.layout.pipes, vent.pipe, faucet.pipe)
 }
 
-// The head at a vent's foot while a faucet is judged, or none if the way is dry or beyond the
-// tables.
 spec fn foot_head(system: System, vent: Vent, faucet: Faucet) -> Int? {
+  head_while(system, faucet, vent.pipe)
+}
+
+spec fn feeds_a_faucet(layout: Plumbing, pipe: Int) -> Bool {
+  any faucet in layout.faucets { feeds(layout.pipes, pipe, faucet.pipe) }
+}
+
+// The last pipe on the way to `end` that has a faucet at or beyond it.
+spec fn tee_of(layout: Plumbing, end: Int) -> Int? {
+  decreases max(end, 0)
+  claim if result is some(tee) {
+    feeds(layout.pipes, tee, end) and feeds_a_faucet(layout, tee)
+  }
+
+  claim every pipe in 0..layout.pipes.size {
+    if feeds(layout.pipes, pipe, end) and feeds_a_faucet(layout, pipe) {
+      result is some(tee) and pipe <= tee
+    }
+  }
+
+  pipe = try layout.pipes.get(end)
+  if feeds_a_faucet(layout, end) { return end }
+  if pipe.parent is some(parent) and parent < end { tee_of(layout, parent) } else { none }
+}
+
+// The head at the end of a pipe while a faucet is judged, wherever that faucet is. It's none if the
+// way to that pipe is dry or beyond the tables.
+spec fn head_while(system: System, faucet: Faucet, end: Int) -> Int? {
   pipes = system.layout.pipes
   rates = rates_for(system, faucet)
   level = system.tank.low.units
-  if not is_clear(system.tables, pipes, rates, level, vent.pipe) { return none }
-  level + depth(pipes, vent.pipe) - lost(system.tables, pipes, rates, vent.pipe)
+  if not is_clear(system.tables, pipes, rates, level, end) { return none }
+  level + depth(pipes, end) - lost(system.tables, pipes, rates, end)
+}
+
+spec fn is_head_of(system: System, vent: Vent, head: VentHead) -> Bool {
+  faucets = system.layout.faucets
+  tee = tee_of(system.layout, vent.pipe) else return head is :idle
+  match head {
+    // No faucet leaves it less than this, and one leaves it just this.
+    :least(least) => (every faucet in faucets {
+      head_while(system, faucet, tee) is some(left) and least.units <= left
+    }) and any faucet in faucets { head_while(system, faucet, tee) == least.units }
+    :unknown => any faucet in faucets { head_while(system, faucet, tee) is none }
+    :idle => false
+  }
 }
 
 spec fn draws_no_air(system: System, vent: Vent) -> Bool {
+  tee = tee_of(system.layout, vent.pipe) else return true
   every faucet in system.layout.faucets {
-    if is_beyond(system, vent, faucet) {
-      foot_head(system, vent, faucet) is some(head) and head >= 0
-    }
+    head_while(system, faucet, tee) is some(head) and head >= 0
   }
 }
 

@@ -2,13 +2,15 @@
 part of pressure
 
 proof fn pipe_loses_less(known: Tables, run: Run, less: Int, more: Int) {
-  require 0 < less <= more
+  require 0 <= less <= more
   claim if pipe_loss(known, run, more) is some(high) {
     pipe_loss(known, run, less) is some(low) and low <= high
   }
 
   if known.sizes.get(run.size) is some(size) {
-    friction.friction_rises_with_flow(size.friction, less, more)
+    if more > 0 {
+      friction.friction_rises_with_flow(size.friction, max(less, 1), more)
+    }
   }
 }
 
@@ -24,7 +26,7 @@ proof fn way_loses_less(
   decreases max(end, 0)
   require less.size == pipes.size, more.size == pipes.size, low <= high
   require every pipe in 0..pipes.size {
-    if feeds(pipes, pipe, end) { 0 < less[pipe] <= more[pipe] }
+    if feeds(pipes, pipe, end) { 0 <= less[pipe] <= more[pipe] }
   }
 
   claim if is_clear(known, pipes, more, low, end) {
@@ -43,9 +45,7 @@ proof fn way_loses_less(
 proof fn pipe_carries_less(tested: System, later: System, faucet: Faucet, pipe: Int) {
   require identical(tested.layout, later.layout), tested.layout.faucets.has(faucet)
   require every name in later.open { tested.open.has(name) }
-  claim if feeds(tested.layout.pipes, pipe, faucet.pipe) {
-    0 < rate_for(later, faucet, pipe) <= rate_for(tested, faucet, pipe)
-  }
+  claim 0 <= rate_for(later, faucet, pipe) <= rate_for(tested, faucet, pipe)
 }
 
 // Whether judging one faucet takes at least as much water as judging another, wherever their ways
@@ -106,29 +106,20 @@ proof fn one_leaves_less(system: System, vent: Vent, hard: Faucet, easy: Faucet)
   }
 }
 
-proof fn foot_gains_later(tested: System, later: System, vent: Vent, faucet: Faucet) {
+proof fn head_gains_later(tested: System, later: System, faucet: Faucet, end: Int) {
   require identical(tested.tables, later.tables), identical(tested.layout, later.layout)
   require tested.layout.faucets.has(faucet), tested.tank.low <= later.tank.low
   require every name in later.open { tested.open.has(name) }
-  claim if is_beyond(tested, vent, faucet) and foot_head(tested, vent, faucet) is some(before) {
-    foot_head(later, vent, faucet) is some(after) and before <= after
+  claim if head_while(tested, faucet, end) is some(before) {
+    head_while(later, faucet, end) is some(after) and before <= after
   }
 
-  if is_beyond(tested, vent, faucet) {
-    pipes = tested.layout.pipes
-    less = rates_for(later, faucet)
-    more = rates_for(tested, faucet)
-    way_goes_on(pipes, vent.pipe, faucet.pipe)
-
-    // The way to the vent is part of the way to the faucet, so each pipe on it carries no more.
-    prove every pipe in 0..pipes.size {
-      if feeds(pipes, pipe, vent.pipe) { 0 < less[pipe] <= more[pipe] }
-    } by {
-      pipe_carries_less(tested, later, faucet, pipe)
-    }
-
-    way_loses_less(
-      tested.tables, pipes, less, more, tested.tank.low.units, later.tank.low.units, vent.pipe,
-    )
+  pipes = tested.layout.pipes
+  less = rates_for(later, faucet)
+  more = rates_for(tested, faucet)
+  prove every pipe in 0..pipes.size { 0 <= less[pipe] <= more[pipe] } by {
+    pipe_carries_less(tested, later, faucet, pipe)
   }
+
+  way_loses_less(tested.tables, pipes, less, more, tested.tank.low.units, later.tank.low.units, end)
 }
