@@ -5,7 +5,7 @@ import ./units { Flow }
 // Whether water goes through pipe `through` to reach the end of pipe `end`.
 pub spec fn feeds(pipes: [Pipe], through: Int, end: Int) -> Bool {
   decreases max(end, 0)
-  claim if result { through <= end }
+  claim if result { 0 <= through <= end }
 
   pipe = pipes.get(end) else return false
   through == end or (pipe.parent is some(parent) and parent < end and feeds(pipes, through, parent))

@@ -1,7 +1,7 @@
 // Test mode: what head is left at each faucet, and whether that's enough.
 part vents, proofs/pressure
 
-import ./flow { demand_beyond, feeds, flows, is_on_way }
+import ./flow { demand_beyond, feeds, flows }
 import ./friction { table_reading }
 import ./plumbing { Bend, Faucet, Pipe, Plumbing, Run, Vent }
 import ./tables { PipeSize, Tables }
@@ -37,6 +37,7 @@ pub fn friction_in(known: Tables, run: Run, carried: Flow) -> Metres? {
   claim (result is none) == (pipe_loss(known, run, carried.units) is none)
   claim if result is some(loss) { pipe_loss(known, run, carried.units) == loss.units }
 
+  if carried == 0 { return 0 }
   size = try known.sizes.get(run.size)
   var length = run.length
   for at, bend in run.bends {
@@ -110,28 +111,59 @@ pub spec fn has_pressure(system: System, faucet: Faucet) -> Bool {
   is_clear(system.tables, pipes, rates, level, faucet.pipe) and head >= faucet.min_head.units
 }
 
+// Whether this is what reaches the end of a pipe, while each pipe carries these flows.
+spec fn is_supply_at(system: System, rates: [Int], end: Int, supply: Supply) -> Bool {
+  pipes = system.layout.pipes
+  level = system.tank.low.units
+  (supply is :flowing(..)) == is_clear(system.tables, pipes, rates, level, end)
+    and (if supply is :flowing(height, loss) {
+      height.units == level + depth(pipes, end)
+        and loss.units == lost(system.tables, pipes, rates, end)
+    })
+}
+
+// Follows the water along one pipe, from what reaches its start.
+fn System.supply_after(self, upstream: Supply, at: Size, carried: Flow) -> Supply {
+  :flowing(height, loss) = upstream else return upstream
+  run = @layout.pipes[at].run
+  if run.crest > height { return :above_water(at) }
+  own = friction_in(@tables, run, carried) else return :off_table(at, carried)
+  :flowing(height + run.drop, loss + own)
+}
+
 fn System.supply_at(self, carried: [Flow], end: Size) -> Supply {
   decreases end
-  spec rates = carried.map(rate => rate.units)
   claim terminates
-  claim (result is :flowing(..)) == is_clear(@tables, @layout.pipes, rates, @tank.low.units, end)
-  claim if result is :flowing(height, loss) {
-    height.units == @tank.low.units + depth(@layout.pipes, end)
-      and loss.units == lost(@tables, @layout.pipes, rates, end)
-  }
+  claim is_supply_at(self, carried.map(rate => rate.units), end, result)
 
-  pipe = @layout.pipes[end]
-  upstream: Supply = if pipe.parent is some(parent) {
+  upstream: Supply = if @layout.pipes[end].parent is some(parent) {
     // allow(deep-input): A survey has a limited number of pipes.
     @supply_at(carried, parent)
   } else {
     :flowing(@tank.low, 0)
   }
 
-  :flowing(height, loss) = upstream else return upstream
-  if pipe.run.crest > height { return :above_water(end) }
-  own = friction_in(@tables, pipe.run, carried[end]) else return :off_table(end, carried[end])
-  :flowing(height + pipe.run.drop, loss + own)
+  @supply_after(upstream, end, carried[end])
+}
+
+// Returns what reaches the end of every pipe.
+fn System.supplies(self, carried: [Flow]) -> List<Supply> {
+  spec rates = carried.map(rate => rate.units)
+  claim result.size == @layout.pipes.size
+  claim every end, supply in result { is_supply_at(self, rates, end, supply) }
+
+  var found = List<Supply>()
+  for at, pipe in @layout.pipes {
+    upstream: Supply = if pipe.parent is some(parent) {
+      found[parent]
+    } else {
+      :flowing(@tank.low, 0)
+    }
+
+    found.push(@supply_after(upstream, at, carried[at]))
+  }
+
+  found
 }
 
 // An open faucet is judged with the other open ones running, and a closed one by itself.
@@ -163,14 +195,14 @@ pub fn System.passes(self) -> Bool {
         draws_no_air(self, vent) and clearance_of(self, vent) >= 200
       })
 
-  @layout.faucets.all(faucet => @serves(faucet)) and @layout.vents.all(vent => @is_good(vent))
+  @layout.faucets.all(faucet => @serves(faucet)) and @failing_vents().is_empty()
 }
 
 // No faucet passes on the strength of water that may not be there.
 pub proof fn full_level_is_ignored(a: System, b: System, faucet: Faucet) {
   require identical(a.tables, b.tables), identical(a.layout, b.layout), identical(a.open, b.open)
   require a.tank.low == b.tank.low, a.layout.faucets.has(faucet)
-  claim a.serves(faucet) == b.serves(faucet)
+  claim has_pressure(a, faucet) == has_pressure(b, faucet)
 }
 
 // A test is the worst case. A faucet that passed it isn't starved later, when some of the open

@@ -84,9 +84,10 @@ fn tightest(cured: System) -> Text {
   })
 
   (margin, name) = margins.min() else panic("a system that was tested has a faucet")
-  vent_margins = cured.layout.vents.filter_map(vent => {
-    if cured.head_at(vent) is :least(head) { some((head, vent.name)) } else { none }
-  })
+  var vent_margins = List<(Metres, Text)>()
+  for at, head in cured.vent_heads() {
+    if head is :least(least) { vent_margins.push((least, cured.layout.vents[at].name)) }
+  }
 
   if vent_margins.min() is some((head, vent)) and head < margin {
     return "{metres(head)} to spare at vent {vent}"

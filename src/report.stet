@@ -2,7 +2,7 @@
 import unicode
 import ./flow { flows }
 import ./plumbing { Faucet, Plumbing, Run, Vent }
-import ./pressure { System }
+import ./pressure { System, VentHead }
 import ./survey { Survey }
 import ./tables { Entry }
 import ./tank { Tank }
@@ -100,7 +100,7 @@ pub fn test_results(system: System) -> Text {
 
 pub fn failing_names(system: System) -> Text {
   faucets = system.layout.faucets.filter(faucet => not system.serves(faucet))
-  vents = system.layout.vents.filter(vent => not system.is_good(vent))
+  vents = system.failing_vents()
   (faucets.map(faucet => faucet.name) + vents.map(vent => "vent {vent.name}")).join(", ")
 }
 
@@ -154,12 +154,11 @@ fn weakness(tank: Tank, shortfall: Metres) -> Text {
 fn vent_rows(system: System) -> List<Text> {
   if system.layout.vents.is_empty() { return [] }
   var rows: List<List<Text>> = [["vent", "head", "clearance"]]
-  for vent in system.layout.vents { rows.push(vent_row(system, vent)) }
+  for at, head in system.vent_heads() { rows.push(vent_row(system, system.layout.vents[at], head)) }
   columns(rows, [:left, :right, :right])
 }
 
-fn vent_row(system: System, vent: Vent) -> List<Text> {
-  head = system.head_at(vent)
+fn vent_row(system: System, vent: Vent, head: VentHead) -> List<Text> {
   var faults = List<Text>()
   if not head.is_good() {
     faults.push(if head is :unknown { "UNKNOWN" } else { "AIR" })

@@ -5,8 +5,9 @@
 // head. And once the pipes above a joint are chosen, its branches can be solved one at a time. A
 // quick guess comes first, so that there's an inexpensive cure even if the choices can't all be
 // tried. Raising the vents costs the same whichever pipes are widened, so it's left out.
+import ./flow { is_on_way }
 import ./materials
-import ./plumbing { Pipe, Plumbing }
+import ./plumbing { Faucet, Pipe, Plumbing }
 import ./pressure { System, friction_in }
 import ./remedy { Remedy, changed_run }
 import ./tables { Stand, Tables }
@@ -44,13 +45,37 @@ fn needs_of(system: System) -> List<Need> {
     Need { pipe: faucet.pipe, min_head: faucet.min_head, carried: system.flows_for(faucet) }
   })
 
-  for vent in system.layout.vents {
-    for faucet in system.hardest_on(vent) {
-      needs.push(Need { pipe: vent.pipe, min_head: 0, carried: system.flows_for(faucet) })
-    }
+  for (tee, faucet) in hardest_on_vents(system) {
+    needs.push(Need { pipe: tee, min_head: 0, carried: system.flows_for(faucet) })
   }
 
   needs
+}
+
+// Pairs the vents' tees with just enough faucets that no vent draws air if none of these pairs
+// does, whichever pipes are widened. Every pair would be too many for a large plan.
+fn hardest_on_vents(system: System) -> Set<(Size, Faucet)> {
+  layout = system.layout
+  tees = layout.vents.filter_map(vent => system.tee(vent)).sorted_by(tee => system.depth_at(tee))
+  closed = layout.faucets
+    .filter(faucet => not system.open.has(faucet.name))
+    .sorted_by(faucet => -faucet.demand)
+
+  // The open faucets all run together, so one stands for them all.
+  var pairs = Set<(Size, Faucet)>()
+  if layout.faucets.first_where(faucet => system.open.has(faucet.name)) is some(open) {
+    for tee in tees { pairs.add((tee, open)) }
+  }
+
+  // A closed faucet only costs a tee head as far as the pipe where their ways part. Of all that are
+  // beyond that pipe, the highest tee can afford the least, and the greatest demand costs the most.
+  for pipe in 0..layout.pipes.size {
+    highest = tees.first_where(tee => is_on_way(layout, pipe, tee)) else continue
+    greatest = closed.first_where(faucet => is_on_way(layout, pipe, faucet.pipe)) else continue
+    pairs.add((highest, greatest))
+  }
+
+  pairs
 }
 
 // ## The choices for each pipe

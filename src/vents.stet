@@ -5,8 +5,8 @@ const min_clearance: Metres = 0.2
 
 pub type VentHead =
   | least(Metres)
-  | unknown  // The way to the vent is dry, or beyond the tables.
-  | idle     // No faucet is at or beyond it.
+  | unknown  // The way to its tee is dry, or beyond the tables.
+  | idle     // It has no tee, since no pipe on the way to it feeds a faucet.
 
 pub fn VentHead.is_good(self) -> Bool {
   match self {
@@ -16,56 +16,73 @@ pub fn VentHead.is_good(self) -> Bool {
   }
 }
 
-// Returns the faucets at or beyond a vent that leave it the least head. Two are enough, since the
-// open ones all run together, and a closed one that draws less never causes more friction.
-pub fn System.hardest_on(self, vent: Vent) -> List<Faucet> {
-  claim every faucet in result {
-    @layout.faucets.has(faucet) and is_beyond(self, vent, faucet)
+// Returns the pipe whose end is a vent's tee, which is the last on the way to it that has a faucet
+// at or beyond it.
+pub fn System.tee(self, vent: Vent) -> Size? {
+  claim result == tee_of(@layout, vent.pipe)
+
+  carried = flows(@layout, Set.of(@layout.faucets.map(faucet => faucet.name)))
+  var next: Size? = vent.pipe
+  while next is some(at) and carried[at] == 0 {
+    invariant tee_of(@layout, next else -1) == tee_of(@layout, vent.pipe)
+
+    next = @layout.pipes[at].parent
   }
 
-  claim every faucet in @layout.faucets {
-    if is_beyond(self, vent, faucet) {
-      any other in result { is_as_hard(self, other, faucet) }
-    }
-  }
-
-  beyond = @layout.faucets.filter(faucet => is_on_way(@layout, vent.pipe, faucet.pipe))
-  closed = beyond.filter(faucet => not @open.has(faucet.name))
-
-  var hardest = List<Faucet>()
-  if beyond.first_where(faucet => @open.has(faucet.name)) is some(open) { hardest.push(open) }
-  if closed.max_by(faucet => faucet.demand) is some(greatest) { hardest.push(greatest) }
-  hardest
+  next
 }
 
-// Returns the least head at a vent's foot, while any faucet at or beyond it is judged.
-pub fn System.head_at(self, vent: Vent) -> VentHead {
+// Returns the least head at each vent's tee, while any faucet is judged. The vents are done
+// together so that each faucet's friction is only worked out once.
+pub fn System.vent_heads(self) -> List<VentHead> {
+  claim result.size == @layout.vents.size
+  claim every at, vent in @layout.vents { is_head_of(self, vent, result[at]) }
+
+  if @layout.vents.is_empty() { return [] }
+  supplies = @layout.faucets.map(faucet => @supplies(@flows_for(faucet)))
+  @layout.vents.map(vent => @head_at(vent, supplies))
+}
+
+// `supplies` has what reaches the end of every pipe, for each faucet in turn.
+fn System.head_at(self, vent: Vent, supplies: [List<Supply>]) -> VentHead {
+  proved require are_supplies(self, supplies)
   claim is_head_of(self, vent, result)
 
-  proof harder_leaves_less(self, vent)
+  tee = @tee(vent) else return :idle
   var heads = List<Metres>()
-  for faucet in @hardest_on(vent) {
-    :flowing(height, loss) = @supply_at(@flows_for(faucet), vent.pipe) else return :unknown
+  for at, supply in supplies {
+    invariant heads.size == at
+    invariant every done, head in heads {
+      head_while(self, @layout.faucets[done], tee) == head.units
+    }
+
+    :flowing(height, loss) = supply[tee] else return :unknown
     heads.push(height - loss)
   }
 
-  if heads.min() is some(least) { :least(least) } else { :idle }
+  :least(heads.min() else panic("a tee feeds a faucet"))
+}
+
+// Returns how far the end of a pipe is below the tank's outlet.
+pub fn System.depth_at(self, end: Size) -> Metres {
+  claim result.units == depth(@layout.pipes, end)
+
+  var below = Metres(0), next: Size? = end
+  while next is some(at) {
+    invariant below.units + depth(@layout.pipes, next else -1) == depth(@layout.pipes, end)
+
+    below += @layout.pipes[at].run.drop
+    next = @layout.pipes[at].parent
+  }
+
+  below
 }
 
 // Returns how far a vent's top is above the tank's full level.
 pub fn System.clearance(self, vent: Vent) -> Metres {
   claim result.units == clearance_of(self, vent)
 
-  var top: Metres = vent.height, next: Size? = vent.pipe
-  while next is some(at) {
-    invariant top.units - depth(@layout.pipes, next else -1)
-      == vent.height.units - depth(@layout.pipes, vent.pipe)
-
-    top -= @layout.pipes[at].run.drop
-    next = @layout.pipes[at].parent
-  }
-
-  top - @tank.full
+  vent.height - @depth_at(vent.pipe) - @tank.full
 }
 
 // Returns how much taller a vent has to be, if the tank goes up by `lift`.
@@ -77,10 +94,17 @@ pub fn System.height_lacking(self, vent: Vent, lift: Metres = 0) -> Length {
 
 pub fn System.is_short(self, vent: Vent) -> Bool { @height_lacking(vent) > 0 }
 
-pub fn System.is_good(self, vent: Vent) -> Bool {
-  claim result == (draws_no_air(self, vent) and clearance_of(self, vent) >= 200)
+pub fn System.failing_vents(self) -> List<Vent> {
+  claim every vent in result { @layout.vents.has(vent) and not is_good(self, vent) }
+  claim every vent in @layout.vents { is_good(self, vent) or result.has(vent) }
 
-  @head_at(vent).is_good() and not @is_short(vent)
+  heads = @vent_heads()
+  var failing = List<Vent>()
+  for at, vent in @layout.vents {
+    if not heads[at].is_good() or @is_short(vent) { failing.push(vent) }
+  }
+
+  failing
 }
 
 // A test is the worst case for a vent too. One that passed it draws no air later, when some of the
@@ -115,18 +139,23 @@ pub proof fn no_faucet_pulls_air(system: System, vent: Vent, faucet: Faucet, mov
         if feeds(system.layout.pipes, later, vent.pipe) { rate_for(system, faucet, later) == 0 }
       }
   }
+
+  flow_needs_a_faucet(system, faucet, moving)
+  prove 0 <= moving < system.layout.pipes.size
+  prove tee_of(system.layout, vent.pipe) is not none
+  if tee_of(system.layout, vent.pipe) is some(tee) {
+    prove moving <= tee <= vent.pipe
+    prove head_while(system, faucet, tee) is some(head) and head >= 0
+    prove every later in tee + 1..=vent.pipe {
+      if feeds(system.layout.pipes, later, vent.pipe) { rate_for(system, faucet, later) == 0 }
+    } by {
+      flow_needs_a_faucet(system, faucet, later)
+    }
+  }
 }
 
 // ## What makes a vent good
 // These are in millimetres, and call none of the program's code.
-
-spec fn is_beyond(system: System, vent: Vent, faucet: Faucet) -> Bool {
-  feeds(system.layout.pipes, vent.pipe, faucet.pipe)
-}
-
-spec fn foot_head(system: System, vent: Vent, faucet: Faucet) -> Int? {
-  head_while(system, faucet, vent.pipe)
-}
 
 spec fn feeds_a_faucet(layout: Plumbing, pipe: Int) -> Bool {
   any faucet in layout.faucets { feeds(layout.pipes, pipe, faucet.pipe) }
@@ -160,6 +189,14 @@ spec fn head_while(system: System, faucet: Faucet, end: Int) -> Int? {
   level + depth(pipes, end) - lost(system.tables, pipes, rates, end)
 }
 
+spec fn are_supplies(system: System, supplies: [List<Supply>]) -> Bool {
+  supplies.size == system.layout.faucets.size and every at, faucet in system.layout.faucets {
+    every end, supply in supplies[at] {
+      is_supply_at(system, rates_for(system, faucet), end, supply)
+    }
+  }
+}
+
 spec fn is_head_of(system: System, vent: Vent, head: VentHead) -> Bool {
   faucets = system.layout.faucets
   tee = tee_of(system.layout, vent.pipe) else return head is :idle
@@ -178,6 +215,10 @@ spec fn draws_no_air(system: System, vent: Vent) -> Bool {
   every faucet in system.layout.faucets {
     head_while(system, faucet, tee) is some(head) and head >= 0
   }
+}
+
+spec fn is_good(system: System, vent: Vent) -> Bool {
+  draws_no_air(system, vent) and clearance_of(system, vent) >= 200
 }
 
 pub spec fn clearance_of(system: System, vent: Vent) -> Int {

@@ -67,9 +67,25 @@ def full_walk(is_chain, vents):
     return steps + [f"goto {name('p', 0)}"] * (STEPS - len(steps))
 
 
-def plan_largest(is_chain, vents):
+def falling_walk():
+    """A nearly level line, whose faucets draw less and less, with a vent before every third one.
+
+    So no closed faucet is plainly the hardest on a vent, and nearly all of the plan bears on each.
+    """
+    steps, first = [], PIPES - FAUCETS - VENTS
+    for p in range(PIPES):
+        steps += [f"pipe {name('p', p)} {name('s', 0)}", f"length {1 + p % 7}", "drop 0.001"]
+        steps += [f"bend {name('b', (p + b) % FITTINGS)}" for b in range(12)]
+        if p >= first and (p - first) % 4 == 0:
+            steps.append(f"vent {name('v', p)} {name('s', p % SIZES)} 1")
+        elif p >= first:
+            steps.append(f"faucet {name('f', p)} {25 - p / 20:.2f} 0")
+    return steps + [f"goto {name('p', 0)}"] * (STEPS - len(steps))
+
+
+def plan_largest(plan, walk, tests):
     installer = Installer()
-    for line in [*full_tables(), "tank stand 0 low 0.1 full 1", *full_walk(is_chain, vents)]:
+    for line in [*full_tables(), "tank stand 0 low 0.1 full 1", *walk]:
         installer.say(line)
     installer.say("back", "error a plan can have at most 4000 steps")
 
@@ -79,19 +95,14 @@ def plan_largest(is_chain, vents):
         twin.say(line)
     assert twin.say("show") == installer.say("show")
 
-    # With a faucet closed, each vent is judged at a second set of flows.
-    opened = " ".join(name("f", p) for p in range(PIPES - 45, PIPES))
-    some_closed = [(f"test {opened}", "ok FAIL"), ("remedies", f"ok {STANDS + 1} remedies")]
+    judged = [(f"test {opened}", "ok FAIL") for opened in tests]
     for line, expected in [
-        *(some_closed if vents else []),
-        ("test all", "ok FAIL"),
-        ("remedies", f"ok {STANDS + 1} remedies"),
+        *(step for test in judged for step in [test, ("remedies", f"ok {STANDS + 1} remedies")]),
         ("confirm 1", "ok $"),
         ("undo", "ok at the end"),
     ]:
         started = time.monotonic()
         installer.say(line, expected)
-        plan = f"{'chain' if is_chain else 'tree'} with {vents} vents"
         print(f"{plan}: {line[:9]} took {time.monotonic() - started:.2f} s")
 
 
@@ -102,7 +113,15 @@ def main():
         assert server.stdout.readline().startswith(b"listening")
         bystander, longest_wait = Installer(), 0
         with ThreadPoolExecutor() as pool:
-            shapes = [(True, 0), (False, 0), (True, VENTS), (False, VENTS)]
+            # With some faucets closed, each vent is judged at other flows too.
+            some = " ".join(name("f", p) for p in range(PIPES - 45, PIPES))
+            shapes = [
+                ("chain", full_walk(True, 0), ["all"]),
+                ("tree", full_walk(False, 0), ["all"]),
+                ("chain with vents", full_walk(True, VENTS), [some, "all"]),
+                ("tree with vents", full_walk(False, VENTS), [some, "all"]),
+                ("falling demands", falling_walk(), [name("f", PIPES - 1)]),
+            ]
             plans = [pool.submit(plan_largest, *shape) for shape in shapes]
             while not all(plan.done() for plan in plans):
                 started = time.monotonic()

@@ -48,62 +48,9 @@ proof fn pipe_carries_less(tested: System, later: System, faucet: Faucet, pipe: 
   claim 0 <= rate_for(later, faucet, pipe) <= rate_for(tested, faucet, pipe)
 }
 
-// Whether judging one faucet takes at least as much water as judging another, wherever their ways
-// are the same.
-spec fn is_as_hard(system: System, hard: Faucet, easy: Faucet) -> Bool {
-  system.open.has(hard.name) == system.open.has(easy.name)
-    and (system.open.has(hard.name) or easy.demand <= hard.demand)
-}
-
-proof fn way_goes_on(pipes: [Pipe], middle: Int, end: Int) {
-  decreases max(end, 0)
-  claim every start in 0..pipes.size {
-    if feeds(pipes, start, middle) and feeds(pipes, middle, end) { feeds(pipes, start, end) }
-  }
-
-  if pipes.get(end) is some(pipe) and pipe.parent is some(parent) and parent < end {
-    way_goes_on(pipes, middle, parent)
-  }
-}
-
-proof fn harder_leaves_less(system: System, vent: Vent) {
-  claim every hard in system.layout.faucets {
-    every easy in system.layout.faucets { leaves_no_more(system, vent, hard, easy) }
-  } by {
-    one_leaves_less(system, vent, hard, easy)
-  }
-}
-
-spec fn leaves_no_more(system: System, vent: Vent, hard: Faucet, easy: Faucet) -> Bool {
-  if is_beyond(system, vent, hard)
-      and is_beyond(system, vent, easy)
-      and is_as_hard(system, hard, easy)
-      and foot_head(system, vent, hard) is some(low) {
-    foot_head(system, vent, easy) is some(high) and low <= high
-  }
-}
-
-proof fn one_leaves_less(system: System, vent: Vent, hard: Faucet, easy: Faucet) {
-  claim leaves_no_more(system, vent, hard, easy)
-
-  pipes = system.layout.pipes
-  level = system.tank.low.units
-  if is_beyond(system, vent, hard)
-      and is_beyond(system, vent, easy)
-      and is_as_hard(system, hard, easy)
-      and not system.open.has(hard.name) {
-    way_goes_on(pipes, vent.pipe, hard.pipe)
-    way_goes_on(pipes, vent.pipe, easy.pipe)
-    way_loses_less(
-      system.tables,
-      pipes,
-      rates_for(system, easy),
-      rates_for(system, hard),
-      level,
-      level,
-      vent.pipe,
-    )
-  }
+proof fn flow_needs_a_faucet(system: System, faucet: Faucet, pipe: Int) {
+  require system.layout.faucets.has(faucet)
+  claim if rate_for(system, faucet, pipe) != 0 { feeds_a_faucet(system.layout, pipe) }
 }
 
 proof fn head_gains_later(tested: System, later: System, faucet: Faucet, end: Int) {
