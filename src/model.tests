@@ -92,7 +92,13 @@ pub fn random_forked_roof(edit rng: Rng) -> House {
   var house = House { ..random_house(edit rng), pipes: [], faucets: [] }
   for at in 0..6 {
     parent: Int? = if at == 0 { none } else { max(at - 1 - rng.below(3), 0) }
-    parts: List<Part> = [:drop(rng.below(300)), :level(rng.below(9_000))]
+    slope: Part = if at > 0 and rng.below(2) == 0 {
+      :rise(rng.below(400))
+    } else {
+      :drop(rng.below(900))
+    }
+
+    parts: List<Part> = [slope, :level(rng.below(9_000))]
     house.pipes.push(Pipe { parent, size: rng.below(3), parts })
   }
 
