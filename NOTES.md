@@ -1,14 +1,7 @@
 # Notes
 
 ## Open questions
-1. Should a vent also be judged while faucets on other branches run? The ticket judges its head only
-   for the faucets at or beyond it, and so does the program. But a faucet elsewhere can pull the
-   head below zero at a tee that they share, and a vent on the still branch would then draw air
-   though it reads `good`. For example, take examples/house.txt down to its `tank` line, and then
-   `pipe run cu13`, `drop 0.3`, `length 20`, `pipe spur cu13`, `vent edge cu13 1.8`, `back`,
-   `pipe down cu19`, `drop 3` and `faucet shower 8 0.8`. That passes, but with the vent entered at
-   the end of `run` it's `AIR` at -0.951. A small, closed faucet on the spur doesn't change that.
-   Until this is settled, rule 10 only covers the flows that the ticket names.
+None.
 
 ## Rules that must always hold
 1. Each pipe carries exactly the combined demand of the open faucets beyond it.
@@ -26,8 +19,9 @@
    for `refused`.
 9. When my system fails, `remedies` names every friction table that's too short for a pipe that has
    that size or could be widened to it.
-10. No system passes, and no remedy is offered, with a vent that would draw air at the lowest
-    working level, or whose top is less than 0.2 m above the full level.
+10. No system passes, and no remedy is offered, with a vent whose head is below zero at the lowest
+    working level while any faucet is judged, on whichever branch, or whose top is less than 0.2 m
+    above the full level.
 11. The materials include exactly the vent pipe that the remedy needs, and still add up to its price.
 
 ## Other rules
@@ -35,7 +29,7 @@
   faucet passes when it's opened by itself, and every vent is good. So one hopeless faucet blocks
   every remedy, even if it's closed.
 - No pipe works as a siphon. A faucet fails if the way to it climbs above the lowest working level.
-- The head that's left after friction is judged only at faucets and vents.
+- The head that's left after friction is judged only at faucets and at vents' tees.
 - Nothing is saved, so a dropped connection loses the plan.
 - An open faucet draws its whole demand, however weak or dry it is. So a head can be negative.
 - Friction follows a straight line between a table's rows, and from zero up to its first row. Each

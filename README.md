@@ -74,15 +74,20 @@ on a new connection.
 Each connection has its own plan, and **the server saves nothing**, so `export` a plan to keep it.
 There's no sign-in or encryption. [NOTES.md](NOTES.md) has the finer rules and the limits.
 
-**The head that's left after friction is judged at faucets and vents, and nowhere else.** Any other
-high point on the way is just compared with still water. So a long, thin pipe across the roof can
-lose more head than it has there, and a faucet far below still passes. That relies on suction in the
-pipe, so if the house has a vent there, enter it.
+**The head that's left after friction is judged at faucets and at vents' tees, and nowhere else.**
+Any other high point on the way is just compared with still water. So a long, thin pipe across the
+roof can lose more head than it has there, and a faucet far below still passes. That relies on
+suction in the pipe, so if the house has a vent there, enter it.
 
 ## Air vents
-**Enter a vent at its tee on the flowing pipe,** and then go on with a new `pipe`. Its head is only
-judged for the faucets at or beyond that point. So if you give it a spur of its own, it has no head
-and can read `good`, though it would draw air.
+**A vent's head is taken at its tee,** which is the last point on the way to it that has a faucet at
+or beyond it. That's its foot, unless it stands on a spur that feeds no faucet. Such a spur counts
+only for the clearance, even if it climbs above the water.
+
+**The faucets on every branch count.** The head is the least that's left at the tee, with the tank
+at its lowest working level, while any faucet in the plan is judged, whether open with the others or
+closed and alone. A pipe that then carries no flow loses nothing. If no pipe on the way to the vent
+feeds a faucet, its head is `-`, and only its clearance is judged.
 
 Here a shower is fed by 20 m of thin pipe across the roof, with the example house's tables and tank:
 
@@ -120,14 +125,13 @@ ok $1,718.50 in materials for a 1.5 m stand, vent edge raised 1.1 m
 ok goodbye
 ```
 
-A vent's head is the least that's left at its foot, with the tank at its lowest working level, while
-any faucet at or beyond it is judged. Its clearance is the height of its top above the full level.
-The system only passes if every vent is `good`.
+A vent's clearance is the height of its top above the full level. The system only passes if every
+vent is `good`.
 
 | Verdict | What it means |
 |-|-|
 | `AIR` | Its head is below zero, so it would draw air. |
-| `UNKNOWN` | The way to it is dry, or beyond your friction tables. |
+| `UNKNOWN` | The way to its tee is dry, or beyond your friction tables while some faucet is judged. |
 | `SHORT` | Its clearance is below 0.2 m, so it could spill. |
 
 A taller stand lifts the water and not the vents. So a remedy raises each vent that would be short
@@ -157,16 +161,20 @@ written from. They cover the calls that return.
 - An open faucet is judged with all the open ones running, and a closed one by itself.
 - A friction table is read on the straight line between its rows, or from zero below the first, and
   rounded up. It gives no figure past its last row.
-- A pipe loses that figure over its length and each of its bends, rounded up to a millimetre.
+- A pipe loses that figure over its length and each of its bends, rounded up to a millimetre. One
+  with no flow loses nothing.
 - A faucet passes exactly when the lowest working level, plus the drops, less those losses, is at
   least what it needs, and the way there stays within the tables and never climbs above that level.
   The full level makes no difference.
 - A faucet that passed still passes when some of the open ones are shut, or the water is higher.
-- A vent's head is the least at its foot for any faucet at or beyond it. It's unknown exactly when
-  the way there is dry or beyond the tables for one of them, and there's none if it has no such faucet.
-- A vent is good exactly when its top is at least 0.2 m above the full level, and each of those
-  faucets leaves it a known head of zero or more. They still do when some of the open faucets are
-  shut, or the water is higher. Nothing is proved of its head while only other faucets run.
+- A vent's tee is the last point on the way to it that has a faucet at or beyond it. Its head is the
+  least there for any faucet in the plan. It's unknown exactly when the way there is dry or beyond
+  the tables for one of them, and there's none exactly when it has no tee.
+- A vent is good exactly when its top is at least 0.2 m above the full level, and every faucet
+  leaves a known head of zero or more at its tee, if it has one. They still do when some of the open
+  faucets are shut, or the water is higher.
+- If judging a faucet moves any water on the way to a good vent, there's a point on that way with a
+  head of zero or more, and no water moves between there and the vent.
 - A system passes exactly when every faucet passes and every vent is good.
 
 **Remedies**
@@ -200,8 +208,9 @@ before it's offered. It's proved that no offer skips that check.
 - That no input causes a crash.
 
 The replies to `test`, `remedies` and `confirm` are compared with a plain model, on hundreds of
-random houses of up to five pipes, with and without vents. The model, in
-[src/model.tests](src/model.tests), shares no code with the program, and tries every combination of
-sizes. On 40 random buildings of up to 44 pipes and no vents, where there are often too many choices,
-the price is checked to be within 5% of the cheapest. Other plans may be further out. On the largest
-plans, the tests check that replies come, and not that their figures are right.
+random houses of up to five pipes, with and without vents, and on forked roofs with three vents and
+five faucets. The model, in [src/model.tests](src/model.tests), shares no code with the program, and
+tries every combination of sizes. On 40 random buildings of up to 44 pipes and no vents, where there
+are often too many choices, the price is checked to be within 5% of the cheapest. Other plans may be
+further out. On the largest plans, the tests check that replies come, and not that their figures are
+right.
