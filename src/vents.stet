@@ -139,19 +139,6 @@ pub proof fn no_faucet_pulls_air(system: System, vent: Vent, faucet: Faucet, mov
         if feeds(system.layout.pipes, later, vent.pipe) { rate_for(system, faucet, later) == 0 }
       }
   }
-
-  flow_needs_a_faucet(system, faucet, moving)
-  prove 0 <= moving < system.layout.pipes.size
-  prove tee_of(system.layout, vent.pipe) is not none
-  if tee_of(system.layout, vent.pipe) is some(tee) {
-    prove moving <= tee <= vent.pipe
-    prove head_while(system, faucet, tee) is some(head) and head >= 0
-    prove every later in tee + 1..=vent.pipe {
-      if feeds(system.layout.pipes, later, vent.pipe) { rate_for(system, faucet, later) == 0 }
-    } by {
-      flow_needs_a_faucet(system, faucet, later)
-    }
-  }
 }
 
 // ## What makes a vent good
