@@ -1,7 +1,9 @@
 # Notes
 
 ## Open questions
-None.
+- Should a test with `at M` also say what would be good at that level? The ticket moves only the
+  heights and heads, and rules 2 and 10 judge at the lowest working level, so every verdict stays
+  there. A shower can thus show more head than it needs, and still read `WEAK` and fail.
 
 ## Rules that must always hold
 1. Each pipe carries exactly the combined demand of the open faucets beyond it.
@@ -23,6 +25,8 @@ None.
     working level while any faucet is judged, on whichever branch, or whose top is less than 0.2 m
     above the full level.
 11. The materials include exactly the vent pipe that the remedy needs, and still add up to its price.
+12. Every height and head that a test with `at M` shows is the one for the level that I gave.
+13. That level never changes my tank, what `show` and `export` give, or the figures of a later test.
 
 ## Other rules
 - The whole system passes when the chosen faucets pass while they're all open, every other
@@ -61,13 +65,17 @@ None.
   greatest such flow, in the order that the sizes were first entered. Those lines come after the
   missing prices, and before the line about too many choices.
 - Confirming a remedy doesn't change the plan, so the installer may confirm another.
+- A faucet or a vent's tee that's dry at the lowest working level shows its figures for `at M` if
+  that much water reaches it. It still reads `DRY` or `UNKNOWN`.
+- `at M` comes once, as a test's last two words, after `all` or at least one faucet. Any other `at`
+  in a test is an error. A test that's refused, for its level too, withdraws no test or offer.
 - After a step of the walk or an `undo`, `remedies` needs a new `test`.
 - A line that gets an `error` is counted, unless its first word is `test`, `remedies`, `confirm`,
   `show`, `export`, `help`, `quit` or `refused`. One that's too long is always counted.
 - Only `refused` sets the count back to zero. The count is no part of the plan, so neither a refused
   line nor `refused` withdraws a test or an offer.
 - A command's first word may be in any case. Names are exact, of up to 40 bytes, and no faucet may
-  be called `all`. A number with too many decimals is refused, and not rounded.
+  be called `all` or `at`. A number with too many decimals is refused, and not rounded.
 - A command has to be in UTF-8, though its comment needn't be. A byte order mark before it is skipped.
 - An unknown command closes the connection only if no well-formed command came before it. Four hours
   of silence closes it too, between lines or inside one. A line only counts once its newline arrives.
