@@ -147,6 +147,7 @@ fn parse_name(word: Str) -> Text {
 
 fn parse_faucet_name(word: Str) -> Text {
   if word == "all" { fail Refusal.reserved_name }
+  if word == "at" { fail Refusal.reserved_at }
   parse_name(word)
 }
 

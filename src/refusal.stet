@@ -24,6 +24,7 @@ pub type Refusal =
   | ends_at_vent(name: Text)
   | nothing_to_undo
   | reserved_name
+  | reserved_at
   | unknown_faucet(name: Text)
   | no_tank
   | no_faucets
@@ -57,6 +58,7 @@ pub fn Refusal.message(self) -> Text {
     :ends_at_vent(name) => "{name} ends here, at a vent; go on with a new 'pipe'"
     :nothing_to_undo => "the walk has no steps to undo"
     :reserved_name => "a faucet can't be called all, since 'test all' opens every one"
+    :reserved_at => "a faucet can't be called at, since 'at M' gives a test's water level"
     :unknown_faucet(name) => "there's no faucet called {name}"
     :no_tank => "describe the tank first, with 'tank'"
     :no_faucets => "walk to a 'faucet' first"

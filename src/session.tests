@@ -647,6 +647,15 @@ test "a vent is only judged by its clearance if no pipe on the way to it feeds a
     == ["edge 0.153 0.300 good", "lone - 0.200 good", pass]
 }
 
+// ## Today's water level
+
+test "no faucet may be called at, though a pipe or a vent may" {
+  var session = house()
+  expect session.say("goto bath\nfaucet at 4 0.5") fails :reserved_at
+  expect session.say("faucet At 4 0.5").starts_with("ok ")
+  expect session.say("pipe at cu13\nvent at cu13 4").starts_with("ok ")
+}
+
 // ## Against a plain model
 
 // Returns the reply's lines, without the spaces that line up its columns.
