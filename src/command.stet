@@ -19,8 +19,8 @@ pub type Command =
   | walk(Step)
   | undo
   | show
-  | test(faucets: List<Text>)
-  | test_all
+  | test(faucets: List<Text>, level: Distance?)
+  | test_all(level: Distance?)
   | remedies
   | confirm(number: Int)
   | export
@@ -54,7 +54,17 @@ table Verb | form: Str                      | meaning: Str {
   quit     | "quit"                         | "end the dialogue, and forget the plan"
 }
 
-pub fn help_rows() -> List<List<Text>> { Verb.all.map(verb => [verb.form, verb.meaning]) }
+pub fn help_rows() -> List<List<Text>> {
+  var rows = List<List<Text>>()
+  for verb in Verb.all {
+    rows.push([verb.form, verb.meaning])
+    if verb is :test {
+      rows.push(["test ... at M", "the same, with heights and heads for M of water"])
+    }
+  }
+
+  rows
+}
 
 // Returns none for a line that's blank or only has a comment.
 pub fn parse(line: [u8]) -> Command? {
@@ -87,8 +97,8 @@ pub fn parse(line: [u8]) -> Command? {
     (:goto, [pipe]) => :walk(:go_to(parse_name(pipe)))
     (:undo, []) => :undo
     (:show, []) => :show
-    (:test, ["all"]) => :test_all
-    (:test, [_, ..]) => :test(words[1..].map(word => parse_name(word)))
+    (:test, [_, .., "at", level]) => parse_test(words[1..words.size - 2], parse_distance(level))
+    (:test, [_, ..]) => parse_test(words[1..], none)
     (:remedies, []) => :remedies
     (:confirm, [number]) => :confirm(number.to_int() else fail Refusal.unknown_remedy)
     (:export, []) => :export
@@ -114,6 +124,11 @@ fn verb_named(word: [u8]) -> Verb? { Verb.from_name(word.utf8_lossy().lower_asci
 fn tank_of(stand: Distance, low: Distance, full: Distance) -> Tank {
   if low > full { fail Refusal.levels_reversed }
   Tank { stand, low, full }
+}
+
+fn parse_test(names: [Str], level: Distance?) -> Command {
+  if names.has("at") { fail Refusal.misplaced_at }
+  if names is ["all"] { :test_all(level) } else { :test(names.map(parse_name), level) }
 }
 
 fn parse_fitting(size: Str, kind: Str, length: Str, price: Price?) -> Entry {

@@ -19,6 +19,21 @@ test "a distance is refused, and not rounded or clamped" {
   expect parse("tank stand {word} low 0 full 1") fails :bad_distance
 }
 
+test "a test may end with a level" {
+  expect parse("test shower basin") == :test(["shower", "basin"], none)
+  expect parse("test shower basin at 0.9") == :test(["shower", "basin"], 0.9)
+  expect parse("TEST all at 0 # it's empty") == :test_all(0)
+  expect parse("test At 0.5") == :test(["At", "0.5"], none)
+  expect parse(
+    "test shower at {each("half", "0.5001", "-1", "1000.001", "at")}"
+  ) fails :bad_distance
+}
+
+test "any other 'at' in a test is refused" {
+  words = each("at", "shower at", "all at", "at 0.5", "at at 0.5", "a at 0.5 b", "a at 0.5 at 0.5")
+  expect parse("test {words}") fails :misplaced_at
+}
+
 test "any bytes are parsed or refused" (line: List<u8>) {
   _ = parse(line) catch _ { none }
 }

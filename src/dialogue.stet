@@ -22,7 +22,7 @@ pub fn Dialogue.answer(edit self, line: [u8]) -> Text? {
   claim @lines_read == old @lines_read + 1
 
   // No verdict, quote or export comes without a warning while a counted line is waiting.
-  claim if request is some(:test(_) | :test_all | :remedies | :confirm(_) | :export) {
+  claim if request is some(:test(..) | :test_all(_) | :remedies | :confirm(_) | :export) {
     result is some(reply)
       and (reply.starts_with("error ") or reply.ends_with((old @refused).warning()))
   }
@@ -75,6 +75,6 @@ fn Dialogue.obey(edit self, line: [u8]) -> Text? {
 
 // Whether the reply is a verdict, a quote or an export.
 table needs_warning(request: Command) -> Bool {
-  :test(_) or :test_all or :remedies or :confirm(_) or :export                      => true
+  :test(..) or :test_all(_) or :remedies or :confirm(_) or :export                  => true
   :enter(_) or :tank(_) or :walk(_) or :undo or :show or :refused or :help or :quit => false
 }

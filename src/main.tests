@@ -242,6 +242,35 @@ test "help lists 'vent'" {
   })
 }
 
+test "help lists a test's level, and a bare 'test' gets its usual error" {
+  with_server(() => {
+    expect send("a", "help\n").contains("\n  test ... at M  ")
+    expect send("a", "test\n") == "error write it as: test FAUCET ..., or test all\n"
+  })
+}
+
+test "a bad level isn't counted, and withdraws nothing" {
+  with_server(() => {
+    _ = send("a", "{house_script}test shower\nremedies\n")
+    for level in ["0.149", "1.201"] {
+      expect send("a", "test shower at {level}\n")
+        == "error the level must be from 0.15 m to 1.2 m\n"
+    }
+
+    for words in [
+      "shower at",
+      "at 0.5",
+      "shower at half",
+      "shower at 0.5001",
+      "shower at 0.5 basin",
+    ] {
+      expect send("a", "test {words}\n").starts_with("error ")
+    }
+
+    expect send("a", "confirm 1\n").ends_with("ok $1,166.50 in materials for a 1 m stand\n")
+  })
+}
+
 test "a refused vent is counted, and one that's undone no longer ends its pipe" {
   with_server(() => {
     _ = send("a", roof_run())
@@ -285,6 +314,8 @@ const sample_lines: List<Text> = [
   "test shower",
   "test all",
   "test hose",
+  "test shower at 0.9",
+  "test all at 1.1",
   "remedies",
   "remedies",
   "confirm 1",

@@ -6,7 +6,7 @@ import ./friction { table_reading }
 import ./plumbing { Bend, Faucet, Pipe, Plumbing, Run, Vent }
 import ./tables { PipeSize, Tables }
 import ./tank { Tank }
-import ./units { Flow, Length, Metres }
+import ./units { Distance, Flow, Length, Metres }
 
 // All that a verdict depends on.
 pub data System { tables: Tables, tank: Tank, layout: Plumbing, open: Set<Text> }
@@ -180,6 +180,16 @@ pub fn System.supply(self, faucet: Faucet) -> Supply {
   }
 
   @supply_at(@flows_for(faucet), faucet.pipe)
+}
+
+// Returns what a gauge would find at a faucet, with the water at this level.
+pub fn System.supply_with(self, faucet: Faucet, level: Distance) -> Supply {
+  @with_water(level).supply(faucet)
+}
+
+// This is private, so that no verdict or remedy can count on more water than the lowest level.
+fn System.with_water(self, level: Distance) -> System {
+  System { ..self, tank: Tank { ..@tank, low: level } }
 }
 
 pub fn System.serves(self, faucet: Faucet) -> Bool {

@@ -25,6 +25,8 @@ pub type Refusal =
   | nothing_to_undo
   | reserved_name
   | reserved_at
+  | misplaced_at
+  | level_outside_tank(low: Text, full: Text)
   | unknown_faucet(name: Text)
   | no_tank
   | no_faucets
@@ -59,6 +61,8 @@ pub fn Refusal.message(self) -> Text {
     :nothing_to_undo => "the walk has no steps to undo"
     :reserved_name => "a faucet can't be called all, since 'test all' opens every one"
     :reserved_at => "a faucet can't be called at, since 'at M' gives a test's water level"
+    :misplaced_at => "'at M' comes once, at the end of a test, after 'all' or the faucets"
+    :level_outside_tank(low, full) => "the level must be from {low} to {full}"
     :unknown_faucet(name) => "there's no faucet called {name}"
     :no_tank => "describe the tank first, with 'tank'"
     :no_faucets => "walk to a 'faucet' first"

@@ -2,11 +2,11 @@
 import unicode
 import ./flow { flows }
 import ./plumbing { Faucet, Plumbing, Run, Vent }
-import ./pressure { System, VentHead }
+import ./pressure { Supply, System, VentHead }
 import ./survey { Survey }
 import ./tables { Entry }
 import ./tank { Tank }
-import ./units { Flow, Metres, Pesos, Price }
+import ./units { Distance, Flow, Metres, Pesos, Price }
 
 // Whether a reply begins as an `ok` one does, and so can't be taken for an error.
 pub spec fn is_ok_reply(text: Str) -> Bool { text.starts_with("  ") or text.starts_with("ok ") }
@@ -90,11 +90,18 @@ pub fn tree(layout: Plumbing, start: Size? = none, indent: Str = "") -> List<Tex
 
 // ## Test mode
 
-pub fn test_results(system: System) -> Text {
+// A level only moves the heights and heads. Every verdict is for the lowest working level.
+pub fn test_results(system: System, level: Distance?) -> Text {
+  heading: List<Text> = if level is some(water) {
+    ["heights and heads are for {metres(water)} of water"]
+  } else {
+    []
+  }
+
   verdict = if system.passes() { "PASS" } else { "FAIL at {failing_names(system)}" }
   reply(
     "{verdict}, with the tank down to {metres(system.tank.low)}",
-    pipe_rows(system) + faucet_rows(system) + vent_rows(system),
+    heading + pipe_rows(system) + faucet_rows(system, level) + vent_rows(system, level),
   )
 }
 
@@ -116,34 +123,29 @@ fn pipe_rows(system: System) -> List<Text> {
   columns(rows, [:left, :left, :right, :right])
 }
 
-fn faucet_rows(system: System) -> List<Text> {
+fn faucet_rows(system: System, level: Distance?) -> List<Text> {
   var rows: List<List<Text>> = [["faucet", "judged", "height", "friction", "head", "needs"]]
-  for faucet in system.layout.faucets { rows.push(faucet_row(system, faucet)) }
+  for faucet in system.layout.faucets { rows.push(faucet_row(system, faucet, level)) }
   columns(rows, [:left, :left, :right, :right, :right, :right])
 }
 
-fn faucet_row(system: System, faucet: Faucet) -> List<Text> {
+fn faucet_row(system: System, faucet: Faucet, level: Distance?) -> List<Text> {
   judged = if system.open.has(faucet.name) { "open" } else { "alone" }
   needs = "{faucet.min_head}"
-  match system.supply(faucet) {
-    :flowing(height, loss) => {
-      head = height - loss
-      verdict = if system.serves(faucet) {
-        "good"
-      } else {
-        weakness(system.tank, faucet.min_head - head)
-      }
+  lowest = system.supply(faucet)
+  verdict = faucet_verdict(system, faucet, lowest)
+  shown = if level is some(water) { system.supply_with(faucet, water) } else { lowest }
+  :flowing(height, loss) = shown else return [faucet.name, judged, "-", "-", "-", needs, verdict]
+  [faucet.name, judged, "{height}", "{loss}", "{height - loss}", needs, verdict]
+}
 
-      [faucet.name, judged, "{height}", "{loss}", "{head}", needs, verdict]
-    }
-    :above_water(at) => {
-      verdict = "DRY: {system.layout.pipes[at].name} climbs above the water"
-      [faucet.name, judged, "-", "-", "-", needs, verdict]
-    }
-    :off_table(at, rate) => {
-      verdict = "UNKNOWN: no friction for {system.layout.pipes[at].run.size} at {litres(rate)}"
-      [faucet.name, judged, "-", "-", "-", needs, verdict]
-    }
+fn faucet_verdict(system: System, faucet: Faucet, lowest: Supply) -> Text {
+  match lowest {
+    :flowing(..) if system.serves(faucet) => "good"
+    :flowing(height, loss) => weakness(system.tank, faucet.min_head - (height - loss))
+    :above_water(at) => "DRY: {system.layout.pipes[at].name} climbs above the water"
+    :off_table(at, rate) =>
+      "UNKNOWN: no friction for {system.layout.pipes[at].run.size} at {litres(rate)}"
   }
 }
 
@@ -151,22 +153,24 @@ fn weakness(tank: Tank, shortfall: Metres) -> Text {
   if shortfall <= tank.full - tank.low { "WEAK, though a full tank hides it" } else { "WEAK" }
 }
 
-fn vent_rows(system: System) -> List<Text> {
+fn vent_rows(system: System, level: Distance?) -> List<Text> {
   if system.layout.vents.is_empty() { return [] }
   var rows: List<List<Text>> = [["vent", "head", "clearance"]]
-  for at, head in system.vent_heads() { rows.push(vent_row(system, system.layout.vents[at], head)) }
+  lowest = system.vent_heads()
+  shown = if level is some(water) { system.vent_heads_with(water) } else { copy lowest }
+  for at, vent in system.layout.vents { rows.push(vent_row(system, vent, lowest[at], shown[at])) }
   columns(rows, [:left, :right, :right])
 }
 
-fn vent_row(system: System, vent: Vent, head: VentHead) -> List<Text> {
+fn vent_row(system: System, vent: Vent, lowest: VentHead, shown: VentHead) -> List<Text> {
   var faults = List<Text>()
-  if not head.is_good() {
-    faults.push(if head is :unknown { "UNKNOWN" } else { "AIR" })
+  if not lowest.is_good() {
+    faults.push(if lowest is :unknown { "UNKNOWN" } else { "AIR" })
   }
 
   if system.is_short(vent) { faults.push("SHORT") }
 
-  figure = if head is :least(least) { "{least}" } else { "-" }
+  figure = if shown is :least(least) { "{least}" } else { "-" }
   verdict = if faults.is_empty() { "good" } else { faults.join(", ") }
   [vent.name, figure, "{system.clearance(vent)}", verdict]
 }

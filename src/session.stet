@@ -11,6 +11,7 @@ import ./report { reply }
 import ./survey { Survey }
 import ./tables { Tables, is_entered }
 import ./tank { Tank }
+import ./units { Distance }
 
 pub type Session {
   tables: Tables = Tables(),
@@ -40,9 +41,9 @@ pub fn Session.run(edit self, request: Command) -> Text {
     is_carried_out(old self, request, self) and report.is_ok_reply(result)
   }
 
-  // A test's reply is about the plan as it is now.
-  claim if request is :test(_) | :test_all and succeeds {
-    result == report.test_results(@system(@open))
+  // A test's reply is about the plan as it is now, and the level that it was given.
+  claim if request is :test(_, level) | :test_all(level) and succeeds {
+    result == report.test_results(@system(@open), level)
   }
 
   // `remedies` lists the offers that are kept, and `confirm` gives the one with that number.
@@ -97,8 +98,8 @@ pub fn Session.run(edit self, request: Command) -> Text {
       tank_line = @tank.map(report.tank_summary) else "no tank yet"
       reply(report.position(@survey), [tank_line] + report.tree(@survey.plumbing))
     }
-    :test(names) => @test(names)
-    :test_all => @test(@survey.plumbing.faucets.map(faucet => faucet.name))
+    :test(names, level) => @test(names, level)
+    :test_all(level) => @test(@survey.plumbing.faucets.map(faucet => faucet.name), level)
     :remedies => @compare_remedies()
     :confirm(number) => {
       offer = @offer(number)
@@ -128,9 +129,9 @@ spec fn is_carried_out(before: Session, request: Command, after: Session) -> Boo
     :walk(step) => after.survey.steps == steps + [step] and is_walked(before, after)
     :undo =>
       steps.size > 0 and after.survey.steps == steps[..steps.size - 1] and is_walked(before, after)
-    :test(names) => (every name: Text { after.open.has(name) == names.has(name) })
+    :test(names, _) => (every name: Text { after.open.has(name) == names.has(name) })
       and identical(after, Session { ..planned, open: after.open })
-    :test_all => (every faucet in before.survey.plumbing.faucets { after.open.has(faucet.name) })
+    :test_all(_) => (every faucet in before.survey.plumbing.faucets { after.open.has(faucet.name) })
       and identical(after, Session { ..planned, open: after.open })
     :remedies => identical(after, planned)
     :show | :confirm(_) | :export | :refused | :help | :quit => identical(after, before)
@@ -161,8 +162,8 @@ fn Session.system(self, open: Set<Text>) -> System {
   System { tables: @tables, tank: described, layout: @survey.plumbing, open }
 }
 
-fn Session.test(edit self, names: [Text]) -> Text {
-  claim if succeeds { result == report.test_results(@system(@open)) }
+fn Session.test(edit self, names: [Text], level: Distance?) -> Text {
+  claim if succeeds { result == report.test_results(@system(@open), level) }
 
   if @survey.plumbing.faucets.is_empty() { fail Refusal.no_faucets }
   for name in names {
@@ -170,7 +171,11 @@ fn Session.test(edit self, names: [Text]) -> Text {
   }
 
   system = @system(Set.of(names))
-  results = cores.compute(() => report.test_results(system)) else fail Refusal.interrupted
+  if level is some(water) and not system.tank.low <= water <= system.tank.full {
+    fail Refusal.level_outside_tank(report.metres(system.tank.low), report.metres(system.tank.full))
+  }
+
+  results = cores.compute(() => report.test_results(system, level)) else fail Refusal.interrupted
   @open = system.open
   @comparison = none
   results

@@ -43,6 +43,11 @@ pub fn System.vent_heads(self) -> List<VentHead> {
   @layout.vents.map(vent => @head_at(vent, supplies))
 }
 
+// Returns those heads with the water at this level.
+pub fn System.vent_heads_with(self, level: Distance) -> List<VentHead> {
+  @with_water(level).vent_heads()
+}
+
 // `supplies` has what reaches the end of every pipe, for each faucet in turn.
 fn System.head_at(self, vent: Vent, supplies: [List<Supply>]) -> VentHead {
   proved require are_supplies(self, supplies)
