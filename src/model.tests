@@ -182,6 +182,15 @@ pub fn random_building(edit rng: Rng) -> House {
   House { sizes, stands: [], stand: 0, low: 150, full: 1_200, pipes, faucets }
 }
 
+// Half of the time, it's the lowest level or the full one.
+pub fn House.random_level(self, edit rng: Rng) -> Int {
+  match rng.below(4) {
+    0 => @low
+    1 => @full
+    else => @low + rng.below(@full - @low + 1)
+  }
+}
+
 // ## The commands that enter a house
 
 pub fn House.script(self) -> Text {
@@ -242,14 +251,15 @@ fn part_command(part: Part) -> Text {
   }
 }
 
-pub fn House.test_command(self) -> Text {
-  if @faucets.all(faucet => faucet.is_open) { return "test all" }
+pub fn House.test_command(self, level: Int? = none) -> Text {
+  ending = level.map(water => " at {fixed(water, 3)}") else ""
+  if @faucets.all(faucet => faucet.is_open) { return "test all{ending}" }
   var line = "test"
   for at, faucet in @faucets {
     if faucet.is_open { line.add(" f{at}") }
   }
 
-  line
+  line + ending
 }
 
 // ## Pressure
@@ -370,8 +380,15 @@ pub fn House.failing(self) -> List<Text> {
 
 pub fn House.passes(self) -> Bool { @failing().is_empty() }
 
-pub fn House.test_reply(self) -> List<Text> {
-  var lines: List<Text> = ["pipe size L/min friction"]
+// The figures are for today's level, if he gives one, and the verdicts are for the lowest.
+pub fn House.test_reply(self, level: Int? = none) -> List<Text> {
+  today = House { ..self, low: level else @low }
+  var lines = List<Text>()
+  if level is some(water) {
+    lines.push("heights and heads are for {short(water, 3)} m of water")
+  }
+
+  lines.push("pipe size L/min friction")
   for at, pipe in @pipes {
     flow = @flow_in(at, @faucets.filter(faucet => faucet.is_open))
     if flow == 0 { continue }
@@ -381,12 +398,13 @@ pub fn House.test_reply(self) -> List<Text> {
 
   lines.push("faucet judged height friction head needs")
   for at, faucet in @faucets {
-    lines.push("f{at} {if faucet.is_open { "open" } else { "alone" }} {@figures(faucet)}")
+    judged = if faucet.is_open { "open" } else { "alone" }
+    lines.push("f{at} {judged} {today.figures(faucet)} {fixed(faucet.needs, 3)} {@verdict(faucet)}")
   }
 
   if not @vents.is_empty() { lines.push("vent head clearance") }
   for at, vent in @vents {
-    head = @least_head(vent).map(least => fixed(least, 3)) else "-"
+    head = today.least_head(vent).map(least => fixed(least, 3)) else "-"
     faults = if @faults(vent).is_empty() { "good" } else { @faults(vent).join(", ") }
     lines.push("v{at} {head} {fixed(@clearance(vent), 3)} {faults}")
   }
@@ -396,21 +414,20 @@ pub fn House.test_reply(self) -> List<Text> {
 }
 
 fn House.figures(self, faucet: Faucet) -> Text {
-  needs = fixed(faucet.needs, 3)
-  match @reading(faucet) {
-    :dry(pipe) => "- - - {needs} DRY: p{pipe} climbs above the water"
-    :unknown(size, flow) =>
-      "- - - {needs} UNKNOWN: no friction for s{size} at {short(flow, 2)} L/min"
-    :wet(height, loss) => {
-      verdict = if @margin(faucet) is not none {
-        "good"
-      } else if (House { ..self, low: @full }).margin(faucet) is not none {
-        "WEAK, though a full tank hides it"
-      } else {
-        "WEAK"
-      }
+  :wet(height, loss) = @reading(faucet) else return "- - -"
+  "{fixed(height, 3)} {fixed(loss, 3)} {fixed(height - loss, 3)}"
+}
 
-      "{fixed(height, 3)} {fixed(loss, 3)} {fixed(height - loss, 3)} {needs} {verdict}"
+fn House.verdict(self, faucet: Faucet) -> Text {
+  match @reading(faucet) {
+    :dry(pipe) => "DRY: p{pipe} climbs above the water"
+    :unknown(size, flow) => "UNKNOWN: no friction for s{size} at {short(flow, 2)} L/min"
+    :wet(..) => if @margin(faucet) is not none {
+      "good"
+    } else if (House { ..self, low: @full }).margin(faucet) is not none {
+      "WEAK, though a full tank hides it"
+    } else {
+      "WEAK"
     }
   }
 }

@@ -355,6 +355,7 @@ fn odd_line(kind: u8, a: u8, b: u8) -> Text {
     "vent v{a % 5} {size} {metres}",
     "goto {["main", "riser", "p0"][a % 3]}",
     "test {["all", "shower", "f0 sink"][a % 3]}",
+    "test {["all", "shower", "f0 sink"][a % 3]} at {metres}",
     "back",
     "undo",
     "show",
@@ -796,6 +797,28 @@ test "on random houses with vents, every figure of a test is the model's" {
   for verdict in ["good", "AIR", "UNKNOWN", "SHORT", "AIR, SHORT", "UNKNOWN, SHORT"] {
     expect rows.count(row => row.words().list()[3..].join(" ") == verdict) >= 20
   }
+}
+
+test "on random houses, a test at any level is the model's, and leaves what a plain test does" {
+  set_time_limit(120s)
+  var rng = random.new(8), moved = List<Text>()
+  for round in 0..1_200 {
+    plan = if round % 4 == 0 { random_forked_roof(edit rng) } else { random_vented_house(edit rng) }
+    level = plan.random_level(edit rng)
+    var session = entered(plan.script()), plain = entered(plan.script())
+    lines = session.ask(plan.test_command(level))
+    expect lines == plan.test_reply(level)
+
+    usual = plain.ask(plan.test_command())
+    expect session == plain and lines.last() == usual.last()
+    moved.append(lines.filter(line => not usual.has(line)))
+  }
+
+  // The comparison would show little unless today's water often hid a fault, or wetted a dry way.
+  expect moved.count(row => row.ends_with("hides it")) >= 20
+  expect moved.count(row => row.contains("DRY")) >= 20
+  expect moved.count(row => row.ends_with("AIR") and not row.contains("-")) >= 20
+  expect moved.count(row => row.ends_with("UNKNOWN")) >= 20
 }
 
 // Checks `remedies` and each `confirm` for a house that fails its test, and returns the offers.

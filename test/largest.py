@@ -97,13 +97,14 @@ def plan_largest(plan, walk, tests):
 
     judged = [(f"test {opened}", "ok FAIL") for opened in tests]
     for line, expected in [
+        *((f"{test} at 1", verdict) for test, verdict in judged),
         *(step for test in judged for step in [test, ("remedies", f"ok {STANDS + 1} remedies")]),
         ("confirm 1", "ok $"),
         ("undo", "ok at the end"),
     ]:
         started = time.monotonic()
         installer.say(line, expected)
-        print(f"{plan}: {line[:9]} took {time.monotonic() - started:.2f} s")
+        print(f"{plan}: {line[:9]}{' at 1' * line.endswith(' at 1')} took {time.monotonic() - started:.2f} s")
 
 
 def main():
