@@ -184,11 +184,24 @@ pub fn System.supply(self, faucet: Faucet) -> Supply {
 
 // Returns what a gauge would find at a faucet, with the water at this level.
 pub fn System.supply_with(self, faucet: Faucet, level: Distance) -> Supply {
+  spec pipes = @layout.pipes
+  spec rates = rates_for(self, faucet)
+  claim if @layout.faucets.has(faucet) {
+    (result is :flowing(..)) == is_clear(@tables, pipes, rates, level.units, faucet.pipe)
+  }
+
+  claim if @layout.faucets.has(faucet) and result is :flowing(height, loss) {
+    height.units == level.units + depth(pipes, faucet.pipe)
+      and loss.units == lost(@tables, pipes, rates, faucet.pipe)
+  }
+
   @with_water(level).supply(faucet)
 }
 
 // This is private, so that no verdict or remedy can count on more water than the lowest level.
 fn System.with_water(self, level: Distance) -> System {
+  claim result.tank.low == level and identical(result, System { ..self, tank: result.tank })
+
   System { ..self, tank: Tank { ..@tank, low: level } }
 }
 

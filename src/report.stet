@@ -92,6 +92,15 @@ pub fn tree(layout: Plumbing, start: Size? = none, indent: Str = "") -> List<Tex
 
 // A level only moves the heights and heads. Every verdict is for the lowest working level.
 pub fn test_results(system: System, level: Distance?) -> Text {
+  claim is_ok_reply(result)
+
+  // Today's water never passes a system that fails when the tank is low.
+  claim if not system.passes() {
+    result.ends_with(
+      "ok FAIL at {failing_names(system)}, with the tank down to {metres(system.tank.low)}"
+    )
+  }
+
   heading: List<Text> = if level is some(water) {
     ["heights and heads are for {metres(water)} of water"]
   } else {
@@ -130,6 +139,11 @@ fn faucet_rows(system: System, level: Distance?) -> List<Text> {
 }
 
 fn faucet_row(system: System, faucet: Faucet, level: Distance?) -> List<Text> {
+  // Whatever the level, no faucet that's starved when the tank is low is called good.
+  claim if system.layout.faucets.has(faucet) {
+    (result.last() == "good") == pressure.has_pressure(system, faucet)
+  }
+
   judged = if system.open.has(faucet.name) { "open" } else { "alone" }
   needs = "{faucet.min_head}"
   lowest = system.supply(faucet)

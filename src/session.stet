@@ -46,6 +46,11 @@ pub fn Session.run(edit self, request: Command) -> Text {
     result == report.test_results(@system(@open), level)
   }
 
+  // It's only answered for a level that the tank can work at, and it withdraws the offers.
+  claim if request is :test(_, some(water)) | :test_all(some(water)) and succeeds {
+    @tank is some(described) and described.low <= water <= described.full and @comparison is none
+  }
+
   // `remedies` lists the offers that are kept, and `confirm` gives the one with that number.
   claim if request is :remedies and succeeds and @comparison is some(kept) {
     result == quote.remedies(kept)
@@ -184,6 +189,7 @@ fn Session.test(edit self, names: [Text], level: Distance?) -> Text {
 fn Session.compare_remedies(edit self) -> Text {
   claim if succeeds and @comparison is some(kept) { result == quote.remedies(kept) }
   claim if succeeds { (@comparison is none) == @system(@open).passes() }
+  claim if fails { identical(self, old self) }
 
   if @open.is_empty() { fail Refusal.not_tested }
   system = @system(@open)

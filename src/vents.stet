@@ -45,6 +45,9 @@ pub fn System.vent_heads(self) -> List<VentHead> {
 
 // Returns those heads with the water at this level.
 pub fn System.vent_heads_with(self, level: Distance) -> List<VentHead> {
+  claim result.size == @layout.vents.size
+  claim every at, vent in @layout.vents { is_head_of(@with_water(level), vent, result[at]) }
+
   @with_water(level).vent_heads()
 }
 
