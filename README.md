@@ -59,6 +59,7 @@ litres a minute and PRICE in pesos. Pressure is a head in metres of water: 10 m 
 | `back`, `goto PIPE` | Backs out to where this pipe began, or returns to the end of any pipe |
 | `undo`, `show` | Takes back the walk's last step, or draws the plumbing so far |
 | `test FAUCET ...`, `test all` | Opens those faucets together. Each of the others is judged alone, and then the vents are judged. |
+| `test FAUCET ... at M`, `test all at M` | The same test, showing the heights and heads for M of water above the outlet |
 | `remedies` | The cheapest cure for the last test, on the present stand and on each taller one, with any vents raised to suit. It names any missing price or short friction table that may hide one, and says if there were too many choices to be sure. |
 | `confirm NUMBER` | Lists that remedy's materials |
 | `export` | The commands that enter this plan again |
@@ -78,6 +79,29 @@ There's no sign-in or encryption. [NOTES.md](NOTES.md) has the finer rules and t
 Any other high point on the way is just compared with still water. So a long, thin pipe across the
 roof can lose more head than it has there, and a faucet far below still passes. That relies on
 suction in the pipe, so if the house has a vent there, enter it.
+
+## Checking with a gauge
+End a test with `at M` to see the heights and heads for the water that's in the tank today. M can be
+anything from the lowest working level to the full level. In the example house, `test shower at 0.9`
+gives:
+
+```text
+  heights and heads are for 0.9 m of water
+  pipe   size  L/min  friction
+  main   cu13   8.00     0.546
+  bath   cu13   8.00     0.180
+  riser  cu13   8.00     0.125
+  faucet  judged  height  friction   head  needs
+  basin   alone    3.200     0.201  2.999  0.500  good
+  shower  open     1.800     0.851  0.949  0.800  WEAK, though a full tank hides it
+  sink    alone    5.800     0.656  5.144  1.000  good
+ok FAIL at shower, with the tank down to 0.15 m
+```
+
+**Every verdict is still for the lowest working level,** in the rows and in the last line. This
+shower has enough head today, but not when the tank is low, so it fails. A vent can likewise show a
+head above zero and read `AIR`. The level isn't kept. The test counts as your last one, and
+`remedies` then works at the lowest level too.
 
 ## Air vents
 **A vent's head is taken at its tee,** which is the last point on the way to it that has a faucet at
@@ -177,6 +201,14 @@ written from. They cover the calls that return.
   head of zero or more, and no water moves between there and the vent.
 - A system passes exactly when every faucet passes and every vent is good.
 
+**A test with `at M`**
+- The faucets' heights and friction, and the vents' heads, are worked out by the rules above with
+  the water at M. That the rows show those figures is only tested.
+- Whatever M is, a faucet's row reads `good` exactly when it passes at the lowest working level, and
+  a system that fails there gets the same `FAIL` as without `at`.
+- It's only answered if M is from the lowest working level to the full level. It changes which
+  faucets are open and withdraws the offers, and changes nothing else.
+
 **Remedies**
 - A remedy is tried with the same faucets, tables and lowest level as the test. A taller stand adds
   its extra height to the drop and the length of each pipe that leaves the tank.
@@ -197,8 +229,8 @@ written from. They cover the calls that return.
 before it's offered. It's proved that no offer skips that check.
 
 **Only tested:**
-- How replies are written, including the words PASS and FAIL, the figures as they're printed, the
-  head to spare, the reason that a faucet or a vent fails, and the notes about missing prices.
+- The rest of how replies are written, including the word PASS, a vent's row, the figures as they're
+  printed, the head to spare, the reason that a faucet fails, and the notes about missing prices.
 - The lines that name the short tables, and their order. The note that the tank hasn't moved. The
   lines that `refused` lists, and the count as it's printed.
 - That the search finds a cure when there is one, finds the cheapest, and only uses wider pipes.
@@ -209,8 +241,8 @@ before it's offered. It's proved that no offer skips that check.
 
 The replies to `test`, `remedies` and `confirm` are compared with a plain model, on hundreds of
 random houses of up to five pipes, with and without vents, and on forked roofs with three vents and
-five faucets. The model, in [src/model.tests](src/model.tests), shares no code with the program, and
-tries every combination of sizes. On 40 random buildings of up to 44 pipes and no vents, where there
-are often too many choices, the price is checked to be within 5% of the cheapest. Other plans may be
-further out. On the largest plans, the tests check that replies come, and not that their figures are
-right.
+five faucets. So are tests with `at M`, at random levels. The model, in
+[src/model.tests](src/model.tests), shares no code with the program, and tries every combination of
+sizes. On 40 random buildings of up to 44 pipes and no vents, where there are often too many
+choices, the price is checked to be within 5% of the cheapest. Other plans may be further out. On
+the largest plans, the tests check that replies come, and not that their figures are right.
