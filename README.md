@@ -162,21 +162,23 @@ A taller stand lifts the water and not the vents. So a remedy raises each vent t
 by just what it lacks, and buys that pipe in the vent's own size.
 
 ## What's proved
-The proofs begin at a command that has been parsed, and end at the figures and lists that a reply is
-written from. They cover the calls that return.
+The proofs cover what's worked out from a command: the plan, the figures, the verdicts and the
+remedies. It's only tested that the command is read correctly, that a reply's rows and lists show
+what was worked out, and that no input causes a crash or a hang.
 
 **The plan**
 - Each pipe's length, drop, highest point and bends are those of the parts that were walked in it.
   Pipes, faucets and vents are joined where the walk stood, through any `back`, `goto` or `undo`.
-- The walk accepts a step exactly when it makes sense and is within the limits. No step moves a
-  faucet, a vent or a branch that's already there.
+- A step is refused only if it names something unknown, reuses a name, needs a pipe while you're at
+  the tank, adds to a pipe that has ended, or goes past a limit. Those steps are always refused.
+- No step moves a faucet, a vent or a branch that's already there.
 - A command that's accepted changes the plan as it says, and in no other way. One that's refused
   changes nothing.
 
 **Refused lines**
 - A line that gets an `error` changes neither the plan, the test nor the offers.
-- Once a line is counted, every `ok` reply to `test`, `remedies`, `confirm` and `export` ends with
-  the warning, until `refused` is asked. Nothing else lowers the count, and only an `error` raises
+- While the count of refused lines is above zero, every `ok` reply to `test`, `remedies`, `confirm`
+  and `export` ends with the warning. Only an `error` raises the count, and only `refused` lowers
   it. Which errors are counted is only tested.
 - `refused` sets the count to zero, and leaves the plan, the test and the offers alone.
 
@@ -185,41 +187,41 @@ written from. They cover the calls that return.
 - An open faucet is judged with all the open ones running, and a closed one by itself.
 - A friction table is read on the straight line between its rows, or from zero below the first, and
   rounded up. It gives no figure past its last row.
-- A pipe loses that figure over its length and each of its bends, rounded up to a millimetre. One
-  with no flow loses nothing.
+- A pipe loses head at that rate over its length plus its bends' equivalent lengths, rounded up to a
+  millimetre. One with no flow loses nothing.
 - A faucet passes exactly when the lowest working level, plus the drops, less those losses, is at
   least what it needs, and the way there stays within the tables and never climbs above that level.
   The full level makes no difference.
 - A faucet that passed still passes when some of the open ones are shut, or the water is higher.
-- A vent's tee is the last point on the way to it that has a faucet at or beyond it. Its head is the
-  least there for any faucet in the plan. It's unknown exactly when the way there is dry or beyond
-  the tables for one of them, and there's none exactly when it has no tee.
-- A vent is good exactly when its top is at least 0.2 m above the full level, and every faucet
-  leaves a known head of zero or more at its tee, if it has one. They still do when some of the open
-  faucets are shut, or the water is higher.
-- If judging a faucet moves any water on the way to a good vent, there's a point on that way with a
-  head of zero or more, and no water moves between there and the vent.
+- A vent's tee is the last point on the way to it that has a faucet at or beyond it. The vent's head
+  is the least that's left there while any faucet in the plan is judged. It's unknown exactly when
+  the way to the tee is dry, or beyond the tables for some faucet. A vent with no tee has no head.
+- A vent is good exactly when its top is at least 0.2 m above the full level, and it either has a
+  known head of zero or more, or has no tee.
+- No faucet, on any branch, pulls air into a good vent while that faucet is judged. That stays true
+  when some of the open faucets are shut, or the water is higher.
 - A system passes exactly when every faucet passes and every vent is good.
 
 **A test with `at M`**
 - The faucets' heights and friction, and the vents' heads, are worked out by the rules above with
-  the water at M. That the rows show those figures is only tested.
+  the water at M.
 - Whatever M is, a faucet's row reads `good` exactly when it passes at the lowest working level, and
   a system that fails there gets the same `FAIL` as without `at`.
 - It's only answered if M is from the lowest working level to the full level. It changes which
   faucets are open and withdraws the offers, and changes nothing else.
 
 **Remedies**
-- A remedy is tried with the same faucets, tables and lowest level as the test. A taller stand adds
-  its extra height to the drop and the length of each pipe that leaves the tank.
+- A remedy is tried with the last test's open faucets, at the tank's lowest working level. If you've
+  changed the tank or the tables since that test, it uses the new ones.
+- A taller stand adds its extra height to the drop and the length of each pipe that leaves the tank.
 - A remedy leaves every vent's top at least 0.2 m above the lifted tank's full level. One that it
   raises ends exactly there, and none is lowered, moved or widened.
-- Offers are cheapest first. Any new stand is a taller one from the tables. A system that passes
-  is offered nothing. For one that fails, the present stand and each taller one either has an offer
-  or is listed as having none.
+- Offers are cheapest first, and any new stand is a taller one from the tables.
+- A system that passes is offered nothing. For one that fails, the present stand and each taller one
+  either has an offer or is listed with no cure found. That doesn't prove that there's no cure.
 - A remedy's materials are its stand, the pipe that reaches it, each replaced pipe with all of its
   fittings, and the pipe that raises each vent. There's no more or less of anything, each is at the
-  tables' price, and their costs add up to the price of the remedy.
+  tables' price, to the nearest centavo, and their costs add up to the price of the remedy.
 - A friction table is found to be too short exactly when a pipe of that size, or of a smaller bore,
   is judged at a flow beyond it. It's found with the greatest such flow.
 - `confirm` accepts just the numbers on the latest list, gives the remedy with that number, and only
@@ -229,15 +231,14 @@ written from. They cover the calls that return.
 before it's offered. It's proved that no offer skips that check.
 
 **Only tested:**
-- The rest of how replies are written, including the word PASS, a vent's row, the figures as they're
-  printed, the head to spare, the reason that a faucet fails, and the notes about missing prices.
+- The rest of how replies are written, including the word PASS, the names after FAIL, a vent's row,
+  the head to spare, the reason that a faucet fails, and the notes about missing prices.
 - The lines that name the short tables, and their order. The note that the tank hasn't moved. The
   lines that `refused` lists, and the count as it's printed.
 - That the search finds a cure when there is one, finds the cheapest, and only uses wider pipes.
-- Parsing, `show`, `export`, the limits on tables and lines, and that valid commands are accepted,
-  apart from the walk's own rules and `confirm`.
+- `show`, `export`, and the limits on tables and lines.
+- That a valid command is accepted, unless it's a step of the walk, `undo` or `confirm`.
 - The connection: that each line reaches its own installer's plan and no other, and timeouts.
-- That no input causes a crash.
 
 The replies to `test`, `remedies` and `confirm` are compared with a plain model, on hundreds of
 random houses of up to five pipes, with and without vents, and on forked roofs with three vents and
