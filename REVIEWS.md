@@ -42,3 +42,56 @@ README.md or NOTES.md allows each of these, but each could hurt an installer. Th
    and said so. Six were over 5% too dear, and the worst was quoted $32,383.50 for a $30,572.00 cure.
 8. **Nothing is saved.** When the server stops, he gets `error the server is stopping`, and has no
    chance to `export`.
+
+## 2027-01-08, at 90a340c: one small bug
+
+### What was tried
+This review looked where the one above didn't, and sent everything to the built server.
+- 5,535 buildings with up to 16 sizes of copper, plastic and steel, whose prices and friction don't
+  follow their bores, against the true cheapest cure. No cure was missed, and the price was exact
+  whenever the reply didn't say that there were too many choices.
+- 5,000 dialogues that changed the tables, the tank and the walk in any order, with `undo`, tests and
+  remedies in between. Each ended with the same replies as its `export` on a new connection.
+- Every Unicode character as a faucet's name, through `show`, `test` and `export`. Other ways to
+  write a number, a 50 MB line, lines after `quit`, and the server's own replies sent back to it.
+- 400 rows of 250 equal pipes, which are full of ties. `remedies` took under 3 s. Also 4,000 `undo`s
+  in a row, and 24 of the largest plans at once, which didn't hold up a small one.
+- A server that was paused, or slowed until a dialogue took 33 s, and one that strangers had filled.
+  No plan was lost.
+
+### Bug
+1. **A price with three decimals is accepted if the last is 0, so `5.200` is quoted as $5.20.**
+   - Input: the house with `stand 4 5.200` for `stand 4 5200`, as someone who marks thousands with a
+     point would write it. Then `test shower`, `remedies` and `confirm 1`.
+   - Right answer: the line is refused, and the quote ends
+     `ok $1,166.50 in materials for a 1 m stand; 1 line was refused, see 'refused'`. NOTES.md says
+     that a number with too many decimals is refused, and the program's own error says that a price
+     has up to 2. That's what happens with `stand 4 5.255`.
+   - What it did: it answered `ok 4 m stand, $5.20`, listed the dearest remedy as the cheapest, and
+     ended `ok $356.70 in materials for a 4 m stand`, with no warning. That remedy costs $5,551.50.
+
+   It's a small bug, since Mexico usually marks thousands with a comma, and `5,200` is refused. Other
+   numbers take extra zeros too, as in `size a 14.500`. If the owner wants that, NOTES.md should say so.
+
+### More gaps for the owner to decide
+README.md or NOTES.md allows each of these. The worst is first.
+
+9. **A stand can be sold that only works by suction.** This is gap 3, but here he pays for it. After
+   the house's tables and tank, send `pipe main cu13`, `drop 0.3`, `length 6`, `rise 1.1`,
+   `length 0.3`, `drop 4` and `faucet shower 8 0.8`. The shower is `DRY`, and the first remedy is a
+   1 m stand with "2.394 m to spare". On that stand, the head at the top of the rise is -0.509 m.
+10. **A search with too many choices can overcharge by far more than gap 7 found.** With mixed
+    materials it was cut short on 757 buildings, and said so. The worst, of 36 pipes and 12 sizes,
+    was quoted $12,492.00 on the present stand, where a $9,866.20 cure passes. That's 27% too dear.
+    One of only 13 pipes was 13% too dear. The 5% in README.md's tests is no guide to such plans.
+11. **A friction table that's continued on a second line loses its first line.** After the house,
+    send `friction cu13 24:52 28:70`. The reply, `ok friction of cu13, up to 28 L/min`, reads as if
+    the table grew. But the shower's friction goes from 0.851 to 2.134, and the cheapest cure from
+    $1,166.50 to $1,813.50. A second stand of the same height likewise replaces the first, even if
+    it's dearer. Should a reply say that it replaced something?
+12. **One hopeless faucet makes the others look hopeless too.** After the house, send `goto main`,
+    `pipe up cu13`, `rise 6.5`, `faucet roof 4 0.5` and `test shower`. `remedies` ends
+    `no remedy was found in your tables for shower, roof`, though a 1 m stand cures the shower.
+    Should it say which faucet blocks the remedies?
+13. **`bend elbow 90` is ninety elbows.** If he writes that in the house's `riser`, meaning the angle,
+    the first remedy costs $4,067.00 and buys `90 cu19 elbow`. The count is shown, with no warning.
