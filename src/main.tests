@@ -398,3 +398,23 @@ test "in any dialogue, refused lines add a warning to each answer, and change no
     expect listed.has(0) and listed.has(1) and listed.any(count => count > 20)
   })
 }
+
+// ## A refused test
+
+const for_earlier_test = "; your last test was refused, so this is for the one before"
+
+test "after a mistyped test, a quote says that it's for the one before" {
+  with_server(() => {
+    _ = send("a", "{house_script}test shower\n")
+    listing = send("a", "remedies\n").trim_end()
+    expect listing.ends_with("ok 5 remedies, cheapest first; 'confirm' one by its number")
+
+    expect send("a", "test shower basin snk\n") == "error there's no faucet called snk\n"
+    expect send("a", "remedies\n") == "{listing}{for_earlier_test}\n"
+    expect send("a", "refused\n") == "ok no lines were refused\n"
+    expect send("a", "confirm 1\n")
+      .ends_with("ok $1,166.50 in materials for a 1 m stand{for_earlier_test}\n")
+    expect send("a", "test shower basin sink\nremedies\nconfirm 1\n")
+      .ends_with("ok $2,676.00 in materials for a 1 m stand, main in cu19, riser in cu19\n")
+  })
+}
