@@ -334,13 +334,14 @@ const sample_lines: List<Text> = [
 fn random_line(edit rng: Rng) -> (Text, List<u8>) {
   line = sample_lines[rng.below(sample_lines.size)]
   (word, rest) = line.cut(' ')
-  match rng.below(14) {
+  match rng.below(16) {
     0 | 1 => ("x{word}", concat(["x", line]))
     2 => (word, concat([line, " 1,5"]))
     3 => (word, concat([line, " ca", [u8(0xf1)], "o"]))
     4 => (word, concat([line.pad_end(2_049)]))
     5 => (word, concat(["\u{feff} \t", word.upper_ascii(), " ", rest else "", "\r"]))
     6 => (word, concat([line, "# a note"]))
+    7 => (word, concat(["\u{feff}", line.pad_start(2_046 + rng.below(3_000))]))
     else => (word, concat([line]))
   }
 }
@@ -361,17 +362,20 @@ fn tally(count: Int) -> Text {
 test "in any dialogue, refused lines add a warning to each answer, and change nothing else" {
   set_time_limit(120s)
   answering: List<Text> = ["test", "remedies", "confirm", "export"]
+  quoting: List<Text> = ["remedies", "confirm"]
   uncounted: List<Text> = answering + ["show", "help", "quit", "refused"]
   with_server(() => {
     var rng = random.new(4), warned = List<Text>(), listed = List<Size>()
+    var outdated = List<Text>()  // the error of the last test, for each quote that followed one
     for round in 0..50 {
       (careless, twin) = ("careless-{round}", "twin-{round}")
       for name in [careless, twin] { _ = send(name, "{house_script}test shower\nremedies\n") }
-      var waiting = List<Text>(), number = house_script.lines().size + 2
+      var waiting = List<Text>(), number = house_script.lines().size + 2, last_test = "ok"
       for _ in 0..80 {
         (word, line) = random_line(edit rng)
         number += 1
         reply = send_line(careless, line)
+        if word == "test" { last_test = reply }
         if reply.strip_prefix("error ") is some(message) {
           if line.size > 2_048 or not uncounted.has(word) {
             waiting.push("  line {number}: {message}")
@@ -380,10 +384,19 @@ test "in any dialogue, refused lines add a warning to each answer, and change no
           expect reply == waiting.first_items(20).join("") + "ok {tally(waiting.size)}\n"
           listed.push(waiting.size)
           waiting.clear()
-        } else if answering.has(word) and not waiting.is_empty() {
-          plain = send_line(twin, line).trim_end()
-          expect reply == "{plain}; {tally(waiting.size)}, see 'refused'\n"
-          warned.push(word)
+        } else if answering.has(word) {
+          var expected = Text(send_line(twin, line).trim_end())
+          if quoting.has(word) and last_test.starts_with("error ") {
+            expected.add(for_earlier_test)
+            outdated.push(last_test)
+          }
+
+          if not waiting.is_empty() {
+            expected.add("; {tally(waiting.size)}, see 'refused'")
+            warned.push(word)
+          }
+
+          expect reply == "{expected}\n"
         } else {
           expect reply == send_line(twin, line)
         }
@@ -393,9 +406,12 @@ test "in any dialogue, refused lines add a warning to each answer, and change no
       close(twin)
     }
 
-    // The comparison would show little unless it met each kind of answer, and of list.
+    // The comparison would show little unless it met each kind of answer, of list and of bad test.
     for word in answering { expect warned.count(each => each == word) >= 5 }
     expect listed.has(0) and listed.has(1) and listed.any(count => count > 20)
+    for cause in ["no faucet called", "write it as", "UTF-8", "2048 bytes"] {
+      expect outdated.any(error => error.contains(cause))
+    }
   })
 }
 
@@ -416,5 +432,25 @@ test "after a mistyped test, a quote says that it's for the one before" {
       .ends_with("ok $1,166.50 in materials for a 1 m stand{for_earlier_test}\n")
     expect send("a", "test shower basin sink\nremedies\nconfirm 1\n")
       .ends_with("ok $2,676.00 in materials for a 1 m stand, main in cu19, riser in cu19\n")
+  })
+}
+
+// Only a line that's too long is counted, and 'refused' clears that warning but not this one.
+test "however a test is refused, only an accepted test stops the warning" {
+  spoiled: Text = each(
+    "test",
+    "TEST nobody",
+    "test shower at 9",
+    "test at 0.5 shower",
+    "test {"shower ".repeat(300)}",
+    "{" \t".repeat(each(1_022, 1_023, 1_024, 50_000))}test shower",
+  )
+  meanwhile = each("", "stand 3 900\n", "tank stand 0.3 low 1 full 2\n", "show\nconfirm 9\n")
+  with_server(() => {
+    _ = send("a", "{house_script}test shower\n")
+    expect send("a", "{spoiled}\n").starts_with("error ")
+    expect send("a", "{meanwhile}refused\nremedies\n").ends_with("{for_earlier_test}\n")
+    expect not send("a", "export\n").contains("refused")
+    expect not send("a", "test all at 1\nremedies\nconfirm 1\n").contains("refused")
   })
 }
