@@ -27,6 +27,7 @@
 11. The materials include exactly the vent pipe that the remedy needs, and still add up to its price.
 12. Every height and head that a test with `at M` shows is the one for the level that I gave.
 13. That level never changes my tank, what `show` and `export` give, or the figures of a later test.
+14. I'm never quoted for an earlier test than the last one that I typed without being told.
 
 ## Other rules
 - The whole system passes when the chosen faucets pass while they're all open, every other
@@ -74,6 +75,8 @@
   `show`, `export`, `help`, `quit` or `refused`. One that's too long is always counted.
 - Only `refused` sets the count back to zero. The count is no part of the plan, so neither a refused
   line nor `refused` withdraws a test or an offer.
+- A refused test is any line that gets an `error` and whose first word is `test`, even one that's too
+  long. A misspelt first word, as in `tset shower`, is only counted.
 - A command's first word may be in any case. Names are exact, of up to 40 bytes, and no faucet may
   be called `all` or `at`. A number with too many decimals is refused, and not rounded.
 - A command has to be in UTF-8, though its comment needn't be. A byte order mark before it is skipped.

@@ -39,6 +39,10 @@ can make it a different house. The replies to `test`, `remedies`, `confirm` and 
 with a warning, such as `; 4 lines were refused, see 'refused'`. Asking `refused` stops the warning
 but doesn't mend the plan, so correct your file and send it again on a new connection.
 
+A `test` that gets an `error` leaves the one before it in force, with its offers. Until a `test` is
+accepted, every `ok` reply to `remedies` and `confirm` adds `; your last test was refused, so this is
+for the one before`. Asking `refused` doesn't stop that.
+
 ## The dialogue
 Send one command on each line. Blank lines, and anything after `#`, are ignored. A reply is any
 number of indented lines, and then one that begins with `ok` or `error`. M is in metres, FLOW in
@@ -181,6 +185,8 @@ what was worked out, and that no input causes a crash or a hang.
   and `export` ends with the warning. Only an `error` raises the count, and only `refused` lowers
   it. Which errors are counted is only tested.
 - `refused` sets the count to zero, and leaves the plan, the test and the offers alone.
+- From a `test` that gets an `error` until one that doesn't, every `ok` reply to `remedies` and
+  `confirm` says so, just before any count. Which lines are taken for a `test` is only tested.
 
 **The verdict**
 - Each pipe carries exactly the combined demand of the open faucets beyond it.

@@ -9,7 +9,7 @@ import ./units {
   Price,
 }
 
-const byte_order_mark = "\u{feff}"  // Some editors begin a file with one.
+pub const byte_order_mark = "\u{feff}"  // Some editors begin a file with one.
 const max_name_size = 40
 const max_rows = 100  // However they were typed, this many fit on a line when they're exported.
 
@@ -68,6 +68,8 @@ pub fn help_rows() -> List<List<Text>> {
 
 // Returns none for a line that's blank or only has a comment.
 pub fn parse(line: [u8]) -> Command? {
+  claim if succeeds { (result is some(:test(..) | :test_all(_))) == is_test(line) }
+
   text = command_text(line)
   verb = verb_named(try text.words().first()) else fail Refusal.unknown_command
   words = (text.utf8() else fail Refusal.not_utf8).words().list()
@@ -115,6 +117,11 @@ pub fn may_describe_plan(line: [u8]) -> Bool {
   first = command_text(line).words().first() else return false
   verb = verb_named(first) else return true
   verb is not :test | :remedies | :confirm | :show | :export | :help | :quit | :refused
+}
+
+// Whether the line's first word is `test`, whatever is wrong with the rest.
+pub fn is_test(line: [u8]) -> Bool {
+  command_text(line).words().first() is some(first) and verb_named(first) is some(:test)
 }
 
 fn command_text(line: [u8]) -> [u8] { (line.strip_prefix(byte_order_mark) else line).cut('#').0 }

@@ -1,14 +1,16 @@
-// Answers each line of one connection, and warns the installer while his plan may be missing some.
+// Answers each line of one connection, and warns the installer while a refused one may matter.
 import ./command { Command }
 import ./refusal { Refusal }
 import ./refused { RefusedLine, RefusedLines }
 import ./session { Session }
 
 pub const max_line_size = 2_048
+const earlier_test_warning = "; your last test was refused, so this is for the one before"
 
 pub type Dialogue {
   session: Session = Session(),
   refused: RefusedLines = RefusedLines(),
+  was_test_refused: Bool = false,  // whether the last `test` got an error
   lines_read: Size = 0,
   has_begun: Bool = false,  // whether a well-formed command has arrived
   pub readonly is_over: Bool = false,
@@ -25,6 +27,20 @@ pub fn Dialogue.answer(edit self, line: [u8]) -> Text? {
   claim if request is some(:test(..) | :test_all(_) | :remedies | :confirm(_) | :export) {
     result is some(reply)
       and (reply.starts_with("error ") or reply.ends_with((old @refused).warning()))
+  }
+
+  // Only another test changes whether the last one was refused, and no quote keeps quiet about it.
+  claim @was_test_refused
+    == if command.is_test(line) {
+      result is some(reply) and reply.starts_with("error ")
+    } else {
+      old @was_test_refused
+    }
+
+  claim if request is some(:remedies | :confirm(_)) and old @was_test_refused {
+    result is some(reply)
+      and (reply.starts_with("error ")
+        or reply.ends_with(earlier_test_warning + (old @refused).warning()))
   }
 
   // Only `refused` lowers the count, and it lists what was waiting.
@@ -46,19 +62,22 @@ pub fn Dialogue.answer(edit self, line: [u8]) -> Text? {
   @obey(line) catch reason {
     // A stranger may be speaking another protocol. Later on, a typo mustn't cost him the plan.
     if reason is :unknown_command and not @has_begun { @is_over = true }
-    @refuse(reason, is_counted: command.may_describe_plan(line))
+    @refuse(line, reason, is_counted: command.may_describe_plan(line))
   }
 }
 
-pub fn Dialogue.answer_too_long(edit self) -> Text {
+// `start` is enough of the line to hold its first word.
+pub fn Dialogue.answer_too_long(edit self, start: [u8]) -> Text {
   claim @lines_read == old @lines_read + 1
   claim identical(@session, old @session) and @refused.count == old @refused.count + 1
+  claim @was_test_refused == (old @was_test_refused or command.is_test(start))
 
   @lines_read += 1
-  @refuse(:too_long(max_line_size), is_counted: true)
+  @refuse(start, :too_long(max_line_size), is_counted: true)
 }
 
-fn Dialogue.refuse(edit self, reason: Refusal, is_counted: Bool) -> Text {
+fn Dialogue.refuse(edit self, line: [u8], reason: Refusal, is_counted: Bool) -> Text {
+  if command.is_test(line) { @was_test_refused = true }
   if is_counted { @refused.add(RefusedLine { number: @lines_read, reason }) }
   "error {reason.message()}"
 }
@@ -69,7 +88,9 @@ fn Dialogue.obey(edit self, line: [u8]) -> Text? {
   if request is :quit { @is_over = true }
   if request is :refused { return replace(edit @refused, RefusedLines()).listing() }
 
-  reply = @session.run(request)
+  var reply = @session.run(request)
+  if request is :test(..) | :test_all(_) { @was_test_refused = false }
+  if request is :remedies | :confirm(_) and @was_test_refused { reply.add(earlier_test_warning) }
   if needs_warning(request) { reply + @refused.warning() } else { reply }
 }
 

@@ -10,6 +10,7 @@ const greeting = "ok rooftop tank pressure planner; 'help' lists the commands\n"
 const tank_line = "tank stand 0.3 low 0.15 full 1.2\n"
 const tank_reply = "ok tank on a 0.3 m stand, judged with 0.15 m of water\n"
 const empty_plan = "  no tank yet\nok at the tank\n"
+const for_earlier_test = "; your last test was refused, so this is for the one before"
 
 fn with_server(scenario: fn()) {
   scenarios.run(main, settings: ["--listen", "127.0.0.1:8090"], scenario)
@@ -172,8 +173,9 @@ test "a typo withdraws nothing" {
         .lines()
         .count(line => line.starts_with("error "))
       == 4
+    warnings = "{for_earlier_test}; 3 lines were refused, see 'refused'"
     expect send("a", "confirm 2\n")
-      .ends_with("ok $2,261.50 in materials for a 2 m stand; 3 lines were refused, see 'refused'\n")
+      .ends_with("ok $2,261.50 in materials for a 2 m stand{warnings}\n")
   })
 }
 
@@ -267,7 +269,8 @@ test "a bad level isn't counted, and withdraws nothing" {
       expect send("a", "test {words}\n").starts_with("error ")
     }
 
-    expect send("a", "confirm 1\n").ends_with("ok $1,166.50 in materials for a 1 m stand\n")
+    expect send("a", "confirm 1\n")
+      .ends_with("ok $1,166.50 in materials for a 1 m stand{for_earlier_test}\n")
   })
 }
 
@@ -417,8 +420,6 @@ test "in any dialogue, refused lines add a warning to each answer, and change no
 
 // ## A refused test
 
-const for_earlier_test = "; your last test was refused, so this is for the one before"
-
 test "after a mistyped test, a quote says that it's for the one before" {
   with_server(() => {
     _ = send("a", "{house_script}test shower\n")
@@ -452,5 +453,15 @@ test "however a test is refused, only an accepted test stops the warning" {
     expect send("a", "{meanwhile}refused\nremedies\n").ends_with("{for_earlier_test}\n")
     expect not send("a", "export\n").contains("refused")
     expect not send("a", "test all at 1\nremedies\nconfirm 1\n").contains("refused")
+  })
+}
+
+test "a line that's too long is only taken for a test if that's its first word" {
+  line = each("testy", "# test", "show test", "").pad_end(5_000)
+  with_server(() => {
+    _ = send("a", "{house_script}test shower\nremedies\n")
+    expect send("a", "{line}\ntest shower\n").starts_with("error a line can have at most")
+    expect send("a", "remedies\n{line}\nconfirm 1\n")
+      .ends_with("for a 1 m stand; 2 lines were refused, see 'refused'\n")
   })
 }

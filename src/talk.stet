@@ -3,7 +3,10 @@
 import net
 import tasks
 import server/listener
+import ./command { byte_order_mark }
 import ./dialogue { Dialogue, max_line_size }
+
+const blanks = ascii_set_where(c => c.is_space() and c != '\n')
 
 pub const options: listener.Options = listener.Options {
   idle_timeout: 4h,  // The installer is off measuring, and would lose his plan.
@@ -19,14 +22,25 @@ pub fn handle_connection(edit connection: listener.Connection) {
   loop {
     connection.mark_idle()  // A shutdown doesn't wait for a connection that is between requests.
     line = connection.read_line(max_line_size) catch :too_long {
-      connection.skip_line()
-      connection.send("{dialogue.answer_too_long()}\n")
+      start = skip_long_line(edit connection)
+      connection.send("{dialogue.answer_too_long(start)}\n")
       continue
     }
 
     reply = dialogue.answer(line) else continue
     connection.send("{reply}\n")
     if dialogue.is_over { return }
+  }
+}
+
+// Returns the line's start, from its first word on, however far that's indented.
+fn skip_long_line(edit connection: listener.Connection) -> List<u8> {
+  if connection.buffered().starts_with(byte_order_mark) { connection.skip(byte_order_mark.size) }
+  while blanks.has(connection.peek(1)[0]) { connection.skip(connection.buffered().skip(0, blanks)) }
+  connection.read_line(max_line_size) catch :too_long {
+    start = connection.read_exact(max_line_size)
+    connection.skip_line()
+    start
   }
 }
 
