@@ -6,6 +6,7 @@ import ./tables { Tables }
 import ./tank { Tank }
 
 pub const house_script: Str = embed "../examples/house.txt"
+pub const house_tables: Text = house_script.cut_text("pipe main").0  // and its tank
 
 // Its pipes are main, bath, riser and downstairs, in that order.
 pub fn house_system(open: [Text], more_lines: Str = "") -> System {
@@ -30,7 +31,7 @@ pub fn house_system(open: [Text], more_lines: Str = "") -> System {
 
 // The example house's tables and tank, with a vent at the far end of a thin pipe across the roof.
 pub fn roof_run(length: Str = "4", vent_height: Str = "1.8") -> Text {
-  house_script.cut_text("pipe main").0 + """
+  house_tables + """
     pipe run cu13
     drop 0.3
     length {length}
@@ -45,7 +46,7 @@ pub fn roof_run(length: Str = "4", vent_height: Str = "1.8") -> Text {
 // The same tables and tank, with a roof pipe that forks. The vent is on the basin's branch, and the
 // shower is on the other.
 pub fn roof_fork(length: Str = "10") -> Text {
-  house_script.cut_text("pipe main").0 + """
+  house_tables + """
     pipe run cu13
     drop 0.3
     length {length}
@@ -62,6 +63,18 @@ pub fn roof_fork(length: Str = "10") -> Text {
 
     """
 }
+
+// A thin pipe that crosses the roof, climbs a parapet, and then falls to a shower.
+pub const parapet_walk = """
+  pipe main cu13
+  drop 0.3
+  length 6
+  rise 1.1
+  length 0.3
+  drop 4
+  faucet shower 8 0.8
+
+  """
 
 // The example house, with a vent where its main pipe turns down from the roof.
 pub fn vented_house(vent_size: Str = "cu13") -> Text {

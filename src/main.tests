@@ -2,7 +2,7 @@
 import random { Rng }
 import tasks
 import server/scenarios { checkpoint, close, send_sigterm, wait, write_bytes }
-import ./fixtures { house_script, roof_run }
+import ./fixtures { house_script, house_tables, parapet_walk, roof_run }
 
 with scenarios
 
@@ -463,5 +463,15 @@ test "a line that's too long is only taken for a test if that's its first word" 
     expect send("a", "{line}\ntest shower\n").starts_with("error a line can have at most")
     expect send("a", "remedies\n{line}\nconfirm 1\n")
       .ends_with("for a 1 m stand; 2 lines were refused, see 'refused'\n")
+  })
+}
+
+test "suction comes first, then the refused test, and the count last" {
+  with_server(() => {
+    _ = send("a", "{house_tables}{parapet_walk}test shower\nremedies\n")
+    expect send("a", "length 1,5\ntest shower at 9\n").count("error ") == 2
+    warnings = "; relies on suction in main{for_earlier_test}; 1 line was refused, see 'refused'"
+    expect send("a", "confirm 1\n")
+      .ends_with("ok $1,166.50 in materials for a 1 m stand{warnings}\n")
   })
 }

@@ -1,5 +1,5 @@
 import random
-import ./fixtures { house_script, roof_fork, roof_run, vented_house }
+import ./fixtures { house_script, house_tables, parapet_walk, roof_fork, roof_run, vented_house }
 import ./model {
   Cure, House, random_building, random_forked_roof, random_house, random_vented_house,
 }
@@ -757,6 +757,42 @@ test "the level has to be within the tank as it's now described" {
     "2 m",
     "3 m",
   )
+}
+
+// ## Suction
+
+fn walked(steps: Str) -> Session { entered(house_tables + steps) }
+
+const long_roof =
+  "pipe run cu13\ndrop 0.3\nlength 20\npipe down cu19\ndrop 3\nfaucet shower 8 0.8\n"
+
+test "a pass that relies on suction says so, at any level, and for a closed faucet too" {
+  var session = walked(long_roof)
+  sink = "back\nback\npipe low cu19\ndrop 3\nfaucet sink 6 1\ntest sink"
+  expect session.ask(each("test shower", "test shower at 1.2", sink)).last()
+    == "{pass}; relies on suction in run"
+}
+
+test "a head of exactly zero isn't suction, but a millimetre less is" {
+  (length, warning) = each(("6.221", ""), ("6.222", "; relies on suction in run"))
+  var session = walked("pipe run cu13\ndrop 0.3\nlength {length}\ndrop 3\nfaucet shower 8 0.8")
+  expect session.ask("test shower").last() == "{pass}{warning}"
+}
+
+test "a remedy that would rely on suction says so, in its row and when it's confirmed" {
+  var session = walked(parapet_walk)
+  expect session.ask("test shower").last() == failure_at("shower")
+  expect session.say("remedies") == """
+      1  $1,166.50  2.394 m to spare at shower  a 1 m stand; relies on suction in main
+      2  $1,614.00  2.859 m to spare at shower  a 1.5 m stand; relies on suction in main
+      3  $2,261.50  3.325 m to spare at shower  a 2 m stand
+      4  $5,551.50  5.187 m to spare at shower  a 4 m stand
+      no cure was found on the present stand
+    ok 4 remedies, cheapest first; 'confirm' one by its number
+    """
+  expect session.ask("confirm 1").last()
+    == "ok $1,166.50 in materials for a 1 m stand; relies on suction in main"
+  expect session.ask("confirm 3").last() == "ok $2,261.50 in materials for a 2 m stand"
 }
 
 // ## Against a plain model
