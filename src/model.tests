@@ -117,6 +117,27 @@ pub fn random_forked_roof(edit rng: Rng) -> House {
   house
 }
 
+// A roof whose pipes wind up and down, in any order, before they fall to faucets far below. Most
+// faucets pass, so it's suction that differs. Some tables lose more head than a drop gains.
+pub fn random_winding_roof(edit rng: Rng) -> House {
+  var house = random_house(edit rng)
+  house.low += 300
+  house.full += 300
+  for edit size in house.sizes {
+    steepness = if rng.below(8) == 0 { 25 } else { 2 }
+    size.rows = size.rows.map(((flow, loss)) => (2 * flow, min(steepness * loss, 1_000_000)))
+  }
+
+  for edit pipe in house.pipes {
+    for _ in 0..1 + rng.below(3) { pipe.parts.push(random_part(edit rng)) }
+    rng.shuffle(edit pipe.parts)
+    pipe.parts.push(:drop(rng.below(2_000)))
+  }
+
+  for faucet in house.faucets { house.pipes[faucet.pipe].parts.push(:drop(rng.below(6_000))) }
+  house
+}
+
 // Bores may tie, and a wider size usually has less friction but needn't.
 fn random_size(edit rng: Rng) -> PipeSize {
   width = 1 + rng.below(5)
@@ -380,6 +401,23 @@ pub fn House.failing(self) -> List<Text> {
 
 pub fn House.passes(self) -> Bool { @failing().is_empty() }
 
+// What's added to the verdict of a house that passes. The head after a step is what there would be
+// at the end of its pipe, if that were cut off there.
+pub fn House.suction_warning(self) -> Text {
+  for at, pipe in @pipes {
+    for faucet in @faucets.filter(each => @way_to(each.pipe).has(at)) {
+      for done in 1..=pipe.parts.size {
+        var cut = self
+        cut.pipes[at].parts.truncate(done)
+        :wet(height, loss) = cut.reading_at(at, faucet) else panic("the house passes")
+        if height - loss < 0 { return "; relies on suction in p{at}" }
+      }
+    }
+  }
+
+  ""
+}
+
 // The figures are for today's level, if he gives one, and the verdicts are for the lowest.
 pub fn House.test_reply(self, level: Int? = none) -> List<Text> {
   today = House { ..self, low: level else @low }
@@ -410,7 +448,8 @@ pub fn House.test_reply(self, level: Int? = none) -> List<Text> {
   }
 
   verdict = if @passes() { "PASS" } else { "FAIL at {@failing().join(", ")}" }
-  lines + ["ok {verdict}, with the tank down to {short(@low, 3)} m"]
+  warning = if @passes() { @suction_warning() } else { "" }
+  lines + ["ok {verdict}, with the tank down to {short(@low, 3)} m{warning}"]
 }
 
 fn House.figures(self, faucet: Faucet) -> Text {
@@ -439,8 +478,9 @@ data Change { stand: Stand?, sizes: List<Int> }
 
 data Purchase { what: Text, amount: Int, cost: Int? }
 
-// What the installer should read of one remedy. Its materials are in alphabetical order.
-pub data Cure { price: Int, row: Text, materials: List<Text>, receipt: Text }
+// What the installer should read of one remedy. Its materials are in alphabetical order, and its
+// warning follows both its row and its receipt.
+pub data Cure { price: Int, row: Text, materials: List<Text>, receipt: Text, warning: Text }
 
 // What's possible on one stand. Any of the cures that tie for cheapest may be offered.
 pub data Outcome {
@@ -633,6 +673,7 @@ fn House.cure(self, change: Change) -> Cure {
     row: "{pesos(price)} {@rebuilt(change).tightest()} {work}",
     materials: materials.sorted(),
     receipt: "ok {pesos(price)} in materials for {work}",
+    warning: @rebuilt(change).suction_warning(),
   }
 }
 

@@ -2,6 +2,7 @@ import random
 import ./fixtures { house_script, house_tables, parapet_walk, roof_fork, roof_run, vented_house }
 import ./model {
   Cure, House, random_building, random_forked_roof, random_house, random_vented_house,
+  random_winding_roof,
 }
 
 // Runs each line of the script, and returns the reply to the last one.
@@ -857,6 +858,8 @@ test "on random houses, a test at any level is the model's, and leaves what a pl
   expect moved.count(row => row.ends_with("UNKNOWN")) >= 20
 }
 
+const no_remedy_needed = "ok the whole system passes, so it needs no remedy"
+
 // Checks `remedies` and each `confirm` for a house that fails its test, and returns the offers.
 fn Session.check_remedies(edit self, plan: House) -> List<Cure> {
   lines = @ask("remedies")
@@ -871,7 +874,8 @@ fn Session.check_remedies(edit self, plan: House) -> List<Cure> {
     }
 
     if outcome.cheapest.is_empty() { continue }
-    listed = outcome.cheapest.filter(cure => lines.any(line => line.cut(' ').1 == cure.row))
+    listed =
+      outcome.cheapest.filter(cure => lines.any(line => line.cut(' ').1 == cure.row + cure.warning))
     expect listed.size == 1
     offered.append(listed)
   }
@@ -879,13 +883,14 @@ fn Session.check_remedies(edit self, plan: House) -> List<Cure> {
   expect lines.count(line => line.contains(" to spare at ")) == offered.size
   var last_price = 0
   for number in 1..=offered.size {
-    cure = offered.first_where(each => lines[number - 1] == "{number} {each.row}")
+    cure = offered.first_where(each => lines[number - 1] == "{number} {each.row}{each.warning}")
       else panic("the offers are numbered in order")
     expect cure.price >= last_price
     last_price = cure.price
 
     list = @ask("confirm {number}")
-    expect list[..list.size - 1].sorted() == cure.materials and list.last() == cure.receipt
+    expect list[..list.size - 1].sorted() == cure.materials
+      and list.last() == cure.receipt + cure.warning
   }
 
   expect @say("confirm {offered.size + 1}") fails :unknown_remedy
@@ -904,7 +909,7 @@ test "on random houses, remedies and their materials are the model's cheapest" {
     var session = Session()
     _ = session.say("{plan.script()}\n{plan.test_command()}")
     if plan.passes() {
-      expect session.say("remedies") == "ok the whole system passes, so it needs no remedy"
+      expect session.say("remedies") == no_remedy_needed + plan.suction_warning()
       continue
     }
 
@@ -934,7 +939,7 @@ test "on random houses with vents, remedies and their materials are the model's 
     plan = random_vented_house(edit rng)
     var session = entered("{plan.script()}\n{plan.test_command()}")
     if plan.passes() {
-      expect session.say("remedies") == "ok the whole system passes, so it needs no remedy"
+      expect session.say("remedies") == no_remedy_needed + plan.suction_warning()
       continue
     }
 
@@ -968,6 +973,31 @@ test "on random forked roofs, the heads and the cheapest remedies are the model'
 
   // The comparison would show little unless several pipes had to be widened for the vents.
   expect offered.count(cure => cure.row.count(" in ") > 1) >= 20
+}
+
+test "on random winding roofs, every pass and remedy has the model's warning of suction" {
+  set_time_limit(120s)
+  var rng = random.new(9), of_passes = List<Text>(), of_remedies = List<Text>()
+  for _ in 0..600 {
+    plan = random_winding_roof(edit rng)
+    level = plan.random_level(edit rng)
+    var session = entered(plan.script())
+    expect session.ask(plan.test_command(level)) == plan.test_reply(level)
+    if plan.passes() {
+      expect session.say("remedies") == no_remedy_needed + plan.suction_warning()
+      of_passes.push(plan.suction_warning())
+    } else {
+      of_remedies.append(session.check_remedies(plan).map(cure => cure.warning))
+    }
+  }
+
+  // The comparison would show little unless each met no suction, and some in the first pipe, and
+  // some in a later one.
+  for warnings in [of_passes, of_remedies] {
+    expect warnings.count(warning => warning == "") >= 20
+    expect warnings.count(warning => warning.ends_with("p0")) >= 10
+    expect warnings.count(warning => warning != "" and not warning.ends_with("p0")) >= 10
+  }
 }
 
 test "on random buildings, a remedy is the cheapest, or is said not to be and is close" {
