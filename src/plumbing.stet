@@ -1,5 +1,11 @@
 // The pipes, faucets and vents, which form a tree below the tank.
-import ./units { Demand, Distance, Length, Metres }
+import ./units { BendCount, Demand, Distance, Length, Metres }
+
+pub type Part =
+  | level(Distance)
+  | drop(Distance)
+  | rise(Distance)
+  | bend(kind: Text, count: BendCount)
 
 pub data Bend { kind: Text, count: Size }
 
@@ -37,7 +43,13 @@ pub fn Run.add_bends(edit self, kind: Str, count: Size) {
 }
 
 // A pipe starts at the end of its parent, or at the tank's outlet if it has none.
-pub data Pipe { name: Text, parent: Size?, run: Run }
+pub data Pipe {
+  name: Text,
+  parent: Size?,
+  run: Run,
+  // What the run adds up, in order. They're kept out of it because the search copies runs often.
+  parts: List<Part> = [],
+}
 
 // A faucet is at the end of its pipe, and needs `min_head` there while it draws its demand.
 pub data Faucet { name: Text, pipe: Size, demand: Demand, min_head: Distance }
@@ -85,6 +97,14 @@ pub fn Plumbing.add_vent(edit self, take vent: Vent) {
 }
 
 pub fn Plumbing.set_run(edit self, pipe: Size, take run: Run) { @pipes[pipe].run = run }
+
+pub fn Plumbing.append_part(edit self, pipe: Size, take part: Part) {
+  @pipes[pipe].parts.push(part)
+}
+
+pub fn Plumbing.prepend_part(edit self, pipe: Size, take part: Part) {
+  @pipes[pipe].parts.insert(0, part)
+}
 
 pub fn Plumbing.raise_vent(edit self, vent: Size, extra: Length) { @vents[vent].height += extra }
 

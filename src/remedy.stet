@@ -3,7 +3,7 @@ import ./plumbing { Pipe, Run, Vent }
 import ./pressure { System, clearance_of, depth, lack_of }
 import ./tables { Stand }
 import ./tank { Tank }
-import ./units { Length, Metres }
+import ./units { Distance, Length, Metres }
 
 pub data Remedy {
   stand: Stand? = none,
@@ -55,6 +55,18 @@ pub fn Remedy.applied_to(self, system: System) -> System {
       and result.layout.pipes[at].run == changed_run(pipe, @lift(system.tank), @new_sizes.get(at))
   }
 
+  // A taller stand's extra drop comes before all that was walked.
+  claim every at, pipe in system.layout.pipes {
+    parts = result.layout.pipes[at].parts
+    if pipe.parent is none and @lift(system.tank) > 0 {
+      parts.first() is some(:drop(extra))
+        and extra == @lift(system.tank)
+        and parts[1..] == pipe.parts
+    } else {
+      parts == pipe.parts
+    }
+  }
+
   // Each vent gains just what it would lack, and the tank holds as much as before.
   claim result.layout.vents.size == system.layout.vents.size
     and result.tank.full == system.tank.full
@@ -74,8 +86,10 @@ pub fn Remedy.applied_to(self, system: System) -> System {
 
   var changed = system
   if @stand is some(stand) { changed.tank.stand = stand.height }
+  lift = @lift(system.tank)
   for at, pipe in system.layout.pipes {
-    changed.layout.set_run(at, changed_run(pipe, @lift(system.tank), @new_sizes.get(at)))
+    changed.layout.set_run(at, changed_run(pipe, lift, @new_sizes.get(at)))
+    if pipe.parent is none and lift > 0 { changed.layout.prepend_part(at, :drop(Distance(lift))) }
   }
 
   for at, vent in system.layout.vents { changed.layout.raise_vent(at, @raise(system, vent)) }

@@ -10,6 +10,13 @@ test "a taller stand adds height, and the friction of the pipe that reaches it" 
   expect system.supply(system.layout.faucets[1]) == :flowing(2.25, 0.933)
 }
 
+test "a taller stand's extra drop is the first part of the pipe that leaves the tank" {
+  before = house_system(["shower"])
+  pipes = taller.applied_to(before).layout.pipes
+  expect pipes[0].parts == [:drop(1.2)] + before.layout.pipes[0].parts
+  expect pipes[1..] == before.layout.pipes[1..]
+}
+
 test "a taller stand lifts the water over a parapet that's no higher than it" {
   (parapet, is_served) = each(("1.35", true), ("1.351", false))
   before = house_system(["hose"], "pipe over cu25\nrise {parapet}\ndrop 9\nfaucet hose 4 1")

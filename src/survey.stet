@@ -1,19 +1,13 @@
 // The installer's walk down the plumbing, which builds it up a step at a time.
-import ./plumbing { Faucet, Pipe, Plumbing, Run, Vent, bends_of_kind }
+import ./plumbing { Faucet, Part, Pipe, Plumbing, Run, Vent, bends_of_kind }
 import ./refusal { Refusal }
 import ./tables { Tables }
-import ./units { BendCount, Demand, Distance }
+import ./units { Demand, Distance }
 
 const max_pipes = 250
 const max_faucets = 120
 const max_vents = 40
 const max_steps = 4_000
-
-pub type Part =
-  | level(Distance)
-  | drop(Distance)
-  | rise(Distance)
-  | bend(kind: Text, count: BendCount)
 
 pub type Step =
   | pipe(name: Text, size: Text)
@@ -109,6 +103,7 @@ fn add_part(edit layout: Plumbing, tables: Tables, at: Size, part: Part) {
   }
 
   layout.set_run(at, followed(run, part))
+  layout.append_part(at, part)
 }
 
 fn followed(take run: Run, part: Part) -> Run {
@@ -189,6 +184,7 @@ spec fn is_built_from(layout: Plumbing, route: Route) -> Bool {
       pipe.name == route.legs[at].name
         and pipe.parent == route.legs[at].parent
         and pipe.run.size == route.legs[at].size
+        and pipe.parts == route.legs[at].parts
         and is_made_of(pipe.run, route.legs[at].parts)
     })
     and (every at, faucet in layout.faucets {

@@ -36,6 +36,8 @@ test "lengths, bends, drops and rises add up in their pipe" {
     crest: 0.5,
     bends: [Bend { kind: "elbow", count: 3 }],
   }
+
+  expect survey.plumbing.pipes[0].parts == parts
 }
 
 test "backing out of a branch returns to where it began" {
