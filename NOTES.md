@@ -4,6 +4,12 @@
 - Should a test with `at M` also say what would be good at that level? The ticket moves only the
   heights and heads, and rules 2 and 10 judge at the lowest working level, so every verdict stays
   there. A shower can thus show more head than it needs, and still read `WEAK` and fail.
+- Should suction on a still branch get a warning too? A shower can take the head below zero at a
+  high point on another branch, whose own faucet is closed. The ticket only counts the way to the
+  faucet that's being judged, so that gets no warning.
+- Should `ok the whole system passes, so it needs no remedy` warn of suction? The ticket doesn't list
+  that reply, but it's a pass, and may be the only one after a change to the tank or the tables. So
+  it does, by rule 15.
 
 ## Rules that must always hold
 1. Each pipe carries exactly the combined demand of the open faucets beyond it.
@@ -28,13 +34,15 @@
 12. Every height and head that a test with `at M` shows is the one for the level that I gave.
 13. That level never changes my tank, what `show` and `export` give, or the figures of a later test.
 14. I'm never quoted for an earlier test than the last one that I typed without being told.
+15. I never get a pass or a remedy that relies on suction without being told.
 
 ## Other rules
 - The whole system passes when the chosen faucets pass while they're all open, every other
   faucet passes when it's opened by itself, and every vent is good. So one hopeless faucet blocks
   every remedy, even if it's closed.
 - No pipe works as a siphon. A faucet fails if the way to it climbs above the lowest working level.
-- The head that's left after friction is judged only at faucets and at vents' tees.
+- The head that's left after friction decides a verdict only at faucets and at vents' tees.
+  Elsewhere it can only add a warning of suction, and the search doesn't try to avoid one.
 - Nothing is saved, so a dropped connection loses the plan.
 - An open faucet draws its whole demand, however weak or dry it is. So a head can be negative.
 - Friction follows a straight line between a table's rows, and from zero up to its first row. Each

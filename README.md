@@ -79,10 +79,27 @@ on a new connection.
 Each connection has its own plan, and **the server saves nothing**, so `export` a plan to keep it.
 There's no sign-in or encryption. [NOTES.md](NOTES.md) has the finer rules and the limits.
 
-**The head that's left after friction is judged at faucets and at vents' tees, and nowhere else.**
-Any other high point on the way is just compared with still water. So a long, thin pipe across the
-roof can lose more head than it has there, and a faucet far below still passes. That relies on
-suction in the pipe, so if the house has a vent there, enter it.
+## Suction
+**The head that's left after friction decides a verdict only at faucets and at vents' tees.** Any
+other high point on the way just has to be no higher than the water. So a long, thin pipe across the
+roof can lose more head than it has there, and a faucet far below still passes. Air can collect in
+that pipe, so you get a warning:
+
+```text
+ok PASS, with the tank down to 0.15 m; relies on suction in run
+```
+
+A system relies on suction in a pipe if the head is below zero after one of its `length`, `drop`,
+`rise` or `bend` steps, on the way to a faucet while that faucet is judged. That's with the tank at
+its lowest working level, also in a test with `at M`. The pipe's loss so far is for the lengths and
+bends walked so far, rounded up to a millimetre. A taller stand's extra drop is its pipe's first step.
+
+The warning names the first such pipe that you entered. It's added to a pass, to the row of a remedy
+that would leave the system so, and to that remedy's `confirm`, but never to a `FAIL`. It changes no
+verdict, offer, price or head to spare. If the house has a vent there, enter it.
+
+Where a line has several warnings, suction comes first, then a refused test, and the count of
+refused lines last.
 
 ## Checking with a gauge
 End a test with `at M` to see the heights and heads for the water that's in the tank today. M can be
@@ -171,8 +188,9 @@ remedies. It's only tested that the command is read correctly, that a reply's ro
 what was worked out, and that no input causes a crash or a hang.
 
 **The plan**
-- Each pipe's length, drop, highest point and bends are those of the parts that were walked in it.
-  Pipes, faucets and vents are joined where the walk stood, through any `back`, `goto` or `undo`.
+- Each pipe's length, drop, highest point and bends are those of the parts that were walked in it,
+  which are kept in order. Pipes, faucets and vents are joined where the walk stood, through any
+  `back`, `goto` or `undo`.
 - A step is refused only if it names something unknown, reuses a name, needs a pipe while you're at
   the tank, adds to a pipe that has ended, or goes past a limit. Those steps are always refused.
 - No step moves a faucet, a vent or a branch that's already there.
@@ -216,10 +234,19 @@ what was worked out, and that no input causes a crash or a hang.
 - It's only answered if M is from the lowest working level to the full level. It changes which
   faucets are open and withdraws the offers, and changes nothing else.
 
+**Suction**
+- The pipe that's found for a pass or an offer relies on suction, as described above, and no earlier
+  one does. If none is found, every head after a step on the way to a faucet is known, and is zero
+  or more, while that faucet is judged.
+- A test that passes, the reply that no remedy is needed, and a `confirm` each end with the warning
+  for what was found, before any other warning. The warning's words, and its place in a remedy's
+  row, are only tested.
+
 **Remedies**
 - A remedy is tried with the last test's open faucets, at the tank's lowest working level. If you've
   changed the tank or the tables since that test, it uses the new ones.
-- A taller stand adds its extra height to the drop and the length of each pipe that leaves the tank.
+- A taller stand adds its extra height to the drop and the length of each pipe that leaves the tank,
+  as that pipe's first step.
 - A remedy leaves every vent's top at least 0.2 m above the lifted tank's full level. One that it
   raises ends exactly there, and none is lowered, moved or widened.
 - Offers are cheapest first, and any new stand is a taller one from the tables.
@@ -247,8 +274,8 @@ before it's offered. It's proved that no offer skips that check.
 - The connection: that each line reaches its own installer's plan and no other, and timeouts.
 
 The replies to `test`, `remedies` and `confirm` are compared with a plain model, on hundreds of
-random houses of up to five pipes, with and without vents, and on forked roofs with three vents and
-five faucets. So are tests with `at M`, at random levels. The model, in
+random houses of up to five pipes, with and without vents, on forked roofs with three vents and five
+faucets, and on roofs that wind up and down. So are tests with `at M`, at random levels. The model, in
 [src/model.tests](src/model.tests), shares no code with the program, and tries every combination of
 sizes. On 40 random buildings of up to 44 pipes and no vents, where there are often too many
 choices, the price is checked to be within 5% of the cheapest. Other plans may be further out. On

@@ -5,7 +5,11 @@ import ./remedy { Remedy }
 import ./search
 import ./tables { Stand }
 
-pub data Offer { change: Remedy, bill: Bill }
+pub data Offer {
+  change: Remedy,
+  bill: Bill,
+  suction: Size?,  // the first pipe that relies on suction, once the change is made
+}
 
 pub type Comparison {
   pub readonly system: System,
@@ -43,6 +47,7 @@ spec fn is_sound(system: System, offer: Offer) -> Bool {
   offer.change.applied_to(system).passes()
     and materials.for_remedy(system, offer.change) == offer.bill
     and materials.is_bill_for(system, offer.change, offer.bill)
+    and pressure.is_first_suction(offer.change.applied_to(system), offer.suction)
 }
 
 // Offers the cheapest cure on the present stand, and on each taller one.
@@ -87,6 +92,7 @@ fn verify(system: System, change: Remedy) -> Offer? {
   claim (result is not none)
     == (change.applied_to(system).passes() and materials.for_remedy(system, change) is not none)
 
-  if not change.applied_to(system).passes() { return none }
-  Offer { change, bill: try materials.for_remedy(system, change) }
+  cured = change.applied_to(system)
+  if not cured.passes() { return none }
+  Offer { change, bill: try materials.for_remedy(system, change), suction: cured.first_suction() }
 }

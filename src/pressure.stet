@@ -1,9 +1,10 @@
 // Test mode: what head is left at each faucet, and whether that's enough.
-part vents, proofs/pressure
+part vents, suction, proofs/pressure
 
-import ./flow { demand_beyond, feeds, flows }
+import ./flow { demand_beyond, feeds, flows, is_on_way }
 import ./friction { table_reading }
-import ./plumbing { Bend, Faucet, Pipe, Plumbing, Run, Vent }
+import ./plumbing { Bend, Faucet, Part, Pipe, Plumbing, Run, Vent }
+import ./survey { descent }
 import ./tables { PipeSize, Tables }
 import ./tank { Tank }
 import ./units { Distance, Flow, Length, Metres }

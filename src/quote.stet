@@ -3,7 +3,7 @@ import ./materials { Line }
 import ./offers { Comparison, Offer }
 import ./pressure { System }
 import ./remedy { Remedy }
-import ./report { columns, litres, metres, pesos, reply }
+import ./report { columns, litres, metres, pesos, reply, suction_warning }
 import ./short_tables
 import ./tables { Stand }
 import ./units { Metres }
@@ -16,7 +16,7 @@ pub fn remedies(comparison: Comparison) -> Text {
       "{at + 1}",
       pesos(offer.bill.total),
       tightest(offer.change.applied_to(system)),
-      describe(system, offer.change),
+      describe(system, offer.change) + suction_warning(system, offer.suction),
     ])
   }
 
@@ -46,9 +46,11 @@ pub fn remedies(comparison: Comparison) -> Text {
 }
 
 pub fn shopping_list(system: System, offer: Offer) -> Text {
+  claim result.ends_with(suction_warning(system, offer.suction))
+
   rows: List<List<Text>> = offer.bill.lines.map(line => [purchase(line), pesos(line.cost)])
   summary = "{pesos(offer.bill.total)} in materials for {describe(system, offer.change)}"
-  reply(summary, columns(rows, [:left, :right]))
+  reply(summary + suction_warning(system, offer.suction), columns(rows, [:left, :right]))
 }
 
 fn purchase(line: Line) -> Text {

@@ -101,17 +101,29 @@ pub fn test_results(system: System, level: Distance?) -> Text {
     )
   }
 
+  // Nor does it hide suction.
+  claim if system.passes() {
+    result.ends_with(suction_warning(system, system.first_suction()))
+  }
+
   heading: List<Text> = if level is some(water) {
     ["heights and heads are for {metres(water)} of water"]
   } else {
     []
   }
 
-  verdict = if system.passes() { "PASS" } else { "FAIL at {failing_names(system)}" }
+  passes = system.passes()
+  verdict = if passes { "PASS" } else { "FAIL at {failing_names(system)}" }
+  warning = if passes { suction_warning(system, system.first_suction()) } else { "" }
   reply(
-    "{verdict}, with the tank down to {metres(system.tank.low)}",
+    "{verdict}, with the tank down to {metres(system.tank.low)}{warning}",
     heading + pipe_rows(system) + faucet_rows(system, level) + vent_rows(system, level),
   )
+}
+
+// Returns what goes at the end of a pass or a remedy, which is nothing if there's no suction.
+pub fn suction_warning(system: System, pipe: Size?) -> Text {
+  if pipe is some(at) { "; relies on suction in {system.layout.pipes[at].name}" } else { "" }
 }
 
 pub fn failing_names(system: System) -> Text {

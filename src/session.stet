@@ -189,13 +189,19 @@ fn Session.test(edit self, names: [Text], level: Distance?) -> Text {
 fn Session.compare_remedies(edit self) -> Text {
   claim if succeeds and @comparison is some(kept) { result == quote.remedies(kept) }
   claim if succeeds { (@comparison is none) == @system(@open).passes() }
+  claim if succeeds and @comparison is none {
+    result.ends_with(report.suction_warning(@system(@open), @system(@open).first_suction()))
+  }
+
   claim if fails { identical(self, old self) }
 
   if @open.is_empty() { fail Refusal.not_tested }
   system = @system(@open)
   passes = cores.compute(() => system.passes()) else fail Refusal.interrupted
   if passes {
-    return reply("the whole system passes, so it needs no remedy")
+    suction = cores.compute(() => system.first_suction()) else fail Refusal.interrupted
+    warning = report.suction_warning(system, suction)
+    return reply("the whole system passes, so it needs no remedy{warning}")
   }
 
   comparison = cores.compute(() => offers.compare(system)) else fail Refusal.interrupted

@@ -639,7 +639,8 @@ test "a vent's head includes the drop down its own branch" {
     .replace("length 1\nvent edge cu13 1.8", "drop 2\nvent edge cu13 3.8")
     .replace("kitchen cu13\ndrop 3", "kitchen cu13\ndrop 1")
   var session = entered(script)
-  expect session.ask("test shower").last_items(2) == ["edge 1.739 0.300 good", pass]
+  expect session.ask("test shower").last_items(2)
+    == ["edge 1.739 0.300 good", "{pass}; relies on suction in run"]
 }
 
 test "a vent is only judged by its clearance if no pipe on the way to it feeds a faucet" {
@@ -794,6 +795,26 @@ test "a remedy that would rely on suction says so, in its row and when it's conf
   expect session.ask("confirm 1").last()
     == "ok $1,166.50 in materials for a 1 m stand; relies on suction in main"
   expect session.ask("confirm 3").last() == "ok $2,261.50 in materials for a 2 m stand"
+}
+
+test "a system that needs no remedy is still said to rely on suction" {
+  var session = walked(parapet_walk)
+  expect session.say("test shower\ntank stand 0.3 low 0.8 full 1.2\nremedies")
+    == "ok the whole system passes, so it needs no remedy; relies on suction in main"
+}
+
+test "the pipe that's named is the first that was entered, and a failure names none" {
+  var session = walked("pipe yard cu13\nlength 20\ndrop 9\nback\n{long_roof}goto yard")
+  expect session.ask("test shower").last() == "{pass}; relies on suction in run"
+  expect session.ask("faucet hose 8 1\ntest shower").last() == "{pass}; relies on suction in yard"
+  expect session.ask("faucet jet 8 99\ntest shower").last() == failure_at("jet")
+}
+
+// By hand: the shower leaves 0.153 m at the end of run, which is 0.147 m too little for the hump.
+test "a high point only counts while a faucet beyond it is judged" {
+  var session = entered("{roof_run()}back\npipe hump cu19\nrise 0.3\ndrop 3\nfaucet tap 1 0")
+  expect session.ask("test shower").last() == pass
+  expect session.ask("test shower tap").last() == "{pass}; relies on suction in hump"
 }
 
 // ## Against a plain model

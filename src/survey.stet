@@ -221,7 +221,7 @@ spec fn bends_in(part: Part, kind: Str) -> Int {
   if part is :bend(passed, count) and passed == kind { count } else { 0 }
 }
 
-spec fn descent(parts: [Part]) -> Int {
+pub spec fn descent(parts: [Part]) -> Int {
   parts.sum(part => match part {
     :drop(length) => length.units
     :rise(length) => -length.units

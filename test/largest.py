@@ -13,6 +13,14 @@ PORT = int(os.environ["PORT"])
 SIZES, FITTINGS, ROWS, STANDS, PIPES, FAUCETS, STEPS = 16, 32, 100, 16, 250, 120, 4000
 VENTS = 40
 
+# With this much water a plan passes, so each step on the way to each faucet is checked for suction.
+FLOODED = [
+    ("refused", "ok 1 line was refused"),
+    ("tank stand 0 low 1000 full 1000", "ok tank"),
+    ("test all", "ok PASS, with the tank down to 1000 m\n"),
+    ("remedies", "ok the whole system passes, so it needs no remedy\n"),
+]
+
 
 class Installer:
     def __init__(self):
@@ -100,6 +108,7 @@ def plan_largest(plan, walk, tests):
         *((f"{test} at 1", verdict) for test, verdict in judged),
         *(step for test in judged for step in [test, ("remedies", f"ok {STANDS + 1} remedies")]),
         ("confirm 1", "ok $"),
+        *(FLOODED if not any(step.startswith("vent") for step in walk) else []),
         ("undo", "ok at the end"),
     ]:
         started = time.monotonic()
