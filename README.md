@@ -237,7 +237,8 @@ what was worked out, and that no input causes a crash or a hang.
 **Suction**
 - The pipe that's found for a pass or an offer relies on suction, as described above, and no earlier
   one does. If none is found, every head after a step on the way to a faucet is known, and is zero
-  or more, while that faucet is judged.
+  or more, while that faucet is judged. That stays true when some of the open faucets are shut, or
+  the water is higher.
 - A test that passes, the reply that no remedy is needed, and a `confirm` each end with the warning
   for what was found, before any other warning. The warning's words, and its place in a remedy's
   row, are only tested.

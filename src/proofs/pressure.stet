@@ -58,3 +58,27 @@ proof fn head_gains_later(tested: System, later: System, faucet: Faucet, end: In
   prove every pipe in 0..pipes.size { 0 <= less[pipe] <= more[pipe] }
   way_loses_less(tested.tables, pipes, less, more, tested.tank.low.units, later.tank.low.units, end)
 }
+
+proof fn pipe_holds_later(tested: System, later: System, faucet: Faucet, at: Int) {
+  require identical(tested.tables, later.tables), identical(tested.layout, later.layout)
+  require tested.layout.faucets.has(faucet), tested.tank.low <= later.tank.low
+  require every name in later.open { tested.open.has(name) }
+  claim if holds_while(tested, faucet, at) { holds_while(later, faucet, at) }
+
+  if tested.layout.pipes.get(at) is some(pipe) and feeds(tested.layout.pipes, at, faucet.pipe) {
+    if pipe.parent is some(parent) { head_gains_later(tested, later, faucet, parent) }
+    less = rate_for(later, faucet, at)
+    more = rate_for(tested, faucet, at)
+    prove 0 < less <= more
+    if tested.tables.sizes.get(pipe.run.size) is some(size) {
+      friction.friction_rises_with_flow(size.friction, less, more)
+      prove every done in 1..=pipe.parts.size {
+        if head_after(tested, faucet, at, done) is some(before) {
+          head_after(later, faucet, at, done) is some(after) and before <= after
+        }
+      } by {
+        prove counted_length(size, pipe.parts[..done]) >= 0
+      }
+    }
+  }
+}
