@@ -475,3 +475,22 @@ test "suction comes first, then the refused test, and the count last" {
       .ends_with("ok $1,166.50 in materials for a 1 m stand{warnings}\n")
   })
 }
+
+// ## Lines that could be misread
+
+const one_refused = "; 1 line was refused, see 'refused'\n"
+
+test "a price whose point marks the thousands is refused, and not read as a few pesos" {
+  with_server(() => {
+    replies = send("a", house_script.replace("stand 4 5200", "stand 4 5.200"))
+    expect replies.contains(send("b", "stand 4 5.255\n").trim_prefix(greeting))
+    expect send("a", "test shower\nremedies\nconfirm 1\n")
+      .ends_with("ok $1,166.50 in materials for a 1 m stand{one_refused}")
+
+    expect send("a", "size a 14.500\n").starts_with("error a bore ")
+    expect send("a", "size a 14.50 95.50\n") == "ok size a, $95.50 a metre\n"
+    _ = send("a", "pipe b cu13\n")
+    expect send("a", "length 2.5000\n").starts_with("error metres ")
+    expect send("a", "length 2.500\n") == "ok at the end of b: 2.5 m of cu13, 0 m down\n"
+  })
+}
