@@ -19,6 +19,39 @@ test "a distance is refused, and not rounded or clamped" {
   expect parse("tank stand {word} low 0 full 1") fails :bad_distance
 }
 
+type Digit = Int where 0 <= it <= 9
+type FewDigits = List<Digit> where it.size <= 6
+
+// Each place that a number can go is marked N, and comes with the decimals that it may have.
+test "a number is accepted exactly when it's typed with no more decimals than it may have" (
+  decimals: FewDigits,
+) {
+  (form, allowed) = each(
+    ("size s N", 2),
+    ("size s 13 N", 2),
+    ("friction s N:1", 2),
+    ("friction s 0.5:0 9:N", 3),
+    ("fitting s elbow N", 3),
+    ("fitting s elbow 1 N", 2),
+    ("stand N 1", 3),
+    ("stand 1 N", 2),
+    ("tank stand N low 0 full 9", 3),
+    ("tank stand 0 low N full 9", 3),
+    ("tank stand 0 low 0 full N", 3),
+    ("length N", 3),
+    ("drop N", 3),
+    ("rise N", 3),
+    ("faucet f N 1", 2),
+    ("faucet f 1 N", 3),
+    ("vent v s N", 3),
+    ("test all at N", 3),
+  )
+  digits = decimals.map(digit => "{digit}").join("") + "0".repeat(each(0, 1, 4))
+  line = form.replace("N", "{each("5", "+05")}.{digits}{each("", "e0", "E+00")}")
+  request = parse(line) catch _ { none }
+  expect (request is not none) == (digits.size <= allowed)
+}
+
 test "a test may end with a level" {
   expect parse("test shower basin") == :test(["shower", "basin"], none)
   expect parse("test shower basin at 0.9") == :test(["shower", "basin"], 0.9)
