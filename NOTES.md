@@ -86,7 +86,9 @@
 - A refused test is any line that gets an `error` and whose first word is `test`, even one that's too
   long. A misspelt first word, as in `tset shower`, is only counted.
 - A command's first word may be in any case. Names are exact, of up to 40 bytes, and no faucet may
-  be called `all` or `at`. A number with too many decimals is refused, and not rounded.
+  be called `all` or `at`.
+- A number that's typed with too many decimals is refused, and not rounded, even if the extra ones
+  are zeros. Metres and a friction table's losses may have 3, and bores, flows and prices 2.
 - A command has to be in UTF-8, though its comment needn't be. A byte order mark before it is skipped.
 - An unknown command closes the connection only if no well-formed command came before it. Four hours
   of silence closes it too, between lines or inside one. A line only counts once its newline arrives.

@@ -10,6 +10,7 @@ import ./units {
 }
 
 pub const byte_order_mark = "\u{feff}"  // Some editors begin a file with one.
+const digits = ascii_set("0123456789")
 const max_name_size = 40
 const max_rows = 100  // However they were typed, this many fit on a line when they're exported.
 
@@ -173,28 +174,34 @@ fn parse_faucet_name(word: Str) -> Text {
   parse_name(word)
 }
 
+// `read` alone would drop extra zeros, but 5.200 may have been meant as 5,200.
+fn read_number<D: Decimal>(word: Str) -> D? {
+  if word.cut('.').1 is some(fraction) and fraction.skip(0, digits) > D.places { return none }
+  D.read(word)
+}
+
 fn parse_distance(word: Str) -> Distance {
-  number = Metres.read(word) else fail Refusal.bad_distance
+  number = read_number<Metres>(word) else fail Refusal.bad_distance
   Distance.of(number) else fail Refusal.bad_distance
 }
 
 fn parse_bore(word: Str) -> Bore {
-  number = Millimetres.read(word) else fail Refusal.bad_bore
+  number = read_number<Millimetres>(word) else fail Refusal.bad_bore
   Bore.of(number) else fail Refusal.bad_bore
 }
 
 fn parse_flow(word: Str) -> Demand {
-  number = Flow.read(word) else fail Refusal.bad_flow
+  number = read_number<Flow>(word) else fail Refusal.bad_flow
   Demand.of(number) else fail Refusal.bad_flow
 }
 
 fn parse_gradient(word: Str) -> ListedGradient {
-  number = Gradient.read(word) else fail Refusal.bad_row
+  number = read_number<Gradient>(word) else fail Refusal.bad_row
   ListedGradient.of(number) else fail Refusal.bad_row
 }
 
 fn parse_price(word: Str) -> Price {
-  number = Pesos.read(word) else fail Refusal.bad_price
+  number = read_number<Pesos>(word) else fail Refusal.bad_price
   Price.of(number) else fail Refusal.bad_price
 }
 
