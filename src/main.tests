@@ -494,3 +494,19 @@ test "a price whose point marks the thousands is refused, and not read as a few 
     expect send("a", "length 2.500\n") == "ok at the end of b: 2.5 m of cu13, 0 m down\n"
   })
 }
+
+test "a bend's angle isn't taken for its count, and several bends still add up past 20" {
+  with_server(() => {
+    _ = send("a", "{house_tables}pipe a cu13\n")
+    expect send("a", "bend elbow 90\nbend elbow 21\nbend elbow 0\n")
+      == "error a count is how many fittings, from 1 to 20, and not their angle\n".repeat(3)
+    expect send("a", "bend elbow 20\nbend elbow 20\n")
+      .ends_with("ok at the end of a: 0 m of cu13, 0 m down, 40 elbow\n")
+    expect send("a", "refused\n").ends_with("ok 3 lines were refused\n")
+
+    exported = send("a", "export\n")
+    (lines, _) = exported.trim_end().cut_last('\n')
+    expect not send("b", "{lines}\n").contains("error")
+    expect send("b", "export\n") == exported
+  })
+}
