@@ -52,6 +52,18 @@ test "a number is accepted exactly when it's typed with no more decimals than it
   expect (request is not none) == (digits.size <= allowed)
 }
 
+// No fitting's angle is ever read as a count, whether it's 22.5, 45, 90 or a full turn.
+test "a bend's count is a whole number from 1 to 20, and anything else gets the same error" {
+  count = each(-1..=360)
+  ending = each("", ".0", ".5", "°", "x")
+  line = "bend elbow {count}{ending}"
+  if 1 <= count <= 20 and ending == "" {
+    expect parse(line) is some(:walk(:part(:bend("elbow", passed)))) and passed == count
+  } else {
+    expect parse(line) fails :bad_count
+  }
+}
+
 test "a test may end with a level" {
   expect parse("test shower basin") == :test(["shower", "basin"], none)
   expect parse("test shower basin at 0.9") == :test(["shower", "basin"], 0.9)
