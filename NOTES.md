@@ -94,4 +94,5 @@
   of silence closes it too, between lines or inside one. A line only counts once its newline arrives.
 - A plan has at most 16 sizes, each with 100 friction rows and 32 fittings, and 16 stands, 250
   pipes, 120 faucets, 40 vents and 4,000 steps. A line has at most 2,048 bytes. A number that's typed
-  can be up to 1,000 m, 1,000 mm, 10,000 L/min, 1,000,000 pesos or 100 bends.
+  can be up to 1,000 m, 1,000 mm, 10,000 L/min or 1,000,000 pesos.
+- A `bend` line's count is from 1 to 20, in an old export too. Several lines may add up to more.

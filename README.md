@@ -57,7 +57,7 @@ litres a minute and PRICE in pesos. Pressure is a head in metres of water: 10 m 
 | `tank stand M low M full M` | The present stand's height, and the lowest working level and full level above the outlet |
 | `pipe NAME SIZE` | Starts a pipe or a branch where you stand, which at first is the tank's outlet |
 | `length M`, `drop M`, `rise M` | Follows it on the level, straight down or straight up. Each adds to its length. |
-| `bend KIND [COUNT]` | Passes a fitting |
+| `bend KIND [COUNT]` | Passes a fitting. COUNT is how many, from 1 to 20, and not their angle. |
 | `faucet NAME FLOW M` | A faucet here, with its demand and the head that it needs |
 | `vent NAME SIZE M` | An air vent (jarro de aire) that rises M straight up from here |
 | `back`, `goto PIPE` | Backs out to where this pipe began, or returns to the end of any pipe |

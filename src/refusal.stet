@@ -46,7 +46,7 @@ pub fn Refusal.message(self) -> Text {
     :bad_bore => "a bore is above 0 and up to 1000 mm, with up to 2 decimals"
     :bad_flow => "a flow is above 0 and up to 10000 L/min, with up to 2 decimals"
     :bad_price => "a price goes from 0 to 1000000 pesos, with up to 2 decimals"
-    :bad_count => "a count is a whole number from 1 to 100"
+    :bad_count => "a count is how many fittings, from 1 to 20, and not their angle"
     :bad_row => "a row is FLOW:LOSS, where LOSS goes from 0 to 1000, with up to 3 decimals"
     :rows_out_of_order => "each row needs more flow than the one before, and no less loss"
     :levels_reversed => "the lowest working level can't be above the full level"

@@ -298,8 +298,8 @@ test "a house that's built as a remedy says passes, with the margin that was quo
   expect results.contains("1.001  0.800  good") and results.contains("ok PASS")
 }
 
-// By hand: the pipe counts as 1,000 m + 399,700 × 1,000 m, and loses ten times that. Its
-// replacement takes 1,000 m and 399,700 elbows, at a million each.
+// By hand: the pipe counts as 1,000 m + 79,940 × 1,000 m, and loses ten times that. Its
+// replacement takes 1,000 m and 79,940 elbows, at a million each.
 test "the largest numbers are worked out exactly, in a pipe that takes every step" {
   var session = Session()
   _ = session.say("""
@@ -312,13 +312,12 @@ test "the largest numbers are worked out exactly, in a pipe that takes every ste
     tank stand 0 low 0 full 1000
     pipe main thin
     drop 1000
-    {"bend elbow 100\n".repeat(3_997)}
+    {"bend elbow 20\n".repeat(3_997)}
     faucet tap 10000 1000
     """)
-  expect session.ask("test tap")
-    .has("tap open 1000.000 3997010000.000 -3997009000.000 1000.000 WEAK")
+  expect session.ask("test tap").has("tap open 1000.000 799410000.000 -799409000.000 1000.000 WEAK")
   expect session.say("remedies\nconfirm 1")
-    .ends_with("ok $400,700,000,000.00 in materials for main in wide")
+    .ends_with("ok $80,940,000,000.00 in materials for main in wide")
 }
 
 fn Session.exported_copy(edit self) -> Session {

@@ -13,4 +13,6 @@ pub type Bore = Millimetres where 0 < it <= 1_000
 pub type Demand = Flow where 0 < it <= 10_000
 pub type ListedGradient = Gradient where 0 <= it <= 1_000
 pub type Price = Pesos where 0 <= it <= 1_000_000
-pub type BendCount = Int where 1 <= it <= 100
+
+// This is for one line, and is kept low so that an angle isn't taken for a count.
+pub type BendCount = Int where 1 <= it <= 20
