@@ -510,3 +510,17 @@ test "a bend's angle isn't taken for its count, and several bends still add up p
     expect send("b", "export\n") == exported
   })
 }
+
+test "a friction table that's continued on a second line keeps its first" {
+  with_server(() => {
+    _ = send("a", house_script)
+    expect send("a", "friction cu13 24:52 28:70\n")
+      == "error cu13 already has a table up to 20 L/min, so give its whole table on one line\n"
+
+    results = send("a", "test shower\n")
+    expect results.contains("  shower  open     1.050     0.851  ")
+    expect results.ends_with("ok FAIL at shower, with the tank down to 0.15 m{one_refused}")
+    expect send("a", "friction cu13 4:1.9 8:6.9 12:14.6 16:24.9 20:37.6 24:52 28:70\n")
+      == "ok friction of cu13, up to 28 L/min\n"
+  })
+}
