@@ -1,5 +1,5 @@
 // The installer's own tables of pipe sizes, friction, fittings and stands. None are built in.
-import ./friction { Curve }
+import ./friction { Curve, table_reading }
 import ./refusal { Refusal }
 import ./units { Bore, Distance, Price }
 
@@ -81,6 +81,16 @@ spec fn is_size_set(before: Tables, name: Text, size: PipeSize, after: Tables) -
 
 pub fn Tables.enter(edit self, entry: Entry) {
   claim if succeeds { is_entered(old self, entry, self) } else { identical(self, old self) }
+
+  // A table is only given up for one that goes back over a flow that it reached. Any such table is
+  // accepted, and so is a size's first.
+  claim if entry is :friction(name, new) and (old @sizes).get(name) is some(size) {
+    kept = size.friction.rows
+    succeeds
+      == (kept.is_empty()
+        or new.rows.is_empty()
+        or any row in new.rows { table_reading(kept, row.flow.units) is not none })
+  }
 
   match entry {
     :size(name, bore, price_per_metre) => {
