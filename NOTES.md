@@ -53,6 +53,7 @@
   changes that height is told that the tank hasn't moved. The first `tank` line has none to change.
 - A pipe ends at its first branch, faucet or vent. To go on from there takes a new pipe.
 - Entering a size, friction table, fitting, stand or tank again replaces it. None can be removed.
+  But a `friction` line is refused if its first flow is above the last in that size's table.
 - A taller stand lengthens each pipe that leaves the tank. That piece is bought, and has friction.
 - A vent carries no flow, has no friction and is never widened, so its size needs no friction table.
 - A vent may have the same name as a faucet or a pipe, but not as another vent.

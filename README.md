@@ -51,7 +51,7 @@ litres a minute and PRICE in pesos. Pressure is a head in metres of water: 10 m 
 | Command | What it gives or does |
 |-|-|
 | `size SIZE BORE_MM [PRICE]` | A pipe size, and its price a metre. No remedy buys what has no price. |
-| `friction SIZE FLOW:LOSS ...` | Metres of head lost in 100 m of that size, at rising flows |
+| `friction SIZE FLOW:LOSS ...` | Metres of head lost in 100 m of that size, at rising flows. The whole table goes on one line. |
 | `fitting SIZE KIND M [PRICE]` | A bend, tee, valve or heater, and its equivalent length of pipe |
 | `stand M PRICE` | A stand that could replace the present one |
 | `tank stand M low M full M` | The present stand's height, and the lowest working level and full level above the outlet |
@@ -75,6 +75,9 @@ you raise the stand, add its extra height to the walk too, as a `drop` at the st
 that leaves the tank, and give each vent that you raised its new height. A pipe can't grow once it
 has a branch, a faucet or a vent, so make these changes in your file or an `export`, and send that
 on a new connection.
+
+**A friction table goes on one line.** A second `friction` line for a size replaces its table, and
+is refused if it begins above that table's last flow, since it was probably meant to continue it.
 
 Each connection has its own plan, and **the server saves nothing**, so `export` a plan to keep it.
 There's no sign-in or encryption. [NOTES.md](NOTES.md) has the finer rules and the limits.
@@ -196,6 +199,8 @@ what was worked out, and that no input causes a crash or a hang.
 - No step moves a faucet, a vent or a branch that's already there.
 - A command that's accepted changes the plan as it says, and in no other way. One that's refused
   changes nothing.
+- A friction table for a known size is refused exactly when that size has one already, and all of
+  the new one's flows are beyond it.
 
 **Refused lines**
 - A line that gets an `error` changes neither the plan, the test nor the offers.
@@ -271,7 +276,8 @@ before it's offered. It's proved that no offer skips that check.
   lines that `refused` lists, and the count as it's printed.
 - That the search finds a cure when there is one, finds the cheapest, and only uses wider pipes.
 - `show`, `export`, and the limits on tables and lines.
-- That a valid command is accepted, unless it's a step of the walk, `undo` or `confirm`.
+- That a valid command is accepted, unless it's a step of the walk, `friction`, `undo` or `confirm`.
+- That a number with too many decimals, or a bend's count above 20, is refused.
 - The connection: that each line reaches its own installer's plan and no other, and timeouts.
 
 The replies to `test`, `remedies` and `confirm` are compared with a plain model, on hundreds of

@@ -522,5 +522,7 @@ test "a friction table that's continued on a second line keeps its first" {
     expect results.ends_with("ok FAIL at shower, with the tank down to 0.15 m{one_refused}")
     expect send("a", "friction cu13 4:1.9 8:6.9 12:14.6 16:24.9 20:37.6 24:52 28:70\n")
       == "ok friction of cu13, up to 28 L/min\n"
+    expect send("a", "friction cu13 28.01:71\n").starts_with("error cu13 already has a table ")
+    expect send("a", "friction cu13 28:70 30:80\n") == "ok friction of cu13, up to 30 L/min\n"
   })
 }

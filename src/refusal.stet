@@ -1,4 +1,6 @@
 // Why a line was refused, and how the installer is told.
+import ./report { litres }
+import ./units { Flow }
 
 pub type Refusal =
   | unknown_command
@@ -13,6 +15,7 @@ pub type Refusal =
   | bad_count
   | bad_row
   | rows_out_of_order
+  | table_continued(size: Text, last_flow: Flow)
   | levels_reversed
   | too_many(what: Text, limit: Int)
   | unknown_size(name: Text)
@@ -49,6 +52,8 @@ pub fn Refusal.message(self) -> Text {
     :bad_count => "a count is how many fittings, from 1 to 20, and not their angle"
     :bad_row => "a row is FLOW:LOSS, where LOSS goes from 0 to 1000, with up to 3 decimals"
     :rows_out_of_order => "each row needs more flow than the one before, and no less loss"
+    :table_continued(size, last_flow) =>
+      "{size} already has a table up to {litres(last_flow)}, so give its whole table on one line"
     :levels_reversed => "the lowest working level can't be above the full level"
     :too_many(what, limit) => "a plan can have at most {limit} {what}"
     :unknown_size(name) => "your tables have no size {name}; add it with 'size'"

@@ -104,6 +104,12 @@ pub fn Tables.enter(edit self, entry: Entry) {
     }
     :friction(name, curve) => {
       edit size = @sizes.get(name) else fail Refusal.unknown_size(name)
+      if size.friction.rows.last() is some(last)
+          and curve.rows.first() is some(first)
+          and first.flow > last.flow {
+        fail Refusal.table_continued(name, last.flow)
+      }
+
       size.friction = curve
     }
     :fitting(name, kind, fitting) => {
