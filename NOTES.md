@@ -1,9 +1,6 @@
 # Notes
 
 ## Open questions
-- Should a test with `at M` also say what would be good at that level? The ticket moves only the
-  heights and heads, and rules 2 and 10 judge at the lowest working level, so every verdict stays
-  there. A shower can thus show more head than it needs, and still read `WEAK` and fail.
 - Should suction on a still branch get a warning too? A shower can take the head below zero at a
   high point on another branch, whose own faucet is closed. The ticket only counts the way to the
   faucet that's being judged, so that gets no warning.

@@ -1,4 +1,6 @@
 # Reviews
+These describe the program as it was. The bug and gaps 1, 3, 9 and 13 have since been dealt with, and
+so has gap 11's friction table. The owner has decided that the other gaps stay as they are.
 
 ## 2027-01-08, at e685ce2: no bug found
 
