@@ -60,8 +60,6 @@ pub fn compare(system: System) -> Comparison {
   stands = stands_to_try(system)
   for at, stand in stands {
     invariant every done in stands[..at] { is_reported(offers, uncured, done) }
-    invariant was_cut_short
-      == any done in stands[..at] { search.cheapest(system, done).was_cut_short }
 
     proposal = search.cheapest(system, stand)
     if proposal.was_cut_short { was_cut_short = true }

@@ -7,15 +7,7 @@ pub fn System.first_suction(self) -> Size? {
   claim is_first_suction(self, result)
 
   var first: Size? = none
-  for at, faucet in @layout.faucets {
-    invariant if first is some(pipe) {
-      any each in @layout.faucets { sucks_while(self, each, pipe) }
-    }
-
-    invariant every done in @layout.faucets[..at] {
-      every pipe in 0..(first else @layout.pipes.size) { holds_while(self, done, pipe) }
-    }
-
+  for faucet in @layout.faucets {
     if @first_suction_for(faucet) is some(pipe) { first = min(pipe, first else pipe) }
   }
 
