@@ -123,7 +123,22 @@ test "the installer may go off to measure in the middle of a line" {
 }
 
 test "wherever the installer pauses, and however often, he has four hours each time" {
-  pieces: List<Text> = ["", "\n", "# ro", "of\r", "\n", "tn", "x".repeat(3_000), "\nsh", "ow", "\n"]
+  pieces: List<Text> = [
+    "",
+    "\n",
+    "# ro",
+    "of\r",
+    "\n",
+    "tn",
+    "x".repeat(3_000),
+    "\n",
+    " ".repeat(3_000),
+    " ",
+    "te",
+    "st\nsh",
+    "ow",
+    "\n",
+  ]
   last_pause = each(0..pieces.size)
   with_server(() => {
     _ = send("a", tank_line)
