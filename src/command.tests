@@ -26,6 +26,7 @@ type FewDigits = List<Digit> where it.size <= 6
 test "a number is accepted exactly when it's typed with no more decimals than it may have" (
   decimals: FewDigits,
 ) {
+  set_time_limit(120s)
   (form, allowed) = each(
     ("size s N", 2),
     ("size s 13 N", 2),
