@@ -98,8 +98,12 @@ its lowest working level, also in a test with `at M`. The pipe's loss so far is 
 bends walked so far, rounded up to a millimetre. A taller stand's extra drop is its pipe's first step.
 
 The warning names the first such pipe that you entered. It's added to a pass, to the row of a remedy
-that would leave the system so, and to that remedy's `confirm`, but never to a `FAIL`. It changes no
-verdict, offer, price or head to spare. If the house has a vent there, enter it.
+that would leave the system so, to that remedy's `confirm` and to the reply that no remedy is needed,
+but never to a `FAIL`. It changes no verdict, offer, price or head to spare. If the house has a vent
+there, enter it.
+
+**Suction on a still branch gets no warning.** A shower can take the head below zero at a high point
+on another branch, whose own faucet is closed, and you won't be told.
 
 Where a line has several warnings, suction comes first, then a refused test, and the count of
 refused lines last.
