@@ -7,6 +7,7 @@ import ./tank { Tank }
 
 pub const house_script: Str = embed "../examples/house.txt"
 pub const house_tables: Text = house_script.cut_text("pipe main").0  // and its tank
+pub const house_with_offers: Text = "{house_script}test shower basin\nremedies\n"
 
 // Its pipes are main, bath, riser and downstairs, in that order.
 pub fn house_system(open: [Text], more_lines: Str = "") -> System {
@@ -76,8 +77,9 @@ pub const parapet_walk = """
 
   """
 
-// The example house, with a vent where its main pipe turns down from the roof.
+// The example house, with a vent where its main pipe turns down from the roof. A vent ends its
+// pipe, so the rest of main becomes a pipe of its own.
 pub fn vented_house(vent_size: Str = "cu13") -> Text {
-  lines = house_script.lines()
-  "{lines[..32].join("\n")}\nvent roof {vent_size} 1.8\npipe column cu13\n{lines[32..].join("\n")}\n"
+  turn_down = "  bend elbow\n  drop 2\n"
+  house_script.replace(turn_down, "vent roof {vent_size} 1.8\npipe column cu13\n{turn_down}")
 }

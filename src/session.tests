@@ -1,29 +1,19 @@
 import random
-import ./fixtures { house_script, house_tables, parapet_walk, roof_fork, roof_run, vented_house }
+import ./fixtures {
+  house_script, house_with_offers, house_tables, parapet_walk, roof_fork, roof_run, vented_house,
+}
+import ./helpers {
+  Installer, exported_script, failure_at, first_price, friction_notes, no_remedy_needed, pass,
+  prices,
+}
 import ./model {
   Cure, House, random_building, random_forked_roof, random_house, random_vented_house,
   random_winding_roof,
 }
 
-// Runs each line of the script, and returns the reply to the last one.
-fn Session.say(edit self, script: Str) -> Text {
-  var last = ""
-  for line in script.lines() {
-    if command.parse(line) is some(request) { last = @run(request) }
-  }
-
-  last
-}
-
-fn house() -> Session {
-  var session = Session()
-  _ = session.say(house_script)
-  session
-}
-
 test "show draws the plumbing that was walked" {
-  var session = house()
-  expect session.say("show") == """
+  var installer = Installer(house_script)
+  expect installer.say("show") == """
       tank on a 0.3 m stand, judged with 0.15 m of water
       pipe main: 6.3 m of cu13, 2.3 m down, 1 valve, 2 elbow, 1 tee
         pipe bath: 2 m of cu13, 0 m down, 1 tee
@@ -37,17 +27,18 @@ test "show draws the plumbing that was walked" {
 }
 
 test "each step says where the installer stands" {
-  var session = house()
-  expect session.say("goto bath") == "ok at the end of bath: 2 m of cu13, 0 m down, 1 tee"
-  expect session.say("pipe toilet cu19\ndrop 3") == "ok at the end of toilet: 3 m of cu19, 3 m down"
-  expect session.say("undo") == "ok at the end of toilet: 0 m of cu19, 0 m down"
-  expect session.say("back\nback\nback") == "ok at the tank"
+  var installer = Installer(house_script)
+  expect installer.say("goto bath") == "ok at the end of bath: 2 m of cu13, 0 m down, 1 tee"
+  expect installer.say("pipe toilet cu19\ndrop 3")
+    == "ok at the end of toilet: 3 m of cu19, 3 m down"
+  expect installer.say("undo") == "ok at the end of toilet: 0 m of cu19, 0 m down"
+  expect installer.say("back\nback\nback") == "ok at the tank"
 }
 
 // By hand: main counts as 7.9 m at 14.6%, bath as 2.6 m at 14.6%, and riser as 1.8 m at 6.9%.
 test "a test subtracts friction from the height below the lowest level" {
-  var session = house()
-  expect session.say("test shower basin shower") == """
+  var installer = Installer(house_script)
+  expect installer.say("test shower basin shower") == """
       pipe   size  L/min  friction
       main   cu13  12.00     1.154
       bath   cu13  12.00     0.380
@@ -61,28 +52,28 @@ test "a test subtracts friction from the height below the lowest level" {
 }
 
 test "a shower that needs a full tank fails, even while it's closed" {
-  var session = house()
-  results = session.say("test {each("shower", "sink")}")
+  var installer = Installer(house_script)
+  results = installer.say("test {each("shower", "sink")}")
   expect results.contains("0.199  0.800  WEAK, though a full tank hides it\n")
-  expect results.ends_with("ok FAIL at shower, with the tank down to 0.15 m")
+  expect results.ends_with(failure_at("shower"))
 }
 
 test "a faucet passes with exactly the head that it needs" {
-  var session = house()
-  expect session.say("tank stand 0.3 low 0.750 full 9\ntest shower").contains("ok FAIL")
-  expect session.say("tank stand 0.3 low 0.751 full 9\ntest shower").contains("ok PASS")
+  var installer = Installer(house_script)
+  expect installer.say("tank stand 0.3 low 0.750 full 9\ntest shower").contains("ok FAIL")
+  expect installer.say("tank stand 0.3 low 0.751 full 9\ntest shower").contains("ok PASS")
 }
 
 const unmoved = "  the tank hasn't moved: the walk's drops are as you entered them\n"
 
 test "a new height for the stand doesn't move the tank, and the reply says so" {
-  var session = house()
+  var installer = Installer(house_script)
   stand = each("1", "0.301", "0")
-  expect session.say("tank stand {stand} low 0.15 full 1.2")
+  expect installer.say("tank stand {stand} low 0.15 full 1.2")
     == "{unmoved}ok tank on a {stand} m stand, judged with 0.15 m of water"
-  expect session.ask("test shower")
+  expect installer.ask("test shower")
     .has("shower open 1.050 0.851 0.199 0.800 WEAK, though a full tank hides it")
-  expect session.say("tank stand {stand} low 0.2 full 1.2")
+  expect installer.say("tank stand {stand} low 0.2 full 1.2")
     == "ok tank on a {stand} m stand, judged with 0.2 m of water"
 }
 
@@ -95,21 +86,22 @@ test "the tank is only said not to have moved if the plan had both a pipe and a 
     ("{tank}\npipe main s\nundo", false),
     ("pipe main s", false),
   )
-  var session = Session()
-  expect session.say("size s 13\n{earlier}\ntank stand 1 low 0 full 1").contains(unmoved) == is_said
+  var installer = Installer()
+  expect installer.say("size s 13\n{earlier}\ntank stand 1 low 0 full 1").contains(unmoved)
+    == is_said
 }
 
 test "a flow that's past the table is never guessed at" {
-  var session = house()
-  results = session.say("tank stand 0 low 900 full 900\ngoto bath\nfaucet tub 2.01 0\ntest all")
+  var installer = Installer(house_script)
+  results = installer.say("tank stand 0 low 900 full 900\ngoto bath\nfaucet tub 2.01 0\ntest all")
   expect results.contains("UNKNOWN: no friction for cu13 at 20.01 L/min")
   expect results.contains("ok FAIL at basin, shower, sink, tub,")
 }
 
 test "water doesn't climb over a parapet that's above the lowest level" {
-  var session = house()
+  var installer = Installer(house_script)
   (parapet, is_dry) = each(("0.15", false), ("0.151", true))
-  results = session.say(
+  results = installer.say(
     "pipe over cu25\nrise {parapet}\ndrop 9\npipe yard cu25\nfaucet hose 4 1\ntest hose"
   )
   expect results.contains("DRY: over climbs above the water") == is_dry
@@ -117,16 +109,16 @@ test "water doesn't climb over a parapet that's above the lowest level" {
 }
 
 test "a test needs a tank, and faucets that exist" {
-  var session = Session()
-  expect session.say("test all") fails :no_faucets
-  expect session.say("size s 13\npipe main s\nfaucet tap 4 1\ntest all") fails :no_tank
-  expect session.say("test tap tub") fails :unknown_faucet("tub")
+  var installer = Installer()
+  expect installer.say("test all") fails :no_faucets
+  expect installer.say("size s 13\npipe main s\nfaucet tap 4 1\ntest all") fails :no_tank
+  expect installer.say("test tap tub") fails :unknown_faucet("tub")
 }
 
 // By hand: the shower lacks 1.409 m. The 2 m stand adds 1.7 m, and its $161.50 of pipe loses 0.248.
 test "remedies are compared, cheapest first" {
-  var session = house()
-  expect session.say("test shower basin\nremedies") == """
+  var installer = Installer(house_script)
+  expect installer.say("test shower basin\nremedies") == """
       1  $2,198.00  0.02 m to spare at shower   a 1.5 m stand, bath in cu19, riser in cu19
       2  $2,261.50  0.043 m to spare at shower  a 2 m stand
       3  $2,438.00  0.201 m to spare at shower  a 1 m stand, main in cu19
@@ -137,35 +129,34 @@ test "remedies are compared, cheapest first" {
 }
 
 test "remedies need a test of the plumbing as it is now" {
-  var session = house()
-  expect session.say("remedies") fails :not_tested
-  expect session.say(
+  var installer = Installer(house_script)
+  expect installer.say("remedies") fails :not_tested
+  expect installer.say(
     "test all\n{each("undo", "goto bath\nfaucet tub 2 1")}\nremedies"
   ) fails :not_tested
 }
 
 test "a system that passes is sold nothing" {
-  var session = house()
-  expect session.say("tank stand 0.3 low 1 full 2\ntest shower\nremedies")
-    == "ok the whole system passes, so it needs no remedy"
+  var installer = Installer(house_script)
+  expect installer.say("tank stand 0.3 low 1 full 2\ntest shower\nremedies") == no_remedy_needed
 }
 
 test "a closed faucet that nothing cures rules out every remedy" {
-  var session = house()
-  answer = session.say("goto riser\nfaucet jets 8 15\ntest shower\nremedies")
+  var installer = Installer(house_script)
+  answer = installer.say("goto riser\nfaucet jets 8 15\ntest shower\nremedies")
   expect answer.starts_with("  no cure was found on the present stand\n")
   expect answer.ends_with("ok no remedy was found in your tables for shower, jets")
 }
 
 test "a missing price that could hide a remedy is pointed out" {
-  var session = house()
-  answer = session.say("size cu13 14.5\nfitting cu19 tee 0.9\ntest shower\nremedies")
+  var installer = Installer(house_script)
+  answer = installer.say("size cu13 14.5\nfitting cu19 tee 0.9\ntest shower\nremedies")
   expect answer.contains("no price for cu13,") and answer.contains("no price for cu19 tee,")
 }
 
 test "a wider size with no price is pointed out, when it's the only cure on a stand" {
-  var session = house()
-  answer = session.say("size cu19 20.6\nsize cu25 26.8\ntest shower\nremedies")
+  var installer = Installer(house_script)
+  answer = installer.say("size cu19 20.6\nsize cu25 26.8\ntest shower\nremedies")
   expect answer.contains("no cure was found on the present stand")
   expect answer.contains("no price for cu19,") and answer.contains("no price for cu25,")
 }
@@ -174,51 +165,39 @@ fn no_friction(size: Str, flow: Str) -> Text {
   "your tables have no friction for {size} at {flow} L/min, which may hide a remedy"
 }
 
-fn friction_notes(lines: [Text]) -> List<Text> {
-  lines.filter(line => line.contains("no friction"))
-}
-
 test "a table that's too short for a closed faucet is named, in the order of the sizes" {
-  var session = house()
-  _ = session.say("friction cu25 4:0.1\nfriction cu19 4:0.35 7:1\ntest basin")
-  expect friction_notes(session.ask("remedies"))
+  var installer = Installer(house_script)
+  _ = installer.say("friction cu25 4:0.1\nfriction cu19 4:0.35 7:1\ntest basin")
+  expect friction_notes(installer.ask("remedies"))
     == [no_friction("cu19", "8"), no_friction("cu25", "8")]
 
-  _ = session.say("friction cu19 4:0.35 8:1.25\ntest shower")
-  expect friction_notes(session.ask("remedies")) == [no_friction("cu25", "8")]
+  _ = installer.say("friction cu19 4:0.35 8:1.25\ntest shower")
+  expect friction_notes(installer.ask("remedies")) == [no_friction("cu25", "8")]
 }
 
 test "a pipe's own size is named, but not one that no pipe could become" {
-  var session = house()
-  _ = session.say("friction cu13 4:1.9 8:6.9\nsize cu10 {each("10", "14.5")} 60\ntest basin sink")
-  lines = session.ask("remedies")
+  var installer = Installer(house_script)
+  _ = installer.say("friction cu13 4:1.9 8:6.9\nsize cu10 {each("10", "14.5")} 60\ntest basin sink")
+  lines = installer.ask("remedies")
   expect lines[0].starts_with("1 $1,813.50 ") and lines[lines.size - 1].starts_with("ok 5 remedies")
   expect friction_notes(lines) == [no_friction("cu13", "10")]
 }
 
 test "a size with no table is named, unless no water would go through it" {
-  var session = house()
-  _ = session.say("size cu32 32.8 420\nsize cu10 10 60\npipe capped cu10\nlength 1\ntest all")
-  expect friction_notes(session.ask("remedies")) == [no_friction("cu32", "18")]
+  var installer = Installer(house_script)
+  _ = installer.say("size cu32 32.8 420\nsize cu10 10 60\npipe capped cu10\nlength 1\ntest all")
+  expect friction_notes(installer.ask("remedies")) == [no_friction("cu32", "18")]
 }
 
 test "a system that passes isn't told of short tables" {
-  var session = house()
-  expect session.say("friction cu25 4:0.1\ntank stand 0.3 low 1 full 2\ntest shower\nremedies")
-    == "ok the whole system passes, so it needs no remedy"
-}
-
-// Returns the price of the first remedy on the list, in centavos.
-fn first_price(listing: Str) -> Int? {
-  words = listing.words().list()
-  if words[0] != "1" { return none }
-  words[1].replace("$", "").replace(",", "").replace(".", "").to_int()
+  var installer = Installer(house_script)
+  expect installer.say("friction cu25 4:0.1\ntank stand 0.3 low 1 full 2\ntest shower\nremedies")
+    == no_remedy_needed
 }
 
 // The cheapest cure costs $26,755.
 test "a row of 16 showers is offered a cure within a twentieth of the cheapest" {
-  var session = Session()
-  _ = session.say("""
+  var installer = Installer("""
     size cu13 14.5 95
     friction cu13 6:4 12:15 24:53 48:190 96:690
     size cu19 20.6 155
@@ -238,23 +217,17 @@ test "a row of 16 showers is offered a cure within a twentieth of the cheapest" 
     drop 3
     """)
   for i in 0..16 {
-    _ = session.say("pipe hall{i} cu13\nlength 3\npipe bath{i} cu13\nlength 1\nrise 1")
-    _ = session.say("faucet shower{i} 6 0.8\nback")
+    _ = installer.say("pipe hall{i} cu13\nlength 3\npipe bath{i} cu13\nlength 1\nrise 1")
+    _ = installer.say("faucet shower{i} 6 0.8\nback")
   }
 
-  _ = session.say("test all")
-  expect first_price(session.say("remedies")) is some(price) and price <= 2_675_500 * 105 / 100
-}
-
-fn house_with_offers() -> Session {
-  var session = house()
-  _ = session.say("test shower basin\nremedies")
-  session
+  _ = installer.say("test all")
+  expect first_price(installer.ask("remedies")) is some(price) and price <= 2_675_500 * 105 / 100
 }
 
 test "confirming a remedy lists its materials, at the price that was quoted" {
-  var session = house_with_offers()
-  expect session.say("confirm 3") == """
+  var installer = Installer(house_with_offers)
+  expect installer.say("confirm 3") == """
       1 stand of 1 m    $1,100.00
       7 m of cu19 pipe  $1,085.00
       1 cu19 valve        $175.00
@@ -262,20 +235,20 @@ test "confirming a remedy lists its materials, at the price that was quoted" {
       1 cu19 tee           $36.00
     ok $2,438.00 in materials for a 1 m stand, main in cu19
     """
-  expect session.say("show\nconfirm 5").ends_with("ok $5,551.50 in materials for a 4 m stand")
+  expect installer.say("show\nconfirm 5").ends_with("ok $5,551.50 in materials for a 4 m stand")
 }
 
 test "only a remedy on the list can be confirmed" {
-  var session = house_with_offers()
-  expect session.say(
+  var installer = Installer(house_with_offers)
+  expect installer.say(
     "confirm {each("0", "6", "one", "-9223372036854775808")}"
   ) fails :unknown_remedy
-  expect session.say("confirm 1").contains("ok $2,198.00")
+  expect installer.say("confirm 1").contains("ok $2,198.00")
 }
 
 test "any change to the plan withdraws the offers" {
-  var session = house_with_offers()
-  _ = session.say(
+  var installer = Installer(house_with_offers)
+  _ = installer.say(
     each(
       "stand 1 1200",
       "friction cu19 30:90",
@@ -286,23 +259,22 @@ test "any change to the plan withdraws the offers" {
       "test all",
     )
   )
-  expect session.say("confirm 1") fails :nothing_on_offer
+  expect installer.say("confirm 1") fails :nothing_on_offer
 }
 
 test "a house that's built as a remedy says passes, with the margin that was quoted" {
   rebuilt = house_script
     .replace("tank stand 0.3", "tank stand 1")
     .replace("pipe main cu13", "pipe main cu19\ndrop 0.7")
-  var session = Session()
-  results = session.say("{rebuilt}test shower basin")
+  var installer = Installer()
+  results = installer.say("{rebuilt}test shower basin")
   expect results.contains("1.001  0.800  good") and results.contains("ok PASS")
 }
 
 // By hand: the pipe counts as 1,000 m + 79,940 × 1,000 m, and loses ten times that. Its
 // replacement takes 1,000 m and 79,940 elbows, at a million each.
 test "the largest numbers are worked out exactly, in a pipe that takes every step" {
-  var session = Session()
-  _ = session.say("""
+  var installer = Installer("""
     size thin 1
     friction thin 10000:1000
     fitting thin elbow 1000
@@ -315,25 +287,19 @@ test "the largest numbers are worked out exactly, in a pipe that takes every ste
     {"bend elbow 20\n".repeat(3_997)}
     faucet tap 10000 1000
     """)
-  expect session.ask("test tap").has("tap open 1000.000 799410000.000 -799409000.000 1000.000 WEAK")
-  expect session.say("remedies\nconfirm 1")
+  expect installer.ask("test tap")
+    .has("tap open 1000.000 799410000.000 -799409000.000 1000.000 WEAK")
+  expect installer.say("remedies\nconfirm 1")
     .ends_with("ok $80,940,000,000.00 in materials for main in wide")
 }
 
-fn Session.exported_copy(edit self) -> Session {
-  (lines, _) = @say("export").cut_last('\n')
-  var restored = Session()
-  _ = restored.say(lines)
-  restored
-}
-
 test "an exported plan comes back the same" {
-  var session = house()
-  _ = session.say(
+  var installer = Installer(house_script)
+  _ = installer.say(
     "size galv½ 15.8\nfitting galv½ codo 0.5\ngoto bath\npipe baño galv½\nbend codo 3\nvent jarro galv½ 4"
   )
-  restored = session.exported_copy()
-  expect restored == session
+  restored = Installer(exported_script(installer.say("export")))
+  expect restored == installer
 }
 
 // Returns a line that uses the house's names, and numbers from both ends of their ranges.
@@ -368,45 +334,37 @@ fn odd_line(kind: u8, a: u8, b: u8) -> Text {
 test "in any dialogue, a refused line changes nothing, and the plan can be exported" (
   picks: List<(u8, u8, u8)>,
 ) {
-  var session = house()
+  var installer = Installer(house_script)
   ending: List<Text> = ["test all", "remedies", "confirm 1"]
   for line in picks.map(((kind, a, b)) => odd_line(kind, a, b)) + ending {
-    before = session
-    _ = session.say(line) catch _ {
-      expect session == before
+    before = installer
+    _ = installer.say(line) catch _ {
+      expect installer == before
       continue
     }
   }
 
-  restored = session.exported_copy()
-  expect restored == Session { ..session, open: Set(), comparison: none }
+  restored = Installer(exported_script(installer.say("export")))
+  expect restored.session == Session { ..installer.session, open: Set(), comparison: none }
 }
 
 // ## Air vents
 
-fn entered(script: Str) -> Session {
-  var session = Session()
-  _ = session.say(script)
-  session
-}
-
-fn failure_at(names: Str) -> Text { "ok FAIL at {names}, with the tank down to 0.15 m" }
-
 test "vents are judged after the faucets, and named after them" {
-  var session = entered(vented_house())
-  expect session.say("test shower").ends_with("""
+  var installer = Installer(vented_house())
+  expect installer.say("test shower").ends_with("""
       sink    alone    5.050     0.656  4.394  1.000  good
       vent   head  clearance
       roof  0.111      0.300  good
     ok FAIL at shower, with the tank down to 0.15 m
     """)
-  expect session.ask("test shower sink").last_items(2)
+  expect installer.ask("test shower sink").last_items(2)
     == ["roof -0.518 0.300 AIR", failure_at("shower, vent roof")]
 }
 
 test "a long run across the roof draws air at its vent, though the shower is good" {
-  var session = entered(roof_run(length: "20"))
-  expect session.ask("test shower").last_items(4) == [
+  var installer = Installer(roof_run(length: "20"))
+  expect installer.ask("test shower").last_items(4) == [
     "shower open 3.450 1.439 2.011 0.800 good",
     "vent head clearance",
     "edge -0.951 0.300 AIR",
@@ -422,46 +380,41 @@ test "a vent passes with no head to spare, and with exactly 0.2 m of clearance" 
     ("4", "1.7", "edge 0.153 0.200 good"),
     ("4", "1.699", "edge 0.153 0.199 SHORT"),
   )
-  var session = entered(roof_run(length, height))
-  lines = session.ask("test shower")
+  var installer = Installer(roof_run(length, height))
+  lines = installer.ask("test shower")
   expect lines.has(row)
-  expect lines.has("ok PASS, with the tank down to 0.15 m") == row.ends_with("good")
+  expect lines.has(pass) == row.ends_with("good")
 }
 
 test "a closed faucet can make a vent draw air, and a higher full level can make it short too" {
-  var session = entered("{roof_run()}faucet tub 12 0.5")
-  expect session.ask("test shower").last_items(2)
+  var installer = Installer("{roof_run()}faucet tub 12 0.5")
+  expect installer.ask("test shower").last_items(2)
     == ["edge -0.178 0.300 AIR", failure_at("vent edge")]
-  expect session.ask("tank stand 0.3 low 0.15 full 1.4\ntest shower")
+  expect installer.ask("tank stand 0.3 low 0.15 full 1.4\ntest shower")
     .has("edge -0.178 0.100 AIR, SHORT")
 }
 
 test "a vent's head is never guessed at" {
-  var session = entered("{roof_run()}faucet tub 21 0.5")
-  expect session.ask("test shower").last_items(2)
+  var installer = Installer("{roof_run()}faucet tub 21 0.5")
+  expect installer.ask("test shower").last_items(2)
     == ["edge - 0.300 UNKNOWN", failure_at("tub, vent edge")]
 }
 
 const idle_spur = "back\npipe spur cu13\nlength 1\nvent idle cu19 1\n"
 
 test "a vent on a spur has the head at its tee, and the clearance at its own top" {
-  var session = entered(roof_run() + idle_spur)
-  expect session.ask("test shower").last_items(2)
+  var installer = Installer(roof_run() + idle_spur)
+  expect installer.ask("test shower").last_items(2)
     == ["idle 0.153 -0.500 SHORT", failure_at("vent idle")]
-  expect session.ask("undo\nrise 1\nvent dry cu19 1\ntest shower").has("dry 0.153 0.500 good")
-}
-
-// Returns the price that begins each remedy's row.
-fn prices(lines: [Text]) -> List<Text> {
-  lines.filter(line => line.contains(" to spare at ")).map(line => Text(line.words().list()[1]))
+  expect installer.ask("undo\nrise 1\nvent dry cu19 1\ntest shower").has("dry 0.153 0.500 good")
 }
 
 test "a taller stand comes with the pipe that raises a vent" {
-  var session = entered(vented_house())
-  lines = session.ask("test shower\nremedies")
+  var installer = Installer(vented_house())
+  lines = installer.ask("test shower\nremedies")
   expect prices(lines) == ["$1,223.50", "$1,718.50", "$1,813.50", "$2,413.50", "$5,893.50"]
   expect not lines[2].contains("stand") and not lines[2].contains("raised")
-  expect session.say("confirm 1") == """
+  expect installer.say("confirm 1") == """
       1 stand of 1 m      $1,100.00
       1.3 m of cu13 pipe    $123.50
     ok $1,223.50 in materials for a 1 m stand, vent roof raised 0.6 m
@@ -469,30 +422,30 @@ test "a taller stand comes with the pipe that raises a vent" {
 }
 
 test "raising a vent may be the whole remedy" {
-  var session = entered(roof_run(vent_height: "1.699"))
-  expect session.say("test shower\nremedies\nconfirm 1") == """
+  var installer = Installer(roof_run(vent_height: "1.699"))
+  expect installer.say("test shower\nremedies\nconfirm 1") == """
       0.001 m of cu13 pipe  $0.10
     ok $0.10 in materials for vent edge raised 0.001 m
     """
 }
 
 test "each vent's cost is rounded by itself" {
-  var session = entered("{roof_run(vent_height: "1.699")}back\nvent corner cu13 1.699")
-  expect session.say("test shower\nremedies\nconfirm 1") == """
+  var installer = Installer("{roof_run(vent_height: "1.699")}back\nvent corner cu13 1.699")
+  expect installer.say("test shower\nremedies\nconfirm 1") == """
       0.002 m of cu13 pipe  $0.20
     ok $0.20 in materials for vent edge raised 0.001 m, vent corner raised 0.001 m
     """
 }
 
 test "each vent is raised in its own size, and an exported plan gets the same answers" {
-  var session = entered(roof_run() + idle_spur)
-  var restored = session.exported_copy()
+  var installer = Installer(roof_run() + idle_spur)
+  var restored = Installer(exported_script(installer.say("export")))
   for line in ["test shower", "remedies", "confirm 1", "confirm 2"] {
-    expect restored.say(line) == session.say(line)
+    expect restored.say(line) == installer.say(line)
   }
 
-  expect session.say("confirm 1").ends_with("ok $108.50 in materials for vent idle raised 0.7 m")
-  expect session.ask("confirm 2") == [
+  expect installer.say("confirm 1").ends_with("ok $108.50 in materials for vent idle raised 0.7 m")
+  expect installer.ask("confirm 2") == [
     "1 stand of 1 m $1,100.00",
     "1.3 m of cu13 pipe $123.50",
     "1.4 m of cu19 pipe $217.00",
@@ -501,8 +454,8 @@ test "each vent is raised in its own size, and an exported plan gets the same an
 }
 
 test "a stand is no cure if a vent that it would spill from has no price" {
-  var session = entered("size pvc 10\n{vented_house(vent_size: "pvc")}")
-  lines = session.ask("test shower\nremedies")
+  var installer = Installer("size pvc 10\n{vented_house(vent_size: "pvc")}")
+  lines = installer.ask("test shower\nremedies")
   expect prices(lines) == ["$1,813.50"]
   expect lines[1..lines.size - 1] == [
     "no cure was found on a 1 m stand",
@@ -516,13 +469,13 @@ test "a stand is no cure if a vent that it would spill from has no price" {
 // By hand: its foot is 2.3 m down, and the tallest stand puts the full level 4.9 m up.
 test "a vent that's tall enough for every stand needs no price" {
   (height, is_named) = each(("7.4", false), ("7.399", true))
-  var session = entered("{house_script}size pvc 10\ngoto main\nvent tall pvc {height}")
-  expect session.say("test shower\nremedies").contains("no price for pvc") == is_named
+  var installer = Installer("{house_script}size pvc 10\ngoto main\nvent tall pvc {height}")
+  expect installer.say("test shower\nremedies").contains("no price for pvc") == is_named
 }
 
 test "a vent that draws air is cured by a stand, a wider pipe or both" {
-  var session = entered(roof_run(length: "20"))
-  lines = session.ask("test shower\nremedies")
+  var installer = Installer(roof_run(length: "20"))
+  lines = installer.ask("test shower\nremedies")
   expect lines[0]
     == "1 $1,718.50 0.166 m to spare at vent edge a 1.5 m stand, vent edge raised 1.1 m"
   expect lines[2].starts_with("3 $3,146.50 ") and lines[2].ends_with(" edge run in cu19")
@@ -531,30 +484,30 @@ test "a vent that draws air is cured by a stand, a wider pipe or both" {
 }
 
 test "a vent is cured for a closed faucet too, and a new full level withdraws that offer" {
-  var session = entered("{roof_run()}faucet tub 12 0.5")
-  expect session.ask("test shower").count(line => line.ends_with(" good")) == 2
-  expect session.say("remedies\nconfirm 1").ends_with("ok $666.50 in materials for run in cu19")
-  expect session.say("tank stand 0.3 low 0.15 full 1.4\nconfirm 1") fails :nothing_on_offer
-  expect session.say("test shower\nremedies\nconfirm 1")
+  var installer = Installer("{roof_run()}faucet tub 12 0.5")
+  expect installer.ask("test shower").count(line => line.ends_with(" good")) == 2
+  expect installer.say("remedies\nconfirm 1").ends_with("ok $666.50 in materials for run in cu19")
+  expect installer.say("tank stand 0.3 low 0.15 full 1.4\nconfirm 1") fails :nothing_on_offer
+  expect installer.say("test shower\nremedies\nconfirm 1")
     .ends_with("ok $676.00 in materials for run in cu19, vent edge raised 0.1 m")
 }
 
 test "a vent that's beyond one size's table is cured by a size whose table reaches it" {
-  var session = entered("{roof_run()}faucet tub 21 0.5")
-  expect session.ask("test shower\nremedies")[0]
+  var installer = Installer("{roof_run()}faucet tub 21 0.5")
+  expect installer.ask("test shower\nremedies")[0]
     == "1 $666.50 0.124 m to spare at vent edge run in cu19"
 }
 
 test "a faucet wins a tie with a vent for the least head to spare" {
-  var session = entered("{roof_run(vent_height: "1.6")}back\nvent corner cu13 1.8")
-  expect session.ask("test shower\nremedies")[0].contains("0.153 m to spare at vent corner ")
-  expect session.ask("faucet yard 8 0\ntest shower\nremedies")[0]
+  var installer = Installer("{roof_run(vent_height: "1.6")}back\nvent corner cu13 1.8")
+  expect installer.ask("test shower\nremedies")[0].contains("0.153 m to spare at vent corner ")
+  expect installer.ask("faucet yard 8 0\ntest shower\nremedies")[0]
     .contains("0.153 m to spare at yard ")
 }
 
 // By hand: each of the 40 vents lacks 3,958,000 m + 1,000 m + 0.2 m, at a million a metre.
 test "the deepest vents are raised and priced exactly" {
-  var session = entered("""
+  var installer = Installer("""
     size gold 1000 1000000
     friction gold 10000:0
     tank stand 0 low 0 full 1000
@@ -563,28 +516,26 @@ test "the deepest vents are raised and priced exactly" {
     faucet tap 10000 1000
     {List.filled_by(40, i => "vent v{i} gold 0").join("\n")}
     """)
-  expect session.ask("test tap\nremedies\nconfirm 1")[0]
+  expect installer.ask("test tap\nremedies\nconfirm 1")[0]
     == "158360008 m of gold pipe $158,360,008,000,000.00"
 }
 
 // ## Vents and the faucets on other branches
 
-const pass = "ok PASS, with the tank down to 0.15 m"
-
 test "a faucet on another branch makes a vent draw air, whether it's open or closed" {
-  var session = entered(roof_fork())
-  expect session.ask("test {each("shower", "basin")}").last_items(2)
+  var installer = Installer(roof_fork())
+  expect installer.ask("test {each("shower", "basin")}").last_items(2)
     == ["edge -0.261 0.300 AIR", failure_at("vent edge")]
 
-  lines = session.ask("remedies")
+  lines = installer.ask("remedies")
   expect lines[0] == "1 $1,223.50 0.391 m to spare at vent edge a 1 m stand, vent edge raised 0.6 m"
   expect lines[1].starts_with("2 $1,596.50 ") and lines[1].ends_with(" edge run in cu19")
-  expect session.ask("test all").has("edge -1.073 0.300 AIR")
+  expect installer.ask("test all").has("edge -1.073 0.300 AIR")
 }
 
 test "no stand is sold that leaves another branch pulling air into a vent" {
-  var session = entered(roof_fork(length: "20").replace("cu19\ndrop 3", "cu19\ndrop 1.5"))
-  lines = session.ask("test shower\nremedies")
+  var installer = Installer(roof_fork(length: "20").replace("cu19\ndrop 3", "cu19\ndrop 1.5"))
+  lines = installer.ask("test shower\nremedies")
   expect lines[0]
     == "1 $1,718.50 0.166 m to spare at vent edge a 1.5 m stand, vent edge raised 1.1 m"
   expect lines[3].starts_with("4 $4,412.00 ")
@@ -597,19 +548,20 @@ test "a vent draws air through its spur, even one that climbs above the water" {
     ("4", "edge 0.153 0.300 good", Text(pass)),
   )
   spur = "pipe spur cu13\nrise 1\nlength 0.5\nvent edge cu13 0.8\nback"
-  var session = entered(roof_run(length).replace("vent edge cu13 1.8", spur))
-  expect session.ask("test shower").last_items(2) == [row, verdict]
+  var installer = Installer(roof_run(length).replace("vent edge cu13 1.8", spur))
+  expect installer.ask("test shower").last_items(2) == [row, verdict]
 }
 
 test "a small, closed faucet on a vent's spur doesn't hide the air" {
   spur = "pipe spur cu13\nvent edge cu13 1.8\n{each("", "faucet tap 1 0")}\nback"
-  var session = entered(roof_run(length: "20").replace("vent edge cu13 1.8", spur))
-  expect session.ask("test shower").last_items(2)
+  var installer = Installer(roof_run(length: "20").replace("vent edge cu13 1.8", spur))
+  expect installer.ask("test shower").last_items(2)
     == ["edge -0.951 0.300 AIR", failure_at("vent edge")]
 }
 
 test "another branch may leave a vent no head, but not a millimetre less" {
-  var enough = entered(roof_fork(length: "6.221")), too_long = entered(roof_fork(length: "6.222"))
+  var enough = Installer(roof_fork(length: "6.221"))
+  var too_long = Installer(roof_fork(length: "6.222"))
   expect enough.ask("test shower").last_items(2) == ["edge 0.000 0.300 good", pass]
   expect too_long.ask("test shower").has("edge -0.001 0.300 AIR")
 
@@ -618,49 +570,49 @@ test "another branch may leave a vent no head, but not a millimetre less" {
 }
 
 test "which faucet is the hardest on a vent can change with the remedy" {
-  var session = entered(roof_fork(length: "4").replace("length 1\n", "length 20\n"))
-  expect session.ask("test shower").has("edge -0.012 0.300 AIR")
+  var installer = Installer(roof_fork(length: "4").replace("length 1\n", "length 20\n"))
+  expect installer.ask("test shower").has("edge -0.012 0.300 AIR")
 
-  lines = session.ask("remedies")
+  lines = installer.ask("remedies")
   expect lines[0] == "1 $666.50 0.054 m to spare at vent edge run in cu19"
   expect lines[4].starts_with("5 ")
   expect lines[4].contains(" 3.598 m to spare at vent edge a 4 m stand,")
 }
 
 test "a vent's head is unknown if another branch takes the way to it beyond the tables" {
-  var session = entered("{roof_fork(length: "4")}faucet tub 21 0.5")
-  expect session.ask("test shower").has("edge - 0.300 UNKNOWN")
-  expect session.ask("remedies")[0] == "1 $666.50 0.124 m to spare at vent edge run in cu19"
+  var installer = Installer("{roof_fork(length: "4")}faucet tub 21 0.5")
+  expect installer.ask("test shower").has("edge - 0.300 UNKNOWN")
+  expect installer.ask("remedies")[0] == "1 $666.50 0.124 m to spare at vent edge run in cu19"
 }
 
 test "a vent's head includes the drop down its own branch" {
   script = roof_fork()
     .replace("length 1\nvent edge cu13 1.8", "drop 2\nvent edge cu13 3.8")
     .replace("kitchen cu13\ndrop 3", "kitchen cu13\ndrop 1")
-  var session = entered(script)
-  expect session.ask("test shower").last_items(2)
+  var installer = Installer(script)
+  expect installer.ask("test shower").last_items(2)
     == ["edge 1.739 0.300 good", "{pass}; relies on suction in run"]
 }
 
 test "a vent is only judged by its clearance if no pipe on the way to it feeds a faucet" {
   stub = "back\nback\npipe stub cu13\nlength 1\nvent lone cu13 1.4"
-  var session = entered(roof_fork(length: "4") + stub)
-  expect session.ask("test shower").last_items(3)
+  var installer = Installer(roof_fork(length: "4") + stub)
+  expect installer.ask("test shower").last_items(3)
     == ["edge 0.153 0.300 good", "lone - 0.200 good", pass]
 }
 
 // ## Today's water level
 
 test "no faucet may be called at, though a pipe or a vent may" {
-  var session = house()
-  expect session.say("goto bath\nfaucet at 4 0.5") fails :reserved_at
-  expect session.say("faucet At 4 0.5").starts_with("ok ")
-  expect session.say("pipe at cu13\nvent at cu13 4").starts_with("ok ")
+  var installer = Installer(house_script)
+  expect installer.say("goto bath\nfaucet at 4 0.5") fails :reserved_at
+  expect installer.say("faucet At 4 0.5").starts_with("ok ")
+  expect installer.say("pipe at cu13\nvent at cu13 4").starts_with("ok ")
 }
 
 test "a test shows the heights and heads for the level that it's given" {
-  var session = house()
-  expect session.say("test shower at 0.5") == """
+  var installer = Installer(house_script)
+  expect installer.say("test shower at 0.5") == """
       heights and heads are for 0.5 m of water
       pipe   size  L/min  friction
       main   cu13   8.00     0.546
@@ -672,7 +624,7 @@ test "a test shows the heights and heads for the level that it's given" {
       sink    alone    5.400     0.656  4.744  1.000  good
     ok FAIL at shower, with the tank down to 0.15 m
     """
-  expect session.ask("test all at 0.9").last_items(4) == [
+  expect installer.ask("test all at 0.9").last_items(4) == [
     "basin open 3.200 2.849 0.351 0.500 WEAK, though a full tank hides it",
     "shower open 1.800 2.974 -1.174 0.800 WEAK",
     "sink open 5.800 2.777 3.023 1.000 good",
@@ -681,7 +633,7 @@ test "a test shows the heights and heads for the level that it's given" {
 }
 
 test "a vent's head is shown for that level too, and is still never guessed at" {
-  var long = entered(roof_run(length: "20")), short = entered(roof_run())
+  var long = Installer(roof_run(length: "20")), short = Installer(roof_run())
   expect long.ask("test shower at 0.6").last_items(4) == [
     "shower open 3.900 1.439 2.461 0.800 good",
     "vent head clearance",
@@ -694,7 +646,7 @@ test "a vent's head is shown for that level too, and is still never guessed at" 
     "edge 1.203 0.300 good",
     pass,
   ]
-  expect short.say("remedies") == "ok the whole system passes, so it needs no remedy"
+  expect short.say("remedies") == no_remedy_needed
   expect short.ask("faucet tub 21 0.5\ntest tub at 1.2").last_items(4) == [
     "tub open - - - 0.500 UNKNOWN: no friction for cu13 at 21 L/min",
     "vent head clearance",
@@ -704,7 +656,7 @@ test "a vent's head is shown for that level too, and is still never guessed at" 
 }
 
 test "a shower or a vent that only works with today's water doesn't pass" {
-  var weak = house(), airy = entered(roof_run(length: "20"))
+  var weak = Installer(house_script), airy = Installer(roof_run(length: "20"))
   lines = weak.ask("test shower at 1.2")
   expect lines.has("shower open 2.100 0.851 1.249 0.800 WEAK, though a full tank hides it")
   expect lines.last() == failure_at("shower")
@@ -715,9 +667,9 @@ test "a shower or a vent that only works with today's water doesn't pass" {
 // By hand: the pipe is 4 m long, and loses 0.1% of that.
 test "a way that's dry at the lowest level has figures once the water reaches it, and still fails" {
   (level, hose, vent) = each(("0.499", "- - -", "-"), ("0.5", "3.500 0.004 3.496", "3.496"))
-  var session = house()
-  _ = session.say("pipe over cu25\nrise 0.5\ndrop 3.5\nfaucet hose 4 1\nvent yard cu13 5")
-  expect session.ask("test hose at {level}").last_items(4) == [
+  var installer = Installer(house_script)
+  _ = installer.say("pipe over cu25\nrise 0.5\ndrop 3.5\nfaucet hose 4 1\nvent yard cu13 5")
+  expect installer.ask("test hose at {level}").last_items(4) == [
     "hose open {hose} 1.000 DRY: over climbs above the water",
     "vent head clearance",
     "yard {vent} 0.800 UNKNOWN",
@@ -726,35 +678,35 @@ test "a way that's dry at the lowest level has figures once the water reaches it
 }
 
 test "a test at any level is the last test, and its remedies are for the lowest level" {
-  var session = house_with_offers(), plain = house()
+  var installer = Installer(house_with_offers), plain = Installer(house_script)
   _ = plain.say("test shower")
-  expect session.say(
+  expect installer.say(
     "test shower at {each("0.15", "0.5", "1.2")}\nconfirm 1"
   ) fails :nothing_on_offer
-  expect session.say("remedies") == plain.say("remedies")
-  expect session.say("confirm 1").ends_with("ok $1,166.50 in materials for a 1 m stand")
+  expect installer.say("remedies") == plain.say("remedies")
+  expect installer.say("confirm 1").ends_with("ok $1,166.50 in materials for a 1 m stand")
 }
 
 test "a test at the lowest level only adds its first line" {
-  var session = house()
-  expect session.say("test shower at 0.15")
-    == "  heights and heads are for 0.15 m of water\n{session.say("test shower")}"
+  var installer = Installer(house_script)
+  expect installer.say("test shower at 0.15")
+    == "  heights and heads are for 0.15 m of water\n{installer.say("test shower")}"
 }
 
 test "a test's level leaves no trace" {
-  var session = house(), untouched = house()
+  var installer = Installer(house_script), untouched = Installer(house_script)
   line = each("show", "export", "test shower")
-  expect session.say("test shower at 0.5\n{line}") == untouched.say(line)
-  expect session.ask("test shower")[0] == "pipe size L/min friction"
+  expect installer.say("test shower at 0.5\n{line}") == untouched.say(line)
+  expect installer.ask("test shower")[0] == "pipe size L/min friction"
 }
 
 test "the level has to be within the tank as it's now described" {
-  var session = entered("size s 13\npipe main s\nfaucet tap 4 1")
-  expect session.say("test tap at 0") fails :no_tank
-  expect session.say("tank stand 0 low 0 full 0\ntest tap at 0")
+  var installer = Installer("size s 13\npipe main s\nfaucet tap 4 1")
+  expect installer.say("test tap at 0") fails :no_tank
+  expect installer.say("tank stand 0 low 0 full 0\ntest tap at 0")
     .starts_with("  heights and heads are for 0 m of water\n")
-  expect session.say("test all at 0.001") fails :level_outside_tank("0 m", "0 m")
-  expect session.say("tank stand 0 low 2 full 3\ntest tap at 0") fails :level_outside_tank(
+  expect installer.say("test all at 0.001") fails :level_outside_tank("0 m", "0 m")
+  expect installer.say("tank stand 0 low 2 full 3\ntest tap at 0") fails :level_outside_tank(
     "2 m",
     "3 m",
   )
@@ -762,28 +714,27 @@ test "the level has to be within the tank as it's now described" {
 
 // ## Suction
 
-fn walked(steps: Str) -> Session { entered(house_tables + steps) }
-
 const long_roof =
   "pipe run cu13\ndrop 0.3\nlength 20\npipe down cu19\ndrop 3\nfaucet shower 8 0.8\n"
 
 test "a pass that relies on suction says so, at any level, and for a closed faucet too" {
-  var session = walked(long_roof)
+  var installer = Installer(house_tables + long_roof)
   sink = "back\nback\npipe low cu19\ndrop 3\nfaucet sink 6 1\ntest sink"
-  expect session.ask(each("test shower", "test shower at 1.2", sink)).last()
+  expect installer.ask(each("test shower", "test shower at 1.2", sink)).last()
     == "{pass}; relies on suction in run"
 }
 
 test "a head of exactly zero isn't suction, but a millimetre less is" {
   (length, warning) = each(("6.221", ""), ("6.222", "; relies on suction in run"))
-  var session = walked("pipe run cu13\ndrop 0.3\nlength {length}\ndrop 3\nfaucet shower 8 0.8")
-  expect session.ask("test shower").last() == "{pass}{warning}"
+  var installer =
+    Installer("{house_tables}pipe run cu13\ndrop 0.3\nlength {length}\ndrop 3\nfaucet shower 8 0.8")
+  expect installer.ask("test shower").last() == "{pass}{warning}"
 }
 
 test "a remedy that would rely on suction says so, in its row and when it's confirmed" {
-  var session = walked(parapet_walk)
-  expect session.ask("test shower").last() == failure_at("shower")
-  expect session.say("remedies") == """
+  var installer = Installer(house_tables + parapet_walk)
+  expect installer.ask("test shower").last() == failure_at("shower")
+  expect installer.say("remedies") == """
       1  $1,166.50  2.394 m to spare at shower  a 1 m stand; relies on suction in main
       2  $1,614.00  2.859 m to spare at shower  a 1.5 m stand; relies on suction in main
       3  $2,261.50  3.325 m to spare at shower  a 2 m stand
@@ -791,45 +742,40 @@ test "a remedy that would rely on suction says so, in its row and when it's conf
       no cure was found on the present stand
     ok 4 remedies, cheapest first; 'confirm' one by its number
     """
-  expect session.ask("confirm 1").last()
+  expect installer.ask("confirm 1").last()
     == "ok $1,166.50 in materials for a 1 m stand; relies on suction in main"
-  expect session.ask("confirm 3").last() == "ok $2,261.50 in materials for a 2 m stand"
+  expect installer.ask("confirm 3").last() == "ok $2,261.50 in materials for a 2 m stand"
 }
 
 test "a system that needs no remedy is still said to rely on suction" {
-  var session = walked(parapet_walk)
-  expect session.say("test shower\ntank stand 0.3 low 0.8 full 1.2\nremedies")
-    == "ok the whole system passes, so it needs no remedy; relies on suction in main"
+  var installer = Installer(house_tables + parapet_walk)
+  expect installer.say("test shower\ntank stand 0.3 low 0.8 full 1.2\nremedies")
+    == "{no_remedy_needed}; relies on suction in main"
 }
 
 test "the pipe that's named is the first that was entered, and a failure names none" {
-  var session = walked("pipe yard cu13\nlength 20\ndrop 9\nback\n{long_roof}goto yard")
-  expect session.ask("test shower").last() == "{pass}; relies on suction in run"
-  expect session.ask("faucet hose 8 1\ntest shower").last() == "{pass}; relies on suction in yard"
-  expect session.ask("faucet jet 8 99\ntest shower").last() == failure_at("jet")
+  var installer =
+    Installer("{house_tables}pipe yard cu13\nlength 20\ndrop 9\nback\n{long_roof}goto yard")
+  expect installer.ask("test shower").last() == "{pass}; relies on suction in run"
+  expect installer.ask("faucet hose 8 1\ntest shower").last() == "{pass}; relies on suction in yard"
+  expect installer.ask("faucet jet 8 99\ntest shower").last() == failure_at("jet")
 }
 
 // By hand: the shower leaves 0.153 m at the end of run, which is 0.147 m too little for the hump.
 test "a high point only counts while a faucet beyond it is judged" {
-  var session = entered("{roof_run()}back\npipe hump cu19\nrise 0.3\ndrop 3\nfaucet tap 1 0")
-  expect session.ask("test shower").last() == pass
-  expect session.ask("test shower tap").last() == "{pass}; relies on suction in hump"
+  var installer = Installer("{roof_run()}back\npipe hump cu19\nrise 0.3\ndrop 3\nfaucet tap 1 0")
+  expect installer.ask("test shower").last() == pass
+  expect installer.ask("test shower tap").last() == "{pass}; relies on suction in hump"
 }
 
 // ## Against a plain model
-
-// Returns the reply's lines, without the spaces that line up its columns.
-fn Session.ask(edit self, line: Str) -> List<Text> {
-  @say(line).lines().map(row => row.words().list().join(" "))
-}
 
 test "on random houses, every figure of a test is the model's" {
   var rng = random.new(1), replies = List<Text>()
   for _ in 0..400 {
     plan = random_house(edit rng)
-    var session = Session()
-    _ = session.say(plan.script())
-    lines = session.ask(plan.test_command())
+    var installer = Installer(plan.script())
+    lines = installer.ask(plan.test_command())
     expect lines == plan.test_reply()
     replies.push(lines.join("\n"))
   }
@@ -844,8 +790,8 @@ test "on random houses with vents, every figure of a test is the model's" {
   var rng = random.new(5), rows = List<Text>()
   for _ in 0..800 {
     plan = random_vented_house(edit rng)
-    var session = entered(plan.script())
-    lines = session.ask(plan.test_command())
+    var installer = Installer(plan.script())
+    lines = installer.ask(plan.test_command())
     expect lines == plan.test_reply()
     rows.append(lines.filter(line => line.starts_with("v")))
   }
@@ -862,12 +808,12 @@ test "on random houses, a test at any level is the model's, and leaves what a pl
   for round in 0..1_200 {
     plan = if round % 4 == 0 { random_forked_roof(edit rng) } else { random_vented_house(edit rng) }
     level = plan.random_level(edit rng)
-    var session = entered(plan.script()), plain = entered(plan.script())
-    lines = session.ask(plan.test_command(level))
+    var installer = Installer(plan.script()), plain = Installer(plan.script())
+    lines = installer.ask(plan.test_command(level))
     expect lines == plan.test_reply(level)
 
     usual = plain.ask(plan.test_command())
-    expect session == plain and lines.last() == usual.last()
+    expect installer == plain and lines.last() == usual.last()
     moved.append(lines.filter(line => not usual.has(line)))
   }
 
@@ -878,10 +824,8 @@ test "on random houses, a test at any level is the model's, and leaves what a pl
   expect moved.count(row => row.ends_with("UNKNOWN")) >= 20
 }
 
-const no_remedy_needed = "ok the whole system passes, so it needs no remedy"
-
 // Checks `remedies` and each `confirm` for a house that fails its test, and returns the offers.
-fn Session.check_remedies(edit self, plan: House) -> List<Cure> {
+fn Installer.check_remedies(edit self, plan: House) -> List<Cure> {
   lines = @ask("remedies")
   expect friction_notes(lines) == plan.short_tables()
 
@@ -926,14 +870,13 @@ test "on random houses, remedies and their materials are the model's cheapest" {
   var rng = random.new(2), offered = List<Cure>(), hopeless_houses = 0, short_tables = List<Size>()
   for _ in 0..800 {
     plan = random_house(edit rng)
-    var session = Session()
-    _ = session.say("{plan.script()}\n{plan.test_command()}")
+    var installer = Installer("{plan.script()}\n{plan.test_command()}")
     if plan.passes() {
-      expect session.say("remedies") == no_remedy_needed + plan.suction_warning()
+      expect installer.say("remedies") == no_remedy_needed + plan.suction_warning()
       continue
     }
 
-    cures = session.check_remedies(plan)
+    cures = installer.check_remedies(plan)
     if cures.is_empty() { hopeless_houses += 1 }
     offered.append(cures)
     short_tables.push(plan.short_tables().size)
@@ -957,13 +900,13 @@ test "on random houses with vents, remedies and their materials are the model's 
   var rng = random.new(6), offered = List<Cure>(), widened_for_vents = 0
   for _ in 0..800 {
     plan = random_vented_house(edit rng)
-    var session = entered("{plan.script()}\n{plan.test_command()}")
+    var installer = Installer("{plan.script()}\n{plan.test_command()}")
     if plan.passes() {
-      expect session.say("remedies") == no_remedy_needed + plan.suction_warning()
+      expect installer.say("remedies") == no_remedy_needed + plan.suction_warning()
       continue
     }
 
-    cures = session.check_remedies(plan)
+    cures = installer.check_remedies(plan)
     if plan.failing().all(name => name.starts_with("vent ")) {
       widened_for_vents += cures.count(cure => cure.row.contains(" in "))
     }
@@ -984,10 +927,10 @@ test "on random forked roofs, the heads and the cheapest remedies are the model'
   var rng = random.new(7), offered = List<Cure>()
   for _ in 0..300 {
     plan = random_forked_roof(edit rng)
-    var session = entered(plan.script())
-    expect session.ask(plan.test_command()) == plan.test_reply()
+    var installer = Installer(plan.script())
+    expect installer.ask(plan.test_command()) == plan.test_reply()
     if not plan.passes() and plan.failing().all(name => name.starts_with("vent ")) {
-      offered.append(session.check_remedies(plan))
+      offered.append(installer.check_remedies(plan))
     }
   }
 
@@ -1001,13 +944,13 @@ test "on random winding roofs, every pass and remedy has the model's warning of 
   for _ in 0..600 {
     plan = random_winding_roof(edit rng)
     level = plan.random_level(edit rng)
-    var session = entered(plan.script())
-    expect session.ask(plan.test_command(level)) == plan.test_reply(level)
+    var installer = Installer(plan.script())
+    expect installer.ask(plan.test_command(level)) == plan.test_reply(level)
     if plan.passes() {
-      expect session.say("remedies") == no_remedy_needed + plan.suction_warning()
+      expect installer.say("remedies") == no_remedy_needed + plan.suction_warning()
       of_passes.push(plan.suction_warning())
     } else {
-      of_remedies.append(session.check_remedies(plan).map(cure => cure.warning))
+      of_remedies.append(installer.check_remedies(plan).map(cure => cure.warning))
     }
   }
 
@@ -1025,12 +968,11 @@ test "on random buildings, a remedy is the cheapest, or is said not to be and is
   var rng = random.new(3), cut_short = 0
   for _ in 0..40 {
     plan = random_building(edit rng)
-    var session = Session()
-    _ = session.say("{plan.script()}\ntest all")
+    var installer = Installer("{plan.script()}\ntest all")
     least = plan.least_price() else panic("the widest size cures these buildings")
-    listing = session.say("remedies")
-    price = first_price(listing) else panic("a cure was missed")
-    if listing.contains("too many choices") {
+    lines = installer.ask("remedies")
+    price = first_price(lines) else panic("a cure was missed")
+    if lines.any(line => line.contains("too many choices")) {
       expect least <= price <= least * 105 / 100
       cut_short += 1
     } else {
