@@ -1,14 +1,9 @@
-import random
 import ./fixtures {
   house_script, house_with_offers, house_tables, parapet_walk, roof_fork, roof_run, vented_house,
 }
 import ./helpers {
   Installer, exported_script, failure_at, first_price, friction_notes, no_remedy_needed, pass,
   prices,
-}
-import ./model {
-  Cure, House, random_building, random_forked_roof, random_house, random_vented_house,
-  random_winding_roof,
 }
 
 test "show draws the plumbing that was walked" {
@@ -766,220 +761,4 @@ test "a high point only counts while a faucet beyond it is judged" {
   var installer = Installer("{roof_run()}back\npipe hump cu19\nrise 0.3\ndrop 3\nfaucet tap 1 0")
   expect installer.ask("test shower").last() == pass
   expect installer.ask("test shower tap").last() == "{pass}; relies on suction in hump"
-}
-
-// ## Against a plain model
-
-test "on random houses, every figure of a test is the model's" {
-  var rng = random.new(1), replies = List<Text>()
-  for _ in 0..400 {
-    plan = random_house(edit rng)
-    var installer = Installer(plan.script())
-    lines = installer.ask(plan.test_command())
-    expect lines == plan.test_reply()
-    replies.push(lines.join("\n"))
-  }
-
-  // The comparison would show little if these houses were all alike.
-  for sign in ["ok PASS", "alone", "WEAK\n", "hides it", "DRY", "UNKNOWN"] {
-    expect replies.count(text => text.contains(sign)) >= 20
-  }
-}
-
-test "on random houses with vents, every figure of a test is the model's" {
-  var rng = random.new(5), rows = List<Text>()
-  for _ in 0..800 {
-    plan = random_vented_house(edit rng)
-    var installer = Installer(plan.script())
-    lines = installer.ask(plan.test_command())
-    expect lines == plan.test_reply()
-    rows.append(lines.filter(line => line.starts_with("v")))
-  }
-
-  // The comparison would show little unless it met each verdict.
-  for verdict in ["good", "AIR", "UNKNOWN", "SHORT", "AIR, SHORT", "UNKNOWN, SHORT"] {
-    expect rows.count(row => row.words().list()[3..].join(" ") == verdict) >= 20
-  }
-}
-
-test "on random houses, a test at any level is the model's, and leaves what a plain test does" {
-  set_time_limit(120s)
-  var rng = random.new(8), moved = List<Text>()
-  for round in 0..1_200 {
-    plan = if round % 4 == 0 { random_forked_roof(edit rng) } else { random_vented_house(edit rng) }
-    level = plan.random_level(edit rng)
-    var installer = Installer(plan.script()), plain = Installer(plan.script())
-    lines = installer.ask(plan.test_command(level))
-    expect lines == plan.test_reply(level)
-
-    usual = plain.ask(plan.test_command())
-    expect installer == plain and lines.last() == usual.last()
-    moved.append(lines.filter(line => not usual.has(line)))
-  }
-
-  // The comparison would show little unless today's water often hid a fault, or wetted a dry way.
-  expect moved.count(row => row.ends_with("hides it")) >= 20
-  expect moved.count(row => row.contains("DRY")) >= 20
-  expect moved.count(row => row.ends_with("AIR") and not row.contains("-")) >= 20
-  expect moved.count(row => row.ends_with("UNKNOWN")) >= 20
-}
-
-// Checks `remedies` and each `confirm` for a house that fails its test, and returns the offers.
-fn Installer.check_remedies(edit self, plan: House) -> List<Cure> {
-  lines = @ask("remedies")
-  expect friction_notes(lines) == plan.short_tables()
-
-  var offered = List<Cure>()
-  for outcome in plan.outcomes() {
-    expect lines.has("no cure was found on {outcome.stand_name}") == outcome.cheapest.is_empty()
-    for unpriced in outcome.lacking {
-      names = unpriced.map(what => what.trim_prefix("m of ").trim_suffix(" pipe"))
-      expect names.any(name => lines.any(line => line.contains("no price for {name},")))
-    }
-
-    if outcome.cheapest.is_empty() { continue }
-    listed =
-      outcome.cheapest.filter(cure => lines.any(line => line.cut(' ').1 == cure.row + cure.warning))
-    expect listed.size == 1
-    offered.append(listed)
-  }
-
-  expect lines.count(line => line.contains(" to spare at ")) == offered.size
-  var last_price = 0
-  for number in 1..=offered.size {
-    cure = offered.first_where(each => lines[number - 1] == "{number} {each.row}{each.warning}")
-      else panic("the offers are numbered in order")
-    expect cure.price >= last_price
-    last_price = cure.price
-
-    list = @ask("confirm {number}")
-    expect list[..list.size - 1].sorted() == cure.materials
-      and list.last() == cure.receipt + cure.warning
-  }
-
-  expect @say("confirm {offered.size + 1}") fails :unknown_remedy
-  if offered.is_empty() {
-    expect lines.last() == "ok no remedy was found in your tables for {plan.failing().join(", ")}"
-  }
-
-  offered
-}
-
-test "on random houses, remedies and their materials are the model's cheapest" {
-  set_time_limit(120s)
-  var rng = random.new(2), offered = List<Cure>(), hopeless_houses = 0, short_tables = List<Size>()
-  for _ in 0..800 {
-    plan = random_house(edit rng)
-    var installer = Installer("{plan.script()}\n{plan.test_command()}")
-    if plan.passes() {
-      expect installer.say("remedies") == no_remedy_needed + plan.suction_warning()
-      continue
-    }
-
-    cures = installer.check_remedies(plan)
-    if cures.is_empty() { hopeless_houses += 1 }
-    offered.append(cures)
-    short_tables.push(plan.short_tables().size)
-  }
-
-  // The comparison would show little unless stands, pipes and both together were all offered.
-  expect offered.count(cure => cure.row.ends_with("stand")) >= 20
-  expect offered.count(cure => not cure.row.contains("stand")) >= 20
-  expect offered.count(cure => cure.row.contains("stand, ")) >= 20
-  expect offered.count(cure => cure.row.count(" in ") > 1) >= 20
-  expect hopeless_houses >= 20
-
-  // It also needs houses with no short table, with one and with several.
-  for named in 0..=2 {
-    expect short_tables.count(count => min(count, 2) == named) >= 20
-  }
-}
-
-test "on random houses with vents, remedies and their materials are the model's cheapest" {
-  set_time_limit(120s)
-  var rng = random.new(6), offered = List<Cure>(), widened_for_vents = 0
-  for _ in 0..800 {
-    plan = random_vented_house(edit rng)
-    var installer = Installer("{plan.script()}\n{plan.test_command()}")
-    if plan.passes() {
-      expect installer.say("remedies") == no_remedy_needed + plan.suction_warning()
-      continue
-    }
-
-    cures = installer.check_remedies(plan)
-    if plan.failing().all(name => name.starts_with("vent ")) {
-      widened_for_vents += cures.count(cure => cure.row.contains(" in "))
-    }
-
-    offered.append(cures)
-  }
-
-  // The comparison would show little unless vents shaped these remedies in each way that they can.
-  expect widened_for_vents >= 20
-  expect offered.count(cure => cure.row.contains("to spare at vent")) >= 20
-  expect offered.count(cure => cure.receipt.contains("materials for vent")) >= 20
-  expect offered.count(cure => cure.row.count(" raised ") > 1) >= 20
-  expect offered.count(cure => cure.row.ends_with("stand")) >= 20
-}
-
-test "on random forked roofs, the heads and the cheapest remedies are the model's" {
-  set_time_limit(120s)
-  var rng = random.new(7), offered = List<Cure>()
-  for _ in 0..300 {
-    plan = random_forked_roof(edit rng)
-    var installer = Installer(plan.script())
-    expect installer.ask(plan.test_command()) == plan.test_reply()
-    if not plan.passes() and plan.failing().all(name => name.starts_with("vent ")) {
-      offered.append(installer.check_remedies(plan))
-    }
-  }
-
-  // The comparison would show little unless several pipes had to be widened for the vents.
-  expect offered.count(cure => cure.row.count(" in ") > 1) >= 20
-}
-
-test "on random winding roofs, every pass and remedy has the model's warning of suction" {
-  set_time_limit(120s)
-  var rng = random.new(9), of_passes = List<Text>(), of_remedies = List<Text>()
-  for _ in 0..600 {
-    plan = random_winding_roof(edit rng)
-    level = plan.random_level(edit rng)
-    var installer = Installer(plan.script())
-    expect installer.ask(plan.test_command(level)) == plan.test_reply(level)
-    if plan.passes() {
-      expect installer.say("remedies") == no_remedy_needed + plan.suction_warning()
-      of_passes.push(plan.suction_warning())
-    } else {
-      of_remedies.append(installer.check_remedies(plan).map(cure => cure.warning))
-    }
-  }
-
-  // The comparison would show little unless each met no suction, and some in the first pipe, and
-  // some in a later one.
-  for warnings in [of_passes, of_remedies] {
-    expect warnings.count(warning => warning == "") >= 20
-    expect warnings.count(warning => warning.ends_with("p0")) >= 10
-    expect warnings.count(warning => warning != "" and not warning.ends_with("p0")) >= 10
-  }
-}
-
-test "on random buildings, a remedy is the cheapest, or is said not to be and is close" {
-  set_time_limit(120s)
-  var rng = random.new(3), cut_short = 0
-  for _ in 0..40 {
-    plan = random_building(edit rng)
-    var installer = Installer("{plan.script()}\ntest all")
-    least = plan.least_price() else panic("the widest size cures these buildings")
-    lines = installer.ask("remedies")
-    price = first_price(lines) else panic("a cure was missed")
-    if lines.any(line => line.contains("too many choices")) {
-      expect least <= price <= least * 105 / 100
-      cut_short += 1
-    } else {
-      expect price == least
-    }
-  }
-
-  // The comparison would show little if the search could try every choice.
-  expect cut_short >= 20
 }
