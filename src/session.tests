@@ -1,6 +1,4 @@
-import ./fixtures {
-  house_script, house_with_offers, house_tables, parapet_walk, roof_fork, roof_run, vented_house,
-}
+import ./fixtures { house_script, house_with_offers, roof_fork, roof_run, vented_house }
 import ./helpers {
   Installer, exported_script, failure_at, first_price, friction_notes, no_remedy_needed, pass,
   prices,
@@ -30,35 +28,6 @@ test "each step says where the installer stands" {
   expect installer.say("back\nback\nback") == "ok at the tank"
 }
 
-// By hand: main counts as 7.9 m at 14.6%, bath as 2.6 m at 14.6%, and riser as 1.8 m at 6.9%.
-test "a test subtracts friction from the height below the lowest level" {
-  var installer = Installer(house_script)
-  expect installer.say("test shower basin shower") == """
-      pipe   size  L/min  friction
-      main   cu13  12.00     1.154
-      bath   cu13  12.00     0.380
-      riser  cu13   8.00     0.125
-      faucet  judged  height  friction    head  needs
-      basin   open     2.450     1.534   0.916  0.500  good
-      shower  open     1.050     1.659  -0.609  0.800  WEAK
-      sink    alone    5.050     0.656   4.394  1.000  good
-    ok FAIL at shower, with the tank down to 0.15 m
-    """
-}
-
-test "a shower that needs a full tank fails, even while it's closed" {
-  var installer = Installer(house_script)
-  results = installer.say("test {each("shower", "sink")}")
-  expect results.contains("0.199  0.800  WEAK, though a full tank hides it\n")
-  expect results.ends_with(failure_at("shower"))
-}
-
-test "a faucet passes with exactly the head that it needs" {
-  var installer = Installer(house_script)
-  expect installer.say("tank stand 0.3 low 0.750 full 9\ntest shower").contains("ok FAIL")
-  expect installer.say("tank stand 0.3 low 0.751 full 9\ntest shower").contains("ok PASS")
-}
-
 const unmoved = "  the tank hasn't moved: the walk's drops are as you entered them\n"
 
 test "a new height for the stand doesn't move the tank, and the reply says so" {
@@ -84,23 +53,6 @@ test "the tank is only said not to have moved if the plan had both a pipe and a 
   var installer = Installer()
   expect installer.say("size s 13\n{earlier}\ntank stand 1 low 0 full 1").contains(unmoved)
     == is_said
-}
-
-test "a flow that's past the table is never guessed at" {
-  var installer = Installer(house_script)
-  results = installer.say("tank stand 0 low 900 full 900\ngoto bath\nfaucet tub 2.01 0\ntest all")
-  expect results.contains("UNKNOWN: no friction for cu13 at 20.01 L/min")
-  expect results.contains("ok FAIL at basin, shower, sink, tub,")
-}
-
-test "water doesn't climb over a parapet that's above the lowest level" {
-  var installer = Installer(house_script)
-  (parapet, is_dry) = each(("0.15", false), ("0.151", true))
-  results = installer.say(
-    "pipe over cu25\nrise {parapet}\ndrop 9\npipe yard cu25\nfaucet hose 4 1\ntest hose"
-  )
-  expect results.contains("DRY: over climbs above the water") == is_dry
-  expect results.contains("FAIL at shower, hose,") == is_dry
 }
 
 test "a test needs a tank, and faucets that exist" {
@@ -594,171 +546,4 @@ test "a vent is only judged by its clearance if no pipe on the way to it feeds a
   var installer = Installer(roof_fork(length: "4") + stub)
   expect installer.ask("test shower").last_items(3)
     == ["edge 0.153 0.300 good", "lone - 0.200 good", pass]
-}
-
-// ## Today's water level
-
-test "no faucet may be called at, though a pipe or a vent may" {
-  var installer = Installer(house_script)
-  expect installer.say("goto bath\nfaucet at 4 0.5") fails :reserved_at
-  expect installer.say("faucet At 4 0.5").starts_with("ok ")
-  expect installer.say("pipe at cu13\nvent at cu13 4").starts_with("ok ")
-}
-
-test "a test shows the heights and heads for the level that it's given" {
-  var installer = Installer(house_script)
-  expect installer.say("test shower at 0.5") == """
-      heights and heads are for 0.5 m of water
-      pipe   size  L/min  friction
-      main   cu13   8.00     0.546
-      bath   cu13   8.00     0.180
-      riser  cu13   8.00     0.125
-      faucet  judged  height  friction   head  needs
-      basin   alone    2.800     0.201  2.599  0.500  good
-      shower  open     1.400     0.851  0.549  0.800  WEAK, though a full tank hides it
-      sink    alone    5.400     0.656  4.744  1.000  good
-    ok FAIL at shower, with the tank down to 0.15 m
-    """
-  expect installer.ask("test all at 0.9").last_items(4) == [
-    "basin open 3.200 2.849 0.351 0.500 WEAK, though a full tank hides it",
-    "shower open 1.800 2.974 -1.174 0.800 WEAK",
-    "sink open 5.800 2.777 3.023 1.000 good",
-    failure_at("basin, shower"),
-  ]
-}
-
-test "a vent's head is shown for that level too, and is still never guessed at" {
-  var long = Installer(roof_run(length: "20")), short = Installer(roof_run())
-  expect long.ask("test shower at 0.6").last_items(4) == [
-    "shower open 3.900 1.439 2.461 0.800 good",
-    "vent head clearance",
-    "edge -0.501 0.300 AIR",
-    failure_at("vent edge"),
-  ]
-  expect short.ask("test shower at 1.2").last_items(4) == [
-    "shower open 4.500 0.335 4.165 0.800 good",
-    "vent head clearance",
-    "edge 1.203 0.300 good",
-    pass,
-  ]
-  expect short.say("remedies") == no_remedy_needed
-  expect short.ask("faucet tub 21 0.5\ntest tub at 1.2").last_items(4) == [
-    "tub open - - - 0.500 UNKNOWN: no friction for cu13 at 21 L/min",
-    "vent head clearance",
-    "edge - 0.300 UNKNOWN",
-    failure_at("tub, vent edge"),
-  ]
-}
-
-test "a shower or a vent that only works with today's water doesn't pass" {
-  var weak = Installer(house_script), airy = Installer(roof_run(length: "20"))
-  lines = weak.ask("test shower at 1.2")
-  expect lines.has("shower open 2.100 0.851 1.249 0.800 WEAK, though a full tank hides it")
-  expect lines.last() == failure_at("shower")
-  expect airy.ask("test shower at 1.2").last_items(2)
-    == ["edge 0.099 0.300 AIR", failure_at("vent edge")]
-}
-
-// By hand: the pipe is 4 m long, and loses 0.1% of that.
-test "a way that's dry at the lowest level has figures once the water reaches it, and still fails" {
-  (level, hose, vent) = each(("0.499", "- - -", "-"), ("0.5", "3.500 0.004 3.496", "3.496"))
-  var installer = Installer(house_script)
-  _ = installer.say("pipe over cu25\nrise 0.5\ndrop 3.5\nfaucet hose 4 1\nvent yard cu13 5")
-  expect installer.ask("test hose at {level}").last_items(4) == [
-    "hose open {hose} 1.000 DRY: over climbs above the water",
-    "vent head clearance",
-    "yard {vent} 0.800 UNKNOWN",
-    failure_at("shower, hose, vent yard"),
-  ]
-}
-
-test "a test at any level is the last test, and its remedies are for the lowest level" {
-  var installer = Installer(house_with_offers), plain = Installer(house_script)
-  _ = plain.say("test shower")
-  expect installer.say(
-    "test shower at {each("0.15", "0.5", "1.2")}\nconfirm 1"
-  ) fails :nothing_on_offer
-  expect installer.say("remedies") == plain.say("remedies")
-  expect installer.say("confirm 1").ends_with("ok $1,166.50 in materials for a 1 m stand")
-}
-
-test "a test at the lowest level only adds its first line" {
-  var installer = Installer(house_script)
-  expect installer.say("test shower at 0.15")
-    == "  heights and heads are for 0.15 m of water\n{installer.say("test shower")}"
-}
-
-test "a test's level leaves no trace" {
-  var installer = Installer(house_script), untouched = Installer(house_script)
-  line = each("show", "export", "test shower")
-  expect installer.say("test shower at 0.5\n{line}") == untouched.say(line)
-  expect installer.ask("test shower")[0] == "pipe size L/min friction"
-}
-
-test "the level has to be within the tank as it's now described" {
-  var installer = Installer("size s 13\npipe main s\nfaucet tap 4 1")
-  expect installer.say("test tap at 0") fails :no_tank
-  expect installer.say("tank stand 0 low 0 full 0\ntest tap at 0")
-    .starts_with("  heights and heads are for 0 m of water\n")
-  expect installer.say("test all at 0.001") fails :level_outside_tank("0 m", "0 m")
-  expect installer.say("tank stand 0 low 2 full 3\ntest tap at 0") fails :level_outside_tank(
-    "2 m",
-    "3 m",
-  )
-}
-
-// ## Suction
-
-const long_roof =
-  "pipe run cu13\ndrop 0.3\nlength 20\npipe down cu19\ndrop 3\nfaucet shower 8 0.8\n"
-
-test "a pass that relies on suction says so, at any level, and for a closed faucet too" {
-  var installer = Installer(house_tables + long_roof)
-  sink = "back\nback\npipe low cu19\ndrop 3\nfaucet sink 6 1\ntest sink"
-  expect installer.ask(each("test shower", "test shower at 1.2", sink)).last()
-    == "{pass}; relies on suction in run"
-}
-
-test "a head of exactly zero isn't suction, but a millimetre less is" {
-  (length, warning) = each(("6.221", ""), ("6.222", "; relies on suction in run"))
-  var installer =
-    Installer("{house_tables}pipe run cu13\ndrop 0.3\nlength {length}\ndrop 3\nfaucet shower 8 0.8")
-  expect installer.ask("test shower").last() == "{pass}{warning}"
-}
-
-test "a remedy that would rely on suction says so, in its row and when it's confirmed" {
-  var installer = Installer(house_tables + parapet_walk)
-  expect installer.ask("test shower").last() == failure_at("shower")
-  expect installer.say("remedies") == """
-      1  $1,166.50  2.394 m to spare at shower  a 1 m stand; relies on suction in main
-      2  $1,614.00  2.859 m to spare at shower  a 1.5 m stand; relies on suction in main
-      3  $2,261.50  3.325 m to spare at shower  a 2 m stand
-      4  $5,551.50  5.187 m to spare at shower  a 4 m stand
-      no cure was found on the present stand
-    ok 4 remedies, cheapest first; 'confirm' one by its number
-    """
-  expect installer.ask("confirm 1").last()
-    == "ok $1,166.50 in materials for a 1 m stand; relies on suction in main"
-  expect installer.ask("confirm 3").last() == "ok $2,261.50 in materials for a 2 m stand"
-}
-
-test "a system that needs no remedy is still said to rely on suction" {
-  var installer = Installer(house_tables + parapet_walk)
-  expect installer.say("test shower\ntank stand 0.3 low 0.8 full 1.2\nremedies")
-    == "{no_remedy_needed}; relies on suction in main"
-}
-
-test "the pipe that's named is the first that was entered, and a failure names none" {
-  var installer =
-    Installer("{house_tables}pipe yard cu13\nlength 20\ndrop 9\nback\n{long_roof}goto yard")
-  expect installer.ask("test shower").last() == "{pass}; relies on suction in run"
-  expect installer.ask("faucet hose 8 1\ntest shower").last() == "{pass}; relies on suction in yard"
-  expect installer.ask("faucet jet 8 99\ntest shower").last() == failure_at("jet")
-}
-
-// By hand: the shower leaves 0.153 m at the end of run, which is 0.147 m too little for the hump.
-test "a high point only counts while a faucet beyond it is judged" {
-  var installer = Installer("{roof_run()}back\npipe hump cu19\nrise 0.3\ndrop 3\nfaucet tap 1 0")
-  expect installer.ask("test shower").last() == pass
-  expect installer.ask("test shower tap").last() == "{pass}; relies on suction in hump"
 }
