@@ -1,5 +1,6 @@
 import random
 import ./fixtures { house_system }
+import ./helpers { Installer, first_price }
 
 fn cost_if_it_passes(system: System, change: Remedy) -> Pesos? {
   if change.applied_to(system).passes() {
@@ -115,4 +116,34 @@ test "a taller stand is no cure if a capped pipe can't be bought to reach it" {
   system = house_system(["shower"], "size old 90\npipe capped old")
   expect cheapest(system, Stand { height: 4, price: 5200 }).change is none
   expect cheapest(system, none).change is not none
+}
+
+// The cheapest cure costs $26,755.
+test "a row of 16 showers is offered a cure within a twentieth of the cheapest" {
+  var installer = Installer("""
+    size cu13 14.5 95
+    friction cu13 6:4 12:15 24:53 48:190 96:690
+    size cu19 20.6 155
+    friction cu19 6:0.73 12:2.6 24:9.5 48:34 96:120
+    size cu25 26.8 260
+    friction cu25 6:0.2 12:0.73 24:2.6 48:9.6 96:35
+    size cu32 32.8 420
+    friction cu32 6:0.076 12:0.27 24:0.99 48:3.6 96:13
+    size cu38 38.8 590
+    friction cu38 6:0.034 12:0.12 24:0.44 48:1.6 96:5.7
+    size cu51 51 950
+    friction cu51 6:0.009 12:0.032 24:0.12 48:0.42 96:1.5
+    size cu64 63.4 1500
+    friction cu64 6:0.003 12:0.011 24:0.04 48:0.14 96:0.52
+    tank stand 0 low 0.15 full 1.2
+    pipe main cu19
+    drop 3
+    """)
+  for i in 0..16 {
+    _ = installer.say("pipe hall{i} cu13\nlength 3\npipe bath{i} cu13\nlength 1\nrise 1")
+    _ = installer.say("faucet shower{i} 6 0.8\nback")
+  }
+
+  _ = installer.say("test all")
+  expect first_price(installer.ask("remedies")) is some(price) and price <= 2_675_500 * 105 / 100
 }
