@@ -117,6 +117,17 @@ test "a refused vent is counted, and one that's undone no longer ends its pipe" 
   })
 }
 
+test "a pipe is only said to end at a vent if it has no branch or faucet" {
+  with_server(() => {
+    _ = send("a", "{house_tables}pipe a cu13\ndrop 2\nvent v cu13 4\n")
+    expect send("a", "length 1\n") == "error a ends here, at a vent; go on with a new 'pipe'\n"
+    expect send("a", "faucet f 4 1\nlength 1\n")
+      .ends_with("error a ends here, at a branch or a faucet; go on with a new 'pipe'\n")
+    expect send("a", "undo\nundo\nlength 1\n")
+      .ends_with("ok at the end of a: 3 m of cu13, 2 m down\n")
+  })
+}
+
 test "'refused' lists the first 20 lines, and counts them all" {
   count = each(20, 21, 25, 1_000)
   with_server(() => {
@@ -148,6 +159,18 @@ test "after a mistyped test, a quote says that it's for the one before" {
       .ends_with("ok $1,166.50 in materials for a 1 m stand{for_earlier_test}\n")
     expect send("a", "test shower basin sink\nremedies\nconfirm 1\n")
       .ends_with("ok $2,676.00 in materials for a 1 m stand, main in cu19, riser in cu19\n")
+  })
+}
+
+test "a list with no remedy is warned of a mistyped test, and a misspelt one is only counted" {
+  hopeless = "ok no remedy was found in your tables for shower, jets"
+  with_server(() => {
+    _ = send("a", "{house_script}goto riser\nfaucet jets 8 15\ntest shower\n")
+    expect send("a", "test shwer\n").starts_with("error ")
+    expect send("a", "remedies\n").ends_with("{hopeless}{for_earlier_test}\n")
+    _ = send("a", "test shower\n")
+    expect send("a", "tset sink\n").starts_with("error ")
+    expect send("a", "remedies\n").ends_with("{hopeless}; 1 line was refused, see 'refused'\n")
   })
 }
 

@@ -39,6 +39,19 @@ test "a connection that doesn't begin with a command is closed" {
   })
 }
 
+test "'refused' begins a dialogue as any command does, but not if it's malformed" {
+  unknown = "error unknown command; 'help' lists them\n"
+  with_server(() => {
+    expect send("a", "refused\noops\n") == "{greeting}ok no lines were refused\n{unknown}"
+    expect send("a", "refused\n")
+      == "  line 2: unknown command; 'help' lists them\nok 1 line was refused\n"
+
+    expect send("b", "refused now\n") == "{greeting}error write it as: refused\n"
+    reply = write_bytes("b", "oops\n", 1s)
+    expect reply.bytes() == unknown and reply.is_closed()
+  })
+}
+
 test "a plan that an editor saved with a byte order mark is read" {
   with_server(() => {
     expect send("a", "\u{feff}{tank_line}") == greeting + tank_reply

@@ -1,7 +1,7 @@
 // Lines that could be read in a way that the installer didn't mean, and so are refused.
 import server/scenarios
 import ./fixtures { house_script, house_tables }
-import ./helpers { exported_script, failure_at }
+import ./helpers { Installer, exported_script, failure_at }
 import ./main { greeting, send, with_server }
 
 with scenarios
@@ -52,4 +52,26 @@ test "a friction table that's continued on a second line keeps its first" {
     expect send("a", "friction cu13 28.01:71\n").starts_with("error cu13 already has a table ")
     expect send("a", "friction cu13 28:70 30:80\n") == "ok friction of cu13, up to 30 L/min\n"
   })
+}
+
+test "'all' and 'at' are never taken for a faucet's name" {
+  with_server(() => {
+    _ = send("a", house_script)
+    expect send("a", "test all shower\ntest nobody at 9\nremedies\n").lines() == [
+      "error there's no faucet called all",
+      "error there's no faucet called nobody",
+      "error open some faucets first, with 'test'",
+    ]
+    expect send("a", "goto bath\nfaucet all 4 1\nfaucet at 4 1\n").lines()[1..] == [
+      "error a faucet can't be called all, since 'test all' opens every one",
+      "error a faucet can't be called at, since 'at M' gives a test's water level",
+    ]
+  })
+}
+
+test "no faucet may be called at, though a pipe or a vent may" {
+  var installer = Installer(house_script)
+  expect installer.say("goto bath\nfaucet at 4 0.5") fails :reserved_at
+  expect installer.say("faucet At 4 0.5").starts_with("ok ")
+  expect installer.say("pipe at cu13\nvent at cu13 4").starts_with("ok ")
 }

@@ -33,3 +33,17 @@ test "a vent that's tall enough for every stand needs no price" {
   var installer = Installer("{house_script}size pvc 10\ngoto main\nvent tall pvc {height}")
   expect installer.say("test shower\nremedies").contains("no price for pvc") == is_named
 }
+
+test "each missing price is named once, with the pipes' before the vents'" {
+  var installer = Installer(house_script)
+  _ = installer.say("size cu13 14.5\nsize cu25 26.8\nfitting cu19 tee 0.9\nsize pvc 10")
+  lines = installer.ask("goto main\nvent v pvc 4\ntest shower\nremedies")
+  expect lines[..5].all(line => line.starts_with("no cure was found on "))
+  expect lines[5..] == [
+    "your tables have no price for cu13, which may hide a remedy",
+    "your tables have no price for cu19 tee, which may hide a remedy",
+    "your tables have no price for cu25, which may hide a remedy",
+    "your tables have no price for pvc, which may hide a remedy",
+    "ok no remedy was found in your tables for shower",
+  ]
+}

@@ -1,4 +1,4 @@
-import ./fixtures { house_tables, parapet_walk, roof_run }
+import ./fixtures { house_script, house_tables, parapet_walk, roof_run }
 import ./helpers { Installer, failure_at, no_remedy_needed, pass }
 
 const long_roof =
@@ -16,6 +16,28 @@ test "a head of exactly zero isn't suction, but a millimetre less is" {
   var installer =
     Installer("{house_tables}pipe run cu13\ndrop 0.3\nlength {length}\ndrop 3\nfaucet shower 8 0.8")
   expect installer.ask("test shower").last() == "{pass}{warning}"
+}
+
+// By hand: the head is -0.013 m after the bend, if that comes before the last drop.
+test "the order of a pipe's steps decides its suction, and not its friction" {
+  var installer = Installer("{house_tables}pipe run cu13\ndrop 0.3\nlength 6")
+  bend_first = installer.ask("bend elbow\ndrop 3\nfaucet shower 8 0.8\ntest shower")
+  drop_first =
+    installer.ask("undo\nundo\nundo\ndrop 3\nbend elbow\nfaucet shower 8 0.8\ntest shower")
+  row = "shower open 3.450 0.670 2.780 0.800 good"
+  expect bend_first.last_items(2) == [row, "{pass}; relies on suction in run"]
+  expect drop_first.last_items(2) == [row, pass]
+}
+
+test "a taller stand's extra drop comes before a valve at the outlet" {
+  var installer = Installer(house_script.replace("low 0.15", "low 0"))
+  expect installer.say("test shower\nremedies").lines()[..5] == [
+    "  1  $1,404.50  0.001 m to spare at shower  a 1 m stand, riser in cu19",
+    "  2  $1,614.00  0.367 m to spare at shower  a 1.5 m stand",
+    "  3  $2,261.50  0.832 m to spare at shower  a 2 m stand",
+    "  4  $2,683.00  0.004 m to spare at shower  main in cu25, bath in cu19, riser in cu19; relies on suction in main",
+    "  5  $5,551.50  2.694 m to spare at shower  a 4 m stand",
+  ]
 }
 
 test "a remedy that would rely on suction says so, in its row and when it's confirmed" {

@@ -103,10 +103,3 @@ test "the level has to be within the tank as it's now described" {
     "3 m",
   )
 }
-
-test "no faucet may be called at, though a pipe or a vent may" {
-  var installer = Installer(house_script)
-  expect installer.say("goto bath\nfaucet at 4 0.5") fails :reserved_at
-  expect installer.say("faucet At 4 0.5").starts_with("ok ")
-  expect installer.say("pipe at cu13\nvent at cu13 4").starts_with("ok ")
-}
