@@ -20,14 +20,16 @@ pub type Command =
   | walk(Step)
   | undo
   | show
-  | test(faucets: List<Text>, level: Distance?)
-  | test_all(level: Distance?)
+  | test(Selection, level: Distance?)
   | remedies
   | confirm(number: Int)
   | export
   | refused
   | help
   | quit
+
+// The faucets that a test opens.
+pub type Selection = all | named(List<Text>)
 
 table Verb | form: Str                      | meaning: Str {
   size     | "size SIZE BORE_MM [PRICE]"    | "a pipe size, and its price a metre"
@@ -69,7 +71,7 @@ pub fn help_rows() -> List<List<Text>> {
 
 // Returns none for a line that's blank or only has a comment.
 pub fn parse(line: [u8]) -> Command? {
-  claim if succeeds { (result is some(:test(..) | :test_all(_))) == is_test(line) }
+  claim if succeeds { (result is some(:test(..))) == is_test(line) }
 
   text = command_text(line)
   verb = verb_named(try text.words().first()) else fail Refusal.unknown_command
@@ -100,8 +102,11 @@ pub fn parse(line: [u8]) -> Command? {
     (:goto, [pipe]) => :walk(:go_to(parse_name(pipe)))
     (:undo, []) => :undo
     (:show, []) => :show
-    (:test, [_, .., "at", level]) => parse_test(words[1..words.size - 2], parse_distance(level))
-    (:test, [_, ..]) => parse_test(words[1..], none)
+    (:test, [_, .., "at", level]) => {
+      water = parse_distance(level)  // A bad level is reported before a bad name.
+      :test(parse_selection(words[1..words.size - 2]), water)
+    }
+    (:test, [_, ..]) => :test(parse_selection(words[1..]), none)
     (:remedies, []) => :remedies
     (:confirm, [number]) => :confirm(number.to_int() else fail Refusal.unknown_remedy)
     (:export, []) => :export
@@ -134,9 +139,9 @@ fn tank_of(stand: Distance, low: Distance, full: Distance) -> Tank {
   Tank { stand, low, full }
 }
 
-fn parse_test(names: [Str], level: Distance?) -> Command {
+fn parse_selection(names: [Str]) -> Selection {
   if names.has("at") { fail Refusal.misplaced_at }
-  if names is ["all"] { :test_all(level) } else { :test(names.map(parse_name), level) }
+  if names is ["all"] { :all } else { :named(names.map(parse_name)) }
 }
 
 fn parse_fitting(size: Str, kind: Str, length: Str, price: Price?) -> Entry {

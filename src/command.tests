@@ -66,10 +66,11 @@ test "a bend's count is a whole number from 1 to 20, and anything else gets the 
 }
 
 test "a test may end with a level" {
-  expect parse("test shower basin") == :test(["shower", "basin"], none)
-  expect parse("test shower basin at 0.9") == :test(["shower", "basin"], 0.9)
-  expect parse("TEST all at 0 # it's empty") == :test_all(0)
-  expect parse("test At 0.5") == :test(["At", "0.5"], none)
+  expect parse("test shower basin") == :test(:named(["shower", "basin"]), none)
+  expect parse("test shower basin at 0.9") == :test(:named(["shower", "basin"]), 0.9)
+  expect parse("TEST all at 0 # it's empty") == :test(:all, 0)
+  expect parse("test at at half") fails :bad_distance
+  expect parse("test At 0.5") == :test(:named(["At", "0.5"]), none)
   expect parse(
     "test shower at {each("half", "0.5001", "-1", "1000.001", "at")}"
   ) fails :bad_distance

@@ -24,7 +24,7 @@ pub fn Dialogue.answer(edit self, line: [u8]) -> Text? {
   claim @lines_read == old @lines_read + 1
 
   // No verdict, quote or export comes without a warning while a counted line is waiting.
-  claim if request is some(:test(..) | :test_all(_) | :remedies | :confirm(_) | :export) {
+  claim if request is some(:test(..) | :remedies | :confirm(_) | :export) {
     result is some(reply)
       and (reply.starts_with("error ") or reply.ends_with((old @refused).warning()))
   }
@@ -89,13 +89,13 @@ fn Dialogue.obey(edit self, line: [u8]) -> Text? {
   if request is :refused { return replace(edit @refused, RefusedLines()).listing() }
 
   var reply = @session.run(request)
-  if request is :test(..) | :test_all(_) { @was_test_refused = false }
+  if request is :test(..) { @was_test_refused = false }
   if request is :remedies | :confirm(_) and @was_test_refused { reply.add(earlier_test_warning) }
   if needs_warning(request) { reply + @refused.warning() } else { reply }
 }
 
 // Whether the reply is a verdict, a quote or an export.
 table needs_warning(request: Command) -> Bool {
-  :test(..) or :test_all(_) or :remedies or :confirm(_) or :export                  => true
+  :test(..) or :remedies or :confirm(_) or :export                                  => true
   :enter(_) or :tank(_) or :walk(_) or :undo or :show or :refused or :help or :quit => false
 }

@@ -1,6 +1,6 @@
 // What one installer has entered so far, and what each command does to it.
 import cores
-import ./command { Command }
+import ./command { Command, Selection }
 import ./export
 import ./materials
 import ./offers { Comparison, Offer }
@@ -42,12 +42,12 @@ pub fn Session.run(edit self, request: Command) -> Text {
   }
 
   // A test's reply is about the plan as it is now, and the level that it was given.
-  claim if request is :test(_, level) | :test_all(level) and succeeds {
+  claim if request is :test(_, level) and succeeds {
     result == report.test_results(@system(@open), level)
   }
 
   // It's only answered for a level that the tank can work at, and it withdraws the offers.
-  claim if request is :test(_, some(water)) | :test_all(some(water)) and succeeds {
+  claim if request is :test(_, some(water)) and succeeds {
     @tank is some(described) and described.low <= water <= described.full and @comparison is none
   }
 
@@ -103,8 +103,8 @@ pub fn Session.run(edit self, request: Command) -> Text {
       tank_line = @tank.map(report.tank_summary) else "no tank yet"
       reply(report.position(@survey), [tank_line] + report.tree(@survey.plumbing))
     }
-    :test(names, level) => @test(names, level)
-    :test_all(level) => @test(@survey.plumbing.faucets.map(faucet => faucet.name), level)
+    :test(:named(names), level) => @test(names, level)
+    :test(:all, level) => @test(@survey.plumbing.faucets.map(faucet => faucet.name), level)
     :remedies => @compare_remedies()
     :confirm(number) => {
       offer = @offer(number)
@@ -134,12 +134,17 @@ spec fn is_carried_out(before: Session, request: Command, after: Session) -> Boo
     :walk(step) => after.survey.steps == steps + [step] and is_walked(before, after)
     :undo =>
       steps.size > 0 and after.survey.steps == steps[..steps.size - 1] and is_walked(before, after)
-    :test(names, _) => (every name: Text { after.open.has(name) == names.has(name) })
-      and identical(after, Session { ..planned, open: after.open })
-    :test_all(_) => (every faucet in before.survey.plumbing.faucets { after.open.has(faucet.name) })
-      and identical(after, Session { ..planned, open: after.open })
+    :test(selection, _) =>
+      is_opened(selection, after) and identical(after, Session { ..planned, open: after.open })
     :remedies => identical(after, planned)
     :show | :confirm(_) | :export | :refused | :help | :quit => identical(after, before)
+  }
+}
+
+spec fn is_opened(selection: Selection, after: Session) -> Bool {
+  match selection {
+    :named(names) => every name: Text { after.open.has(name) == names.has(name) }
+    :all => every faucet in after.survey.plumbing.faucets { after.open.has(faucet.name) }
   }
 }
 
