@@ -1,7 +1,7 @@
 // Parses a line into a command, and checks the range of each number.
 import ./friction { Curve, Row }
 import ./refusal { Refusal }
-import ./survey { Step }
+import ./session { Request, Selection }
 import ./tables { Entry, Fitting, Stand }
 import ./tank { Tank }
 import ./units {
@@ -14,22 +14,8 @@ const digits = ascii_set("0123456789")
 const max_name_size = 40
 const max_rows = 100  // However they were typed, this many fit on a line when they're exported.
 
-pub type Command =
-  | enter(Entry)
-  | tank(Tank)
-  | walk(Step)
-  | undo
-  | show
-  | test(Selection, level: Distance?)
-  | remedies
-  | confirm(number: Int)
-  | export
-  | refused
-  | help
-  | quit
-
-// The faucets that a test opens.
-pub type Selection = all | named(List<Text>)
+// Only a request about the plan reaches the session. The others are about the dialogue itself.
+pub type Command = plan(Request) | refused | help | quit
 
 table Verb | form: Str                      | meaning: Str {
   size     | "size SIZE BORE_MM [PRICE]"    | "a pipe size, and its price a metre"
@@ -71,16 +57,25 @@ pub fn help_rows() -> List<List<Text>> {
 
 // Returns none for a line that's blank or only has a comment.
 pub fn parse(line: [u8]) -> Command? {
-  claim if succeeds { (result is some(:test(..))) == is_test(line) }
+  claim if succeeds { (result is some(:plan(:test(..)))) == is_test(line) }
 
   text = command_text(line)
   verb = verb_named(try text.words().first()) else fail Refusal.unknown_command
   words = (text.utf8() else fail Refusal.not_utf8).words().list()
   match (verb, words[1..]) {
+    (:refused, []) => :refused
+    (:help, []) => :help
+    (:quit, []) => :quit
+    else => :plan(parse_request(verb, words[1..]))
+  }
+}
+
+fn parse_request(verb: Verb, words: [Str]) -> Request {
+  match (verb, words) {
     (:size, [name, bore]) => :enter(:size(parse_name(name), parse_bore(bore), none))
     (:size, [name, bore, price]) =>
       :enter(:size(parse_name(name), parse_bore(bore), parse_price(price)))
-    (:friction, [size, _, ..]) => :enter(:friction(parse_name(size), parse_curve(words[2..])))
+    (:friction, [size, _, ..]) => :enter(:friction(parse_name(size), parse_curve(words[1..])))
     (:fitting, [size, kind, length]) => :enter(parse_fitting(size, kind, length, none))
     (:fitting, [size, kind, length, price]) =>
       :enter(parse_fitting(size, kind, length, parse_price(price)))
@@ -104,15 +99,12 @@ pub fn parse(line: [u8]) -> Command? {
     (:show, []) => :show
     (:test, [_, .., "at", level]) => {
       water = parse_distance(level)  // A bad level is reported before a bad name.
-      :test(parse_selection(words[1..words.size - 2]), water)
+      :test(parse_selection(words[..words.size - 2]), water)
     }
-    (:test, [_, ..]) => :test(parse_selection(words[1..]), none)
+    (:test, [_, ..]) => :test(parse_selection(words), none)
     (:remedies, []) => :remedies
     (:confirm, [number]) => :confirm(number.to_int() else fail Refusal.unknown_remedy)
     (:export, []) => :export
-    (:refused, []) => :refused
-    (:help, []) => :help
-    (:quit, []) => :quit
     else => fail Refusal.usage(verb.form)
   }
 }

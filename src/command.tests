@@ -1,11 +1,17 @@
-expect parse("Tank  stand 0.3 low .15 full 1.2 # on the roof")
+// Returns none for a line that's blank or only has a comment.
+pub fn request_in(line: [u8]) -> Request? {
+  :plan(request) = try parse(line) else panic("that line isn't about the plan")
+  request
+}
+
+expect request_in("Tank  stand 0.3 low .15 full 1.2 # on the roof")
   == :tank(Tank { stand: 0.3, low: 0.15, full: 1.2 })
 
 expect parse("tank stand 0 low 2 full 1") fails :levels_reversed
 expect parse("tank 0 1 2") fails :usage("tank stand M low M full M")
 expect parse("bend elbow 0") fails :bad_count
 expect parse("faucet all 8 1") fails :reserved_name
-expect parse("vent roof cu13 1.8") == :walk(:vent("roof", "cu13", 1.8))
+expect request_in("vent roof cu13 1.8") == :walk(:vent("roof", "cu13", 1.8))
 expect parse("vent roof 1.8") fails :usage("vent NAME SIZE M")
 expect parse("vent roof cu13 -1") fails :bad_distance
 expect parse("test") fails :usage(_)
@@ -59,18 +65,18 @@ test "a bend's count is a whole number from 1 to 20, and anything else gets the 
   ending = each("", ".0", ".5", "°", "x")
   line = "bend elbow {count}{ending}"
   if 1 <= count <= 20 and ending == "" {
-    expect parse(line) is some(:walk(:part(:bend("elbow", passed)))) and passed == count
+    expect request_in(line) is some(:walk(:part(:bend("elbow", passed)))) and passed == count
   } else {
     expect parse(line) fails :bad_count
   }
 }
 
 test "a test may end with a level" {
-  expect parse("test shower basin") == :test(:named(["shower", "basin"]), none)
-  expect parse("test shower basin at 0.9") == :test(:named(["shower", "basin"]), 0.9)
-  expect parse("TEST all at 0 # it's empty") == :test(:all, 0)
+  expect request_in("test shower basin") == :test(:named(["shower", "basin"]), none)
+  expect request_in("test shower basin at 0.9") == :test(:named(["shower", "basin"]), 0.9)
+  expect request_in("TEST all at 0 # it's empty") == :test(:all, 0)
   expect parse("test at at half") fails :bad_distance
-  expect parse("test At 0.5") == :test(:named(["At", "0.5"]), none)
+  expect request_in("test At 0.5") == :test(:named(["At", "0.5"]), none)
   expect parse(
     "test shower at {each("half", "0.5001", "-1", "1000.001", "at")}"
   ) fails :bad_distance
@@ -96,12 +102,12 @@ test "a line that begins with a command is never called unknown" (rest: List<u8>
 }
 
 test "the tables' entries are parsed" {
-  expect parse("size ½ 14.5") == :enter(:size("½", 14.5, none))
-  expect parse("size cu13 14.5 95.50") == :enter(:size("cu13", 14.5, 95.5))
-  expect parse("stand 1.5 2400") == :enter(:stand(Stand { height: 1.5, price: 2400 }))
-  expect parse("fitting cu13 elbow 0.4 9")
+  expect request_in("size ½ 14.5") == :enter(:size("½", 14.5, none))
+  expect request_in("size cu13 14.5 95.50") == :enter(:size("cu13", 14.5, 95.5))
+  expect request_in("stand 1.5 2400") == :enter(:stand(Stand { height: 1.5, price: 2400 }))
+  expect request_in("fitting cu13 elbow 0.4 9")
     == :enter(:fitting("cu13", "elbow", Fitting { equivalent_length: 0.4, price: 9 }))
-  expect parse("friction cu13 4:1.9 8:6.5") is some(:enter(:friction("cu13", curve)))
+  expect request_in("friction cu13 4:1.9 8:6.5") is some(:enter(:friction("cu13", curve)))
     and curve.rows == [Row { flow: 4, gradient: 1.9 }, Row { flow: 8, gradient: 6.5 }]
 }
 

@@ -1,8 +1,9 @@
 // Answers each line of one connection, and warns the installer while a refused one may matter.
-import ./command { Command }
+import ./command
 import ./refusal { Refusal }
 import ./refused { RefusedLine, RefusedLines }
-import ./session { Session }
+import ./report
+import ./session { Request, Session }
 
 pub const max_line_size = 2_048
 const earlier_test_warning = "; your last test was refused, so this is for the one before"
@@ -20,11 +21,11 @@ pub fn Dialogue.new() -> Dialogue { Dialogue {} }
 
 // Returns none for a line that's blank or only has a comment.
 pub fn Dialogue.answer(edit self, line: [u8]) -> Text? {
-  spec request = command.parse(line) catch _ { none }
+  spec parsed = command.parse(line) catch _ { none }
   claim @lines_read == old @lines_read + 1
 
   // No verdict, quote or export comes without a warning while a counted line is waiting.
-  claim if request is some(:test(..) | :remedies | :confirm(_) | :export) {
+  claim if parsed is some(:plan(:test(..) | :remedies | :confirm(_) | :export)) {
     result is some(reply)
       and (reply.starts_with("error ") or reply.ends_with((old @refused).warning()))
   }
@@ -37,17 +38,23 @@ pub fn Dialogue.answer(edit self, line: [u8]) -> Text? {
       old @was_test_refused
     }
 
-  claim if request is some(:remedies | :confirm(_)) and old @was_test_refused {
+  claim if parsed is some(:plan(:remedies | :confirm(_))) and old @was_test_refused {
     result is some(reply)
       and (reply.starts_with("error ")
         or reply.ends_with(earlier_test_warning + (old @refused).warning()))
   }
 
   // Only `refused` lowers the count, and it lists what was waiting.
-  claim if request is some(:refused) {
-    result == (old @refused).listing() and @refused.count == 0 and identical(@session, old @session)
+  claim if parsed is some(:refused) {
+    result == (old @refused).listing() and @refused.count == 0
   } else {
     @refused.count >= old @refused.count and (old @refused.earliest).is_prefix_of(@refused.earliest)
+  }
+
+  // A command about the dialogue is always accepted, and leaves the plan, the test and the offers
+  // alone.
+  claim if parsed is some(:refused | :help | :quit) {
+    result is some(reply) and report.is_ok_reply(reply) and identical(@session, old @session)
   }
 
   // An error leaves the plan, the test and the offers alone, and is counted if it may matter.
@@ -83,19 +90,35 @@ fn Dialogue.refuse(edit self, line: [u8], reason: Refusal, is_counted: Bool) -> 
 }
 
 fn Dialogue.obey(edit self, line: [u8]) -> Text? {
-  request = try command.parse(line)
+  parsed = try command.parse(line)
   @has_begun = true
-  if request is :quit { @is_over = true }
-  if request is :refused { return replace(edit @refused, RefusedLines()).listing() }
-
-  var reply = @session.run(request)
-  if request is :test(..) { @was_test_refused = false }
-  if request is :remedies | :confirm(_) and @was_test_refused { reply.add(earlier_test_warning) }
-  if needs_warning(request) { reply + @refused.warning() } else { reply }
+  match parsed {
+    :plan(request) => @run(request)
+    :refused => replace(edit @refused, RefusedLines()).listing()
+    :help => {
+      legend = "M is in metres, FLOW in litres a minute, and PRICE in pesos"
+      report.reply(legend, report.columns(command.help_rows()))
+    }
+    :quit => {
+      @is_over = true
+      report.reply("goodbye")
+    }
+  }
 }
 
-// Whether the reply is a verdict, a quote or an export.
-table needs_warning(request: Command) -> Bool {
-  :test(..) or :remedies or :confirm(_) or :export                                  => true
-  :enter(_) or :tank(_) or :walk(_) or :undo or :show or :refused or :help or :quit => false
+// Returns the session's reply, with the warnings that a verdict, a quote or an export needs.
+fn Dialogue.run(edit self, request: Request) -> Text {
+  var reply = @session.run(request)
+  match request {
+    :test(..) => {
+      @was_test_refused = false
+      reply + @refused.warning()
+    }
+    :remedies | :confirm(_) => {
+      if @was_test_refused { reply.add(earlier_test_warning) }
+      reply + @refused.warning()
+    }
+    :export => reply + @refused.warning()
+    :enter(_) | :tank(_) | :walk(_) | :undo | :show => reply
+  }
 }

@@ -13,7 +13,7 @@ pub const house_with_offers: Text = "{house_script}test shower basin\nremedies\n
 pub fn house_system(open: [Text], more_lines: Str = "") -> System {
   var known = Tables(), walk = Survey(), described: Tank? = none
   for line in (house_script + more_lines).lines() {
-    match command.parse(line) {
+    match command.request_in(line) {
       none => {}
       some(:enter(entry)) => known.enter(entry)
       some(:tank(latest)) => described = latest

@@ -15,7 +15,7 @@ pub fn Installer.new(script: Str = "") -> Installer {
 pub fn Installer.say(edit self, script: Str) -> Text {
   var last = ""
   for line in script.lines() {
-    if command.parse(line) is some(request) { last = @session.run(request) }
+    if command.request_in(line) is some(request) { last = @session.run(request) }
   }
 
   last

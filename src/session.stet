@@ -1,6 +1,5 @@
-// What one installer has entered so far, and what each command does to it.
+// What one installer has entered so far, and what each request does to it.
 import cores
-import ./command { Command, Selection }
 import ./export
 import ./materials
 import ./offers { Comparison, Offer }
@@ -8,10 +7,25 @@ import ./pressure { System }
 import ./quote
 import ./refusal { Refusal }
 import ./report { reply }
-import ./survey { Survey }
-import ./tables { Tables, is_entered }
+import ./survey { Step, Survey }
+import ./tables { Entry, Tables, is_entered }
 import ./tank { Tank }
 import ./units { Distance }
+
+// A command that changes the plan, or asks about it.
+pub type Request =
+  | enter(Entry)
+  | tank(Tank)
+  | walk(Step)
+  | undo
+  | show
+  | test(Selection, level: Distance?)
+  | remedies
+  | confirm(number: Int)
+  | export
+
+// The faucets that a test opens.
+pub type Selection = all | named(List<Text>)
 
 pub type Session {
   tables: Tables = Tables(),
@@ -33,9 +47,8 @@ pub type Session {
 
 pub fn Session.new() -> Session { Session {} }
 
-// Carries out a command, and returns its reply.
-pub fn Session.run(edit self, request: Command) -> Text {
-  proved require request is not :refused
+// Carries out a request, and returns its reply.
+pub fn Session.run(edit self, request: Request) -> Text {
   claim if fails { identical(self, old self) }
   claim if succeeds {
     is_carried_out(old self, request, self) and report.is_ok_reply(result)
@@ -114,17 +127,11 @@ pub fn Session.run(edit self, request: Command) -> Text {
       lines = export.commands(@tables, @tank, @survey.steps)
       reply("send those lines on a new connection to get this plan back", lines)
     }
-    :refused => panic("the dialogue answers this, since it isn't about the plan")
-    :help => {
-      legend = "M is in metres, FLOW in litres a minute, and PRICE in pesos"
-      reply(legend, report.columns(command.help_rows()))
-    }
-    :quit => reply("goodbye")
   }
 }
 
-// Whether the plan has changed in the way that the command says, and in no other.
-spec fn is_carried_out(before: Session, request: Command, after: Session) -> Bool {
+// Whether the plan has changed in the way that the request says, and in no other.
+spec fn is_carried_out(before: Session, request: Request, after: Session) -> Bool {
   steps = before.survey.steps
   planned = Session { ..before, comparison: after.comparison }
   match request {
@@ -137,7 +144,7 @@ spec fn is_carried_out(before: Session, request: Command, after: Session) -> Boo
     :test(selection, _) =>
       is_opened(selection, after) and identical(after, Session { ..planned, open: after.open })
     :remedies => identical(after, planned)
-    :show | :confirm(_) | :export | :refused | :help | :quit => identical(after, before)
+    :show | :confirm(_) | :export => identical(after, before)
   }
 }
 
