@@ -55,13 +55,39 @@ pub fn help_rows() -> List<List<Text>> {
   rows
 }
 
-// Returns none for a line that's blank or only has a comment.
-pub fn parse(line: [u8]) -> Command? {
-  claim if succeeds { (result is some(:plan(:test(..)))) == is_test(line) }
+// A line without its byte order mark or comment. Its first word says how to parse the rest, and
+// what it means if the rest is refused.
+pub type Line { text: [u8], first_word: FirstWord }
 
-  text = command_text(line)
-  verb = verb_named(try text.words().first()) else fail Refusal.unknown_command
-  words = (text.utf8() else fail Refusal.not_utf8).words().list()
+type FirstWord = missing | unknown | verb(Verb)
+
+pub fn Line.new(bytes: [u8]) -> Line {
+  text = (bytes.strip_prefix(byte_order_mark) else bytes).cut('#').0
+  word = text.words().first() else return Line { text, first_word: :missing }
+  verb = Verb.from_name(word.utf8_lossy().lower_ascii())
+  Line { text, first_word: if verb is some(known) { :verb(known) } else { :unknown } }
+}
+
+// Whether the first word is `test`, whatever is wrong with the rest.
+pub fn Line.is_test(self) -> Bool { @first_word is :verb(:test) }
+
+// Whether the plan may be missing something if this line is refused.
+pub fn Line.may_describe_plan(self) -> Bool {
+  match @first_word {
+    :missing => false
+    :unknown => true  // It could have been meant as any command.
+    :verb(verb) =>
+      verb is not :test | :remedies | :confirm | :show | :export | :help | :quit | :refused
+  }
+}
+
+// Returns none for a line that's blank or only has a comment.
+pub fn Line.parse(self) -> Command? {
+  claim if succeeds { (result is some(:plan(:test(..)))) == @is_test() }
+
+  if @first_word is :missing { return none }
+  :verb(verb) = @first_word else fail Refusal.unknown_command
+  words = (@text.utf8() else fail Refusal.not_utf8).words().list()
   match (verb, words[1..]) {
     (:refused, []) => :refused
     (:help, []) => :help
@@ -108,23 +134,6 @@ fn parse_request(verb: Verb, words: [Str]) -> Request {
     else => fail Refusal.usage(verb.form)
   }
 }
-
-// Whether the plan may be missing something if this line is refused. A first word that isn't a
-// command could have been meant as any of them.
-pub fn may_describe_plan(line: [u8]) -> Bool {
-  first = command_text(line).words().first() else return false
-  verb = verb_named(first) else return true
-  verb is not :test | :remedies | :confirm | :show | :export | :help | :quit | :refused
-}
-
-// Whether the line's first word is `test`, whatever is wrong with the rest.
-pub fn is_test(line: [u8]) -> Bool {
-  command_text(line).words().first() is some(first) and verb_named(first) is some(:test)
-}
-
-fn command_text(line: [u8]) -> [u8] { (line.strip_prefix(byte_order_mark) else line).cut('#').0 }
-
-fn verb_named(word: [u8]) -> Verb? { Verb.from_name(word.utf8_lossy().lower_ascii()) }
 
 fn tank_of(stand: Distance, low: Distance, full: Distance) -> Tank {
   if low > full { fail Refusal.levels_reversed }

@@ -1,3 +1,5 @@
+fn parse(line: [u8]) -> Command? { Line(line).parse() }
+
 // Returns none for a line that's blank or only has a comment.
 pub fn request_in(line: [u8]) -> Request? {
   :plan(request) = try parse(line) else panic("that line isn't about the plan")

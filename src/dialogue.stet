@@ -1,5 +1,5 @@
 // Answers each line of one connection, and warns the installer while a refused one may matter.
-import ./command
+import ./command { Line }
 import ./refusal { Refusal }
 import ./refused { RefusedLine, RefusedLines }
 import ./report
@@ -20,8 +20,8 @@ pub type Dialogue {
 pub fn Dialogue.new() -> Dialogue { Dialogue {} }
 
 // Returns none for a line that's blank or only has a comment.
-pub fn Dialogue.answer(edit self, line: [u8]) -> Text? {
-  spec parsed = command.parse(line) catch _ { none }
+pub fn Dialogue.answer(edit self, line: Line) -> Text? {
+  spec parsed = line.parse() catch _ { none }
   claim @lines_read == old @lines_read + 1
 
   // No verdict, quote or export comes without a warning while a counted line is waiting.
@@ -32,7 +32,7 @@ pub fn Dialogue.answer(edit self, line: [u8]) -> Text? {
 
   // Only another test changes whether the last one was refused, and no quote keeps quiet about it.
   claim @was_test_refused
-    == if command.is_test(line) {
+    == if line.is_test() {
       result is some(reply) and reply.starts_with("error ")
     } else {
       old @was_test_refused
@@ -60,7 +60,7 @@ pub fn Dialogue.answer(edit self, line: [u8]) -> Text? {
   // An error leaves the plan, the test and the offers alone, and is counted if it may matter.
   claim if result is some(reply) and reply.starts_with("error ") {
     identical(@session, old @session)
-      and @refused.count == old @refused.count + if command.may_describe_plan(line) { 1 } else { 0 }
+      and @refused.count == old @refused.count + if line.may_describe_plan() { 1 } else { 0 }
   } else {
     @refused.count <= old @refused.count
   }
@@ -69,28 +69,28 @@ pub fn Dialogue.answer(edit self, line: [u8]) -> Text? {
   @obey(line) catch reason {
     // A stranger may be speaking another protocol. Later on, a typo mustn't cost him the plan.
     if reason is :unknown_command and not @has_begun { @is_over = true }
-    @refuse(line, reason, is_counted: command.may_describe_plan(line))
+    @refuse(line, reason, is_counted: line.may_describe_plan())
   }
 }
 
 // `start` is enough of the line to hold its first word.
-pub fn Dialogue.answer_too_long(edit self, start: [u8]) -> Text {
+pub fn Dialogue.answer_too_long(edit self, start: Line) -> Text {
   claim @lines_read == old @lines_read + 1
   claim identical(@session, old @session) and @refused.count == old @refused.count + 1
-  claim @was_test_refused == (old @was_test_refused or command.is_test(start))
+  claim @was_test_refused == (old @was_test_refused or start.is_test())
 
   @lines_read += 1
   @refuse(start, :too_long(max_line_size), is_counted: true)
 }
 
-fn Dialogue.refuse(edit self, line: [u8], reason: Refusal, is_counted: Bool) -> Text {
-  if command.is_test(line) { @was_test_refused = true }
+fn Dialogue.refuse(edit self, line: Line, reason: Refusal, is_counted: Bool) -> Text {
+  if line.is_test() { @was_test_refused = true }
   if is_counted { @refused.add(RefusedLine { number: @lines_read, reason }) }
   "error {reason.message()}"
 }
 
-fn Dialogue.obey(edit self, line: [u8]) -> Text? {
-  parsed = try command.parse(line)
+fn Dialogue.obey(edit self, line: Line) -> Text? {
+  parsed = try line.parse()
   @has_begun = true
   match parsed {
     :plan(request) => @run(request)

@@ -3,7 +3,7 @@
 import net
 import tasks
 import server/listener
-import ./command { byte_order_mark }
+import ./command { Line, byte_order_mark }
 import ./dialogue { Dialogue, max_line_size }
 
 const blanks = ascii_set_where(c => c.is_space() and c != '\n')
@@ -23,11 +23,11 @@ pub fn handle_connection(edit connection: listener.Connection) {
     connection.mark_idle()  // A shutdown doesn't wait for a connection that is between requests.
     line = connection.read_line(max_line_size) catch :too_long {
       start = skip_long_line(edit connection)
-      connection.send("{dialogue.answer_too_long(start)}\n")
+      connection.send("{dialogue.answer_too_long(Line(start))}\n")
       continue
     }
 
-    reply = dialogue.answer(line) else continue
+    reply = dialogue.answer(Line(line)) else continue
     connection.send("{reply}\n")
     if dialogue.is_over { return }
   }
