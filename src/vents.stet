@@ -71,21 +71,6 @@ fn System.head_at(self, vent: Vent, supplies: [List<Supply>]) -> VentHead {
   :least(heads.min() else panic("a tee feeds a faucet"))
 }
 
-// Returns how far the end of a pipe is below the tank's outlet.
-pub fn System.depth_at(self, end: Size) -> Metres {
-  claim result.units == depth(@layout.pipes, end)
-
-  var below = Metres(0), next: Size? = end
-  while next is some(at) {
-    invariant below.units + depth(@layout.pipes, next else -1) == depth(@layout.pipes, end)
-
-    below += @layout.pipes[at].run.drop
-    next = @layout.pipes[at].parent
-  }
-
-  below
-}
-
 // Returns how far a vent's top is above the tank's full level.
 pub fn System.clearance(self, vent: Vent) -> Metres {
   claim result.units == clearance_of(self, vent)
@@ -172,24 +157,6 @@ spec fn tee_of(layout: Plumbing, end: Int) -> Int? {
   pipe = try layout.pipes.get(end)
   if feeds_a_faucet(layout, end) { return end }
   if pipe.parent is some(parent) and parent < end { tee_of(layout, parent) } else { none }
-}
-
-// The head at the end of a pipe while a faucet is judged, wherever that faucet is. It's none if the
-// way to that pipe is dry or beyond the tables.
-spec fn head_while(system: System, faucet: Faucet, end: Int) -> Int? {
-  pipes = system.layout.pipes
-  rates = rates_for(system, faucet)
-  level = system.tank.low.units
-  if not is_clear(system.tables, pipes, rates, level, end) { return none }
-  level + depth(pipes, end) - lost(system.tables, pipes, rates, end)
-}
-
-spec fn are_supplies(system: System, supplies: [List<Supply>]) -> Bool {
-  supplies.size == system.layout.faucets.size and every at, faucet in system.layout.faucets {
-    every end, supply in supplies[at] {
-      is_supply_at(system, rates_for(system, faucet), end, supply)
-    }
-  }
 }
 
 spec fn is_head_of(system: System, vent: Vent, head: VentHead) -> Bool {

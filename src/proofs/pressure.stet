@@ -1,4 +1,5 @@
-// Why less water in the pipes, or more in the tank, never takes pressure from a faucet or vent.
+// Why less water in the pipes, or more in the tank, never lowers the head at any point. That's what
+// makes a test the worst case for faucets, for vents and for suction.
 part of pressure
 
 proof fn pipe_loses_less(known: Tables, run: Run, less: Int, more: Int) {
