@@ -23,12 +23,7 @@ fn System.first_suction_for(self, faucet: Faucet) -> Size? {
   supplies = @supplies(carried)
   for at, pipe in @layout.pipes {
     if not is_on_way(@layout, at, faucet.pipe) { continue }
-    upstream: Supply = if pipe.parent is some(parent) {
-      supplies[parent]
-    } else {
-      :flowing(@tank.low, 0)
-    }
-
+    upstream = @supply_before(pipe, parent => supplies[parent])
     :flowing(height, loss) = upstream else panic("water reaches every faucet")
     if dips_below_zero(@tables, pipe, carried[at], height - loss) { return at }
   }

@@ -47,6 +47,11 @@ pub fn System.depth_at(self, end: Size) -> Metres {
   below
 }
 
+// Returns what reaches a pipe's start, which is the end of its parent or else the tank's outlet.
+fn System.supply_before(self, pipe: Pipe, supply_at_end: fn(Size) -> Supply) -> Supply {
+  if pipe.parent is some(parent) { supply_at_end(parent) } else { :flowing(@tank.low, 0) }
+}
+
 // Follows the water along one pipe, from what reaches its start.
 fn System.supply_after(self, upstream: Supply, at: Size, carried: Flow) -> Supply {
   :flowing(height, loss) = upstream else return upstream
@@ -61,13 +66,8 @@ fn System.supply_at(self, carried: [Flow], end: Size) -> Supply {
   claim terminates
   claim is_supply_at(self, carried.map(rate => rate.units), end, result)
 
-  upstream: Supply = if @layout.pipes[end].parent is some(parent) {
-    // allow(deep-input): A survey has a limited number of pipes.
-    @supply_at(carried, parent)
-  } else {
-    :flowing(@tank.low, 0)
-  }
-
+  // allow(deep-input): A survey has a limited number of pipes.
+  upstream = @supply_before(@layout.pipes[end], parent => @supply_at(carried, parent))
   @supply_after(upstream, end, carried[end])
 }
 
@@ -79,12 +79,7 @@ fn System.supplies(self, carried: [Flow]) -> List<Supply> {
 
   var found = List<Supply>()
   for at, pipe in @layout.pipes {
-    upstream: Supply = if pipe.parent is some(parent) {
-      found[parent]
-    } else {
-      :flowing(@tank.low, 0)
-    }
-
+    upstream = @supply_before(pipe, parent => found[parent])
     found.push(@supply_after(upstream, at, carried[at]))
   }
 
