@@ -40,19 +40,19 @@ pub fn System.passes(self) -> Bool {
   @layout.faucets.all(faucet => @serves(faucet)) and @failing_vents().is_empty()
 }
 
-// No faucet passes on the strength of water that may not be there.
-pub proof fn full_level_is_ignored(a: System, b: System, faucet: Faucet) {
-  require identical(a.tables, b.tables), identical(a.layout, b.layout), identical(a.open, b.open)
-  require a.tank.low == b.tank.low, a.layout.faucets.has(faucet)
-  claim has_pressure(a, faucet) == has_pressure(b, faucet)
+// Whether `later` is the system that was tested, with no more faucets open and no less water.
+pub spec fn is_no_harder(later: System, tested: System) -> Bool {
+  identical(tested.tables, later.tables)
+    and identical(tested.layout, later.layout)
+    and tested.tank.low <= later.tank.low
+    and every name in later.open { tested.open.has(name) }
 }
 
 // A test is the worst case. A faucet that passed it isn't starved later, when some of the open
-// faucets are shut or the tank has filled up.
+// faucets are shut or the tank has filled up. The two may have any full levels, so no faucet passes
+// on the strength of water that may not be there.
 pub proof fn test_is_worst_case(tested: System, later: System, faucet: Faucet) {
-  require identical(tested.tables, later.tables), identical(tested.layout, later.layout)
-  require tested.layout.faucets.has(faucet), tested.tank.low <= later.tank.low
-  require every name in later.open { tested.open.has(name) }
+  require is_no_harder(later, tested), tested.layout.faucets.has(faucet)
   claim if has_pressure(tested, faucet) { has_pressure(later, faucet) }
 
   head_gains_later(tested, later, faucet, faucet.pipe)

@@ -74,9 +74,7 @@ fn dips_below_zero(known: Tables, pipe: Pipe, carried: Flow, start: Metres) -> B
 // The harm: a system that got no warning starts to suck air later, when some of the open faucets
 // are shut or the tank has filled up.
 pub proof fn test_is_worst_case_for_suction(tested: System, later: System) {
-  require identical(tested.tables, later.tables), identical(tested.layout, later.layout)
-  require tested.tank.low <= later.tank.low
-  require every name in later.open { tested.open.has(name) }
+  require is_no_harder(later, tested)
   claim if is_first_suction(tested, none) { is_first_suction(later, none) }
 
   prove every faucet in tested.layout.faucets {

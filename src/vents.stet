@@ -103,9 +103,7 @@ pub fn System.failing_vents(self) -> List<Vent> {
 // A test is the worst case for a vent too. One that passed it draws no air later, when some of the
 // open faucets are shut or the tank has filled up.
 pub proof fn test_is_worst_case_for_vent(tested: System, later: System, vent: Vent) {
-  require identical(tested.tables, later.tables), identical(tested.layout, later.layout)
-  require tested.tank.low <= later.tank.low
-  require every name in later.open { tested.open.has(name) }
+  require is_no_harder(later, tested)
   claim if draws_no_air(tested, vent) { draws_no_air(later, vent) }
 
   if tee_of(tested.layout, vent.pipe) is some(tee) {

@@ -44,9 +44,7 @@ proof fn way_loses_less(
 }
 
 proof fn head_gains_later(tested: System, later: System, faucet: Faucet, end: Int) {
-  require identical(tested.tables, later.tables), identical(tested.layout, later.layout)
-  require tested.layout.faucets.has(faucet), tested.tank.low <= later.tank.low
-  require every name in later.open { tested.open.has(name) }
+  require is_no_harder(later, tested), tested.layout.faucets.has(faucet)
   claim if head_while(tested, faucet, end) is some(before) {
     head_while(later, faucet, end) is some(after) and before <= after
   }
@@ -61,9 +59,7 @@ proof fn head_gains_later(tested: System, later: System, faucet: Faucet, end: In
 }
 
 proof fn pipe_holds_later(tested: System, later: System, faucet: Faucet, at: Int) {
-  require identical(tested.tables, later.tables), identical(tested.layout, later.layout)
-  require tested.layout.faucets.has(faucet), tested.tank.low <= later.tank.low
-  require every name in later.open { tested.open.has(name) }
+  require is_no_harder(later, tested), tested.layout.faucets.has(faucet)
   claim if holds_while(tested, faucet, at) { holds_while(later, faucet, at) }
 
   if tested.layout.pipes.get(at) is some(pipe) and feeds(tested.layout.pipes, at, faucet.pipe) {
