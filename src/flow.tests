@@ -1,4 +1,3 @@
-import ./plumbing { Run }
 import ./units { Demand }
 
 // Each number picks a pipe's parent from the tank and the pipes before it, or a faucet's pipe.
@@ -6,7 +5,7 @@ fn tree_of(parents: [u8], faucets: [(u8, Demand)]) -> Plumbing {
   var layout = Plumbing()
   for at, pick in parents {
     parent = Size.of(Int(pick) % (at + 1) - 1)
-    _ = layout.add_pipe(Pipe { name: "p{at}", parent, run: Run { size: "any" } })
+    _ = layout.add_pipe(Pipe("p{at}", parent, "any"))
   }
 
   for at, (pick, demand) in faucets {

@@ -18,17 +18,34 @@ pub data Run {
   bends: List<Bend> = [],  // one for each kind
 }
 
-pub fn Run.extend(edit self, length: Length, drop: Metres) {
+fn Run.append(edit self, part: Part) {
+  claim @size == old @size
+  claim every parts: List<Part> {
+    if is_made_of(old self, parts) { is_made_of(self, parts + [part]) }
+  }
+
+  match part {
+    :level(length) => @extend(length, 0)
+    :drop(length) => @extend(length, length)
+    :rise(length) => @extend(length, -length)
+    :bend(kind, count) => @add_bends(kind, count)
+  }
+}
+
+// The old highest point stays where it was, and the new piece is no higher than its start.
+pub fn Run.prepend_drop(edit self, extra: Metres) {
+  @length += extra
+  @drop += extra
+  @crest = max(@crest - extra, 0)
+}
+
+fn Run.extend(edit self, length: Length, drop: Metres) {
   @length += length
   @drop += drop
   @crest = max(@crest, -@drop)
 }
 
-pub spec fn bends_of_kind(bends: [Bend], kind: Str) -> Int {
-  bends.sum(bend => if bend.kind == kind { bend.count } else { 0 })
-}
-
-pub fn Run.add_bends(edit self, kind: Str, count: Size) {
+fn Run.add_bends(edit self, kind: Str, count: Size) {
   claim self == Run { ..old self, bends: @bends }
   claim every other: Text {
     bends_of_kind(@bends, other)
@@ -43,12 +60,27 @@ pub fn Run.add_bends(edit self, kind: Str, count: Size) {
 }
 
 // A pipe starts at the end of its parent, or at the tank's outlet if it has none.
-pub data Pipe {
-  name: Text,
-  parent: Size?,
-  run: Run,
-  // What the run adds up, in order. They're kept out of it because the search copies runs often.
-  parts: List<Part> = [],
+pub type Pipe {
+  pub readonly name: Text,
+  pub readonly parent: Size?,
+  pub readonly parts: List<Part>,  // in order
+  pub readonly run: Run,           // their totals, which are cheap for the search to copy
+}
+  claim is_made_of(@run, @parts)
+
+pub fn Pipe.new(name: Str, parent: Size?, size: Str) -> Pipe {
+  Pipe { name, parent, parts: [], run: Run { size } }
+}
+
+fn Pipe.append(edit self, take part: Part) {
+  @run.append(part)
+  @parts.push(part)
+}
+
+fn Pipe.prepend_drop(edit self, extra: Distance) {
+  proof first_drop_lowers_crest(@parts, extra)
+  @run.prepend_drop(extra)
+  @parts.insert(0, :drop(extra))
 }
 
 // A faucet is at the end of its pipe, and needs `min_head` there while it draws its demand.
@@ -96,15 +128,13 @@ pub fn Plumbing.add_vent(edit self, take vent: Vent) {
   @vents.push(vent)
 }
 
-pub fn Plumbing.set_run(edit self, pipe: Size, take run: Run) { @pipes[pipe].run = run }
+pub fn Plumbing.append_part(edit self, pipe: Size, take part: Part) { @pipes[pipe].append(part) }
 
-pub fn Plumbing.append_part(edit self, pipe: Size, take part: Part) {
-  @pipes[pipe].parts.push(part)
+pub fn Plumbing.prepend_drop(edit self, pipe: Size, extra: Distance) {
+  @pipes[pipe].prepend_drop(extra)
 }
 
-pub fn Plumbing.prepend_part(edit self, pipe: Size, take part: Part) {
-  @pipes[pipe].parts.insert(0, part)
-}
+pub fn Plumbing.set_size(edit self, pipe: Size, size: Str) { @pipes[pipe].run.size = size }
 
 pub fn Plumbing.raise_vent(edit self, vent: Size, extra: Length) { @vents[vent].height += extra }
 
@@ -126,4 +156,58 @@ pub fn Plumbing.branches(self, start: Size?) -> List<Size> {
 
 pub fn Plumbing.has_outlets(self, pipe: Size) -> Bool {
   @pipes.any(other => other.parent == pipe) or @faucets.any(faucet => faucet.pipe == pipe)
+}
+
+// ## What a pipe's parts add up to
+// These are in millimetres, and call none of the program's code.
+
+spec fn is_made_of(run: Run, parts: [Part]) -> Bool {
+  run.length.units == parts.sum(part => length_of(part))
+    and run.drop.units == descent(parts)
+    and run.crest.units == highest_point(parts)
+    and every kind: Text {
+      bends_of_kind(run.bends, kind) == parts.sum(part => bends_in(part, kind))
+    }
+}
+
+spec fn length_of(part: Part) -> Int {
+  match part {
+    :level(length) | :drop(length) | :rise(length) => length.units
+    :bend(..) => 0
+  }
+}
+
+spec fn bends_in(part: Part, kind: Str) -> Int {
+  if part is :bend(passed, count) and passed == kind { count } else { 0 }
+}
+
+pub spec fn bends_of_kind(bends: [Bend], kind: Str) -> Int {
+  bends.sum(bend => if bend.kind == kind { bend.count } else { 0 })
+}
+
+pub spec fn descent(parts: [Part]) -> Int {
+  parts.sum(part => match part {
+    :drop(length) => length.units
+    :rise(length) => -length.units
+    :level(_) | :bend(..) => 0
+  })
+}
+
+spec fn highest_point(parts: [Part]) -> Int {
+  // No point on the way is higher, and one is that high.
+  claim every done in 0..=parts.size { -descent(parts[..done]) <= result }
+  claim any done in 0..=parts.size { -descent(parts[..done]) == result }
+
+  if parts.size == 0 { return 0 }
+  max(highest_point(parts[..parts.size - 1]), -descent(parts))
+}
+
+proof fn first_drop_lowers_crest(parts: [Part], extra: Distance) {
+  decreases parts.size
+  claim highest_point([Part.drop(extra)] + parts) == max(highest_point(parts) - extra.units, 0)
+
+  if parts.size > 0 {
+    first_drop_lowers_crest(parts[..parts.size - 1], extra)
+    prove ([Part.drop(extra)] + parts)[..parts.size] == [Part.drop(extra)] + parts[..parts.size - 1]
+  }
 }

@@ -6,8 +6,7 @@ part supply, vents, suction, proofs/pressure
 
 import ./flow { demand_beyond, feeds, flows, is_on_way }
 import ./friction { table_reading }
-import ./plumbing { Bend, Faucet, Part, Pipe, Plumbing, Run, Vent }
-import ./survey { descent }
+import ./plumbing { Bend, Faucet, Part, Pipe, Plumbing, Run, Vent, descent }
 import ./tables { PipeSize, Tables }
 import ./tank { Tank }
 import ./units { Distance, Flow, Length, Metres }

@@ -22,7 +22,8 @@ pub fn Remedy.raise(self, system: System, vent: Vent) -> Length {
   system.height_lacking(vent, @lift(system.tank))
 }
 
-// A pipe that leaves a lifted tank gains a vertical piece at its start, which has friction too.
+// Returns the totals that a pipe would have, so that the search can try a size without copying its
+// parts. A pipe that leaves a lifted tank gains a vertical piece at its start, with its friction.
 pub fn changed_run(pipe: Pipe, lift: Metres, new_size: Text?) -> Run {
   claim result.size == (new_size else pipe.run.size) and result.bends == pipe.run.bends
   claim result.drop - pipe.run.drop == if pipe.parent is none { lift } else { 0 }
@@ -34,12 +35,7 @@ pub fn changed_run(pipe: Pipe, lift: Metres, new_size: Text?) -> Run {
 
   var run = pipe.run
   if new_size is some(size) { run.size = size }
-  if pipe.parent is none {
-    run.length += lift
-    run.drop += lift
-    run.crest = max(run.crest - lift, 0)
-  }
-
+  if pipe.parent is none { run.prepend_drop(lift) }
   run
 }
 
@@ -86,10 +82,15 @@ pub fn Remedy.applied_to(self, system: System) -> System {
 
   var changed = system
   if @stand is some(stand) { changed.tank.stand = stand.height }
-  lift = @lift(system.tank)
+  lift = Distance(@lift(system.tank))  // No remedy lowers the tank.
   for at, pipe in system.layout.pipes {
-    changed.layout.set_run(at, changed_run(pipe, lift, @new_sizes.get(at)))
-    if pipe.parent is none and lift > 0 { changed.layout.prepend_part(at, :drop(Distance(lift))) }
+    invariant changed.layout.pipes[at..] == system.layout.pipes[at..]
+    invariant every done, before in system.layout.pipes[..at] {
+      changed.layout.pipes[done].run == changed_run(before, lift, @new_sizes.get(done))
+    }
+
+    if @new_sizes.get(at) is some(size) { changed.layout.set_size(at, size) }
+    if pipe.parent is none and lift > 0 { changed.layout.prepend_drop(at, lift) }
   }
 
   for at, vent in system.layout.vents { changed.layout.raise_vent(at, @raise(system, vent)) }

@@ -1,5 +1,5 @@
 // The installer's walk down the plumbing, which builds it up a step at a time.
-import ./plumbing { Faucet, Part, Pipe, Plumbing, Run, Vent, bends_of_kind }
+import ./plumbing { Faucet, Part, Pipe, Plumbing, Vent }
 import ./refusal { Refusal }
 import ./tables { Tables }
 import ./units { Demand, Distance }
@@ -42,8 +42,7 @@ pub fn Survey.walk(edit self, tables: Tables, step: Step) {
 
   if @steps.size >= max_steps { fail Refusal.too_many("steps", max_steps) }
   match step {
-    :pipe(name, size) => @position =
-      start_pipe(edit @plumbing, tables, Pipe { name, parent: @position, run: Run { size } })
+    :pipe(name, size) => @position = start_pipe(edit @plumbing, tables, Pipe(name, @position, size))
     :part(part) => {
       at = @current_pipe()
       add_part(edit @plumbing, tables, at, part)
@@ -97,29 +96,12 @@ fn add_part(edit layout: Plumbing, tables: Tables, at: Size, part: Part) {
   if layout.has_outlets(at) { fail Refusal.pipe_has_ended(layout.pipes[at].name) }
   if layout.vents.any(vent => vent.pipe == at) { fail Refusal.ends_at_vent(layout.pipes[at].name) }
 
-  run = layout.pipes[at].run
-  if part is :bend(kind, _) and tables.fitting(run.size, kind) is none {
-    fail Refusal.unknown_fitting(run.size, kind)
+  size = layout.pipes[at].run.size
+  if part is :bend(kind, _) and tables.fitting(size, kind) is none {
+    fail Refusal.unknown_fitting(size, kind)
   }
 
-  layout.set_run(at, followed(run, part))
   layout.append_part(at, part)
-}
-
-fn followed(take run: Run, part: Part) -> Run {
-  claim result.size == (old run).size
-  claim every parts: List<Part> {
-    if is_made_of(old run, parts) { is_made_of(result, parts + [part]) }
-  }
-
-  match part {
-    :level(length) => run.extend(length, 0)
-    :drop(length) => run.extend(length, length)
-    :rise(length) => run.extend(length, -length)
-    :bend(kind, count) => run.add_bends(kind, count)
-  }
-
-  run
 }
 
 fn add_faucet(edit layout: Plumbing, take faucet: Faucet) {
@@ -185,7 +167,6 @@ spec fn is_built_from(layout: Plumbing, route: Route) -> Bool {
         and pipe.parent == route.legs[at].parent
         and pipe.run.size == route.legs[at].size
         and pipe.parts == route.legs[at].parts
-        and is_made_of(pipe.run, route.legs[at].parts)
     })
     and (every at, faucet in layout.faucets {
       route.taps[at] == Tap {
@@ -199,43 +180,6 @@ spec fn is_built_from(layout: Plumbing, route: Route) -> Bool {
       route.stacks[at]
         == Stack { name: vent.name, leg: vent.pipe, size: vent.size, height: vent.height.units }
     })
-}
-
-spec fn is_made_of(run: Run, parts: [Part]) -> Bool {
-  run.length.units == parts.sum(part => length_of(part))
-    and run.drop.units == descent(parts)
-    and run.crest.units == highest_point(parts)
-    and every kind: Text {
-      bends_of_kind(run.bends, kind) == parts.sum(part => bends_in(part, kind))
-    }
-}
-
-spec fn length_of(part: Part) -> Int {
-  match part {
-    :level(length) | :drop(length) | :rise(length) => length.units
-    :bend(..) => 0
-  }
-}
-
-spec fn bends_in(part: Part, kind: Str) -> Int {
-  if part is :bend(passed, count) and passed == kind { count } else { 0 }
-}
-
-pub spec fn descent(parts: [Part]) -> Int {
-  parts.sum(part => match part {
-    :drop(length) => length.units
-    :rise(length) => -length.units
-    :level(_) | :bend(..) => 0
-  })
-}
-
-spec fn highest_point(parts: [Part]) -> Int {
-  // No point on the way is higher, and one is that high.
-  claim every done in 0..=parts.size { -descent(parts[..done]) <= result }
-  claim any done in 0..=parts.size { -descent(parts[..done]) == result }
-
-  if parts.size == 0 { return 0 }
-  max(highest_point(parts[..parts.size - 1]), -descent(parts))
 }
 
 // Whether a pipe has no branch, faucet or vent at its end.

@@ -1,4 +1,4 @@
-import ./plumbing { Bend }
+import ./plumbing { Bend, Run }
 import ./tables { Fitting }
 
 fn copper() -> Tables {
