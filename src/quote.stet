@@ -1,12 +1,13 @@
 // The wording of the replies about remedies.
+import ./margin { Margin }
 import ./materials { Line }
+import ./missing_prices { Unpriced }
 import ./offers { Comparison, Offer }
 import ./pressure { System }
 import ./remedy { Remedy }
 import ./report { columns, litres, metres, pesos, reply, suction_warning }
 import ./short_tables
 import ./tables { Stand }
-import ./units { Metres }
 
 pub fn remedies(comparison: Comparison) -> Text {
   system = comparison.system
@@ -15,15 +16,15 @@ pub fn remedies(comparison: Comparison) -> Text {
     rows.push([
       "{at + 1}",
       pesos(offer.bill.total),
-      tightest(offer.change.applied_to(system)),
+      to_spare(margin.least(offer.change.applied_to(system))),
       describe(system, offer.change) + suction_warning(system, offer.suction),
     ])
   }
 
   var details = columns(rows, [:right, :right])
   for stand in comparison.uncured { details.push("no cure was found on {stand_name(stand)}") }
-  for item in missing_prices(system) {
-    details.push("your tables have no price for {item}, which may hide a remedy")
+  for item in missing_prices.find(system) {
+    details.push("your tables have no price for {item_name(item)}, which may hide a remedy")
   }
 
   for size, rate in short_tables.find(system) {
@@ -78,49 +79,16 @@ fn describe(system: System, change: Remedy) -> Text {
   parts.join(", ")
 }
 
-// Names the faucet or vent with the least head to spare. A faucet wins a tie.
-fn tightest(cured: System) -> Text {
-  margins: List<(Metres, Text)> = cured.layout.faucets.map(faucet => {
-    :flowing(height, loss) = cured.supply(faucet) else panic("an offer serves every faucet")
-    (height - loss - faucet.min_head, faucet.name)
-  })
-
-  (margin, name) = margins.min() else panic("a system that was tested has a faucet")
-  var vent_margins = List<(Metres, Text)>()
-  for at, head in cured.vent_heads() {
-    if head is :least(least) { vent_margins.push((least, cured.layout.vents[at].name)) }
+fn to_spare(least: Margin) -> Text {
+  match least.place {
+    :faucet(name) => "{metres(least.head)} to spare at {name}"
+    :vent(name) => "{metres(least.head)} to spare at vent {name}"
   }
-
-  if vent_margins.min() is some((head, vent)) and head < margin {
-    return "{metres(head)} to spare at vent {vent}"
-  }
-
-  "{metres(margin)} to spare at {name}"
 }
 
-// Returns what keeps a pipe from reaching a taller stand, or from being widened, or a vent from
-// being raised.
-fn missing_prices(system: System) -> Set<Text> {
-  var missing = Set<Text>()
-  for pipe in system.layout.pipes {
-    if pipe.parent is none and system.tables.pipe_price(pipe.run.size) is none {
-      missing.add(pipe.run.size)
-    }
-
-    for size in system.tables.wider_than(pipe.run.size) {
-      if system.tables.pipe_price(size) is none { missing.add(size) }
-      for bend in pipe.run.bends {
-        if system.tables.fitting(size, bend.kind)?.price is none {
-          missing.add("{size} {bend.kind}")
-        }
-      }
-    }
+fn item_name(item: Unpriced) -> Text {
+  match item {
+    :pipe(size) => size
+    :fitting(size, kind) => "{size} {kind}"
   }
-
-  for vent in system.layout.vents {
-    is_raised = offers.stands_to_try(system).any(stand => Remedy { stand }.raise(system, vent) > 0)
-    if is_raised and system.tables.pipe_price(vent.size) is none { missing.add(vent.size) }
-  }
-
-  missing
 }
