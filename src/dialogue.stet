@@ -1,8 +1,8 @@
 // Answers each line of one connection, and warns the installer while a refused one may matter.
 import ./command { Line }
+import ./frame
 import ./refusal { Refusal }
 import ./refused { RefusedLine, RefusedLines }
-import ./report
 import ./session { Request, Session }
 
 pub const max_line_size = 2_048
@@ -54,7 +54,7 @@ pub fn Dialogue.answer(edit self, line: Line) -> Text? {
   // A command about the dialogue is always accepted, and leaves the plan, the test and the offers
   // alone.
   claim if parsed is some(:refused | :help | :quit) {
-    result is some(reply) and report.is_ok_reply(reply) and identical(@session, old @session)
+    result is some(reply) and frame.is_ok_reply(reply) and identical(@session, old @session)
   }
 
   // An error leaves the plan, the test and the offers alone, and is counted if it may matter.
@@ -97,11 +97,11 @@ fn Dialogue.obey(edit self, line: Line) -> Text? {
     :refused => replace(edit @refused, RefusedLines()).listing()
     :help => {
       legend = "M is in metres, FLOW in litres a minute, and PRICE in pesos"
-      report.reply(legend, report.columns(command.help_rows()))
+      frame.reply(legend, frame.columns(command.help_rows()))
     }
     :quit => {
       @is_over = true
-      report.reply("goodbye")
+      frame.reply("goodbye")
     }
   }
 }

@@ -1,13 +1,15 @@
 // The wording of the replies about remedies.
+import ./amounts { litres, metres, pesos }
+import ./frame { columns, reply }
 import ./margin { Margin }
 import ./materials { Line }
 import ./missing_prices { Unpriced }
 import ./offers { Comparison, Offer }
 import ./pressure { System }
 import ./remedy { Remedy }
-import ./report { columns, litres, metres, pesos, reply, suction_warning }
 import ./short_tables
 import ./tables { Stand }
+import ./test_report { failing_names, suction_warning }
 
 pub fn remedies(comparison: Comparison) -> Text {
   system = comparison.system
@@ -38,7 +40,7 @@ pub fn remedies(comparison: Comparison) -> Text {
   }
 
   summary = if rows.is_empty() {
-    "no remedy was found in your tables for {report.failing_names(system)}"
+    "no remedy was found in your tables for {failing_names(system)}"
   } else {
     "{rows.size.with_noun("remedy", "remedies")}, cheapest first; 'confirm' one by its number"
   }

@@ -1,5 +1,5 @@
 // Why a line was refused, and how the installer is told.
-import ./report { litres }
+import ./amounts { litres }
 import ./units { Flow }
 
 pub type Refusal =

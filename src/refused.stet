@@ -1,6 +1,6 @@
 // The refused lines that the installer hasn't asked about yet. The plan may be missing them.
+import ./frame { reply }
 import ./refusal { Refusal }
-import ./report { reply }
 
 const max_listed = 20
 

@@ -1,15 +1,18 @@
 // What one installer has entered so far, and what each request does to it.
 import cores
+import ./amounts
 import ./export
+import ./frame { is_ok_reply, reply }
 import ./materials
 import ./offers { Comparison, Offer }
+import ./plan_report
 import ./pressure { System }
 import ./quote
 import ./refusal { Refusal }
-import ./report { reply }
 import ./survey { Step, Survey }
 import ./tables { Entry, Tables, is_entered }
 import ./tank { Tank }
+import ./test_report { suction_warning, test_results }
 import ./units { Distance }
 
 // A command that changes the plan, or asks about it.
@@ -51,13 +54,11 @@ pub fn Session.new() -> Session { Session {} }
 pub fn Session.run(edit self, request: Request) -> Text {
   claim if fails { identical(self, old self) }
   claim if succeeds {
-    is_carried_out(old self, request, self) and report.is_ok_reply(result)
+    is_carried_out(old self, request, self) and is_ok_reply(result)
   }
 
   // A test's reply is about the plan as it is now, and the level that it was given.
-  claim if request is :test(_, level) and succeeds {
-    result == report.test_results(@system(@open), level)
-  }
+  claim if request is :test(_, level) and succeeds { result == test_results(@system(@open), level) }
 
   // It's only answered for a level that the tank can work at, and it withdraws the offers.
   claim if request is :test(_, some(water)) and succeeds {
@@ -87,7 +88,7 @@ pub fn Session.run(edit self, request: Request) -> Text {
     :enter(entry) => {
       @tables.enter(entry)
       @comparison = none
-      reply(report.entry_summary(entry))
+      reply(plan_report.entry_summary(entry))
     }
     :tank(described) => {
       notes: List<Text> = if @seems_to_move_tank(described) {
@@ -98,23 +99,23 @@ pub fn Session.run(edit self, request: Request) -> Text {
 
       @tank = described
       @comparison = none
-      reply(report.tank_summary(described), notes)
+      reply(plan_report.tank_summary(described), notes)
     }
     :walk(step) => {
       @survey.walk(@tables, step)
       @open = Set()
       @comparison = none
-      reply(report.position(@survey))
+      reply(plan_report.position(@survey))
     }
     :undo => {
       @survey.undo(@tables)
       @open = Set()
       @comparison = none
-      reply(report.position(@survey))
+      reply(plan_report.position(@survey))
     }
     :show => {
-      tank_line = @tank.map(report.tank_summary) else "no tank yet"
-      reply(report.position(@survey), [tank_line] + report.tree(@survey.plumbing))
+      tank_line = @tank.map(plan_report.tank_summary) else "no tank yet"
+      reply(plan_report.position(@survey), [tank_line] + plan_report.tree(@survey.plumbing))
     }
     :test(:named(names), level) => @test(names, level)
     :test(:all, level) => @test(@survey.plumbing.faucets.map(faucet => faucet.name), level)
@@ -180,7 +181,7 @@ fn Session.system(self, open: Set<Text>) -> System {
 }
 
 fn Session.test(edit self, names: [Text], level: Distance?) -> Text {
-  claim if succeeds { result == report.test_results(@system(@open), level) }
+  claim if succeeds { result == test_results(@system(@open), level) }
 
   if @survey.plumbing.faucets.is_empty() { fail Refusal.no_faucets }
   for name in names {
@@ -189,10 +190,13 @@ fn Session.test(edit self, names: [Text], level: Distance?) -> Text {
 
   system = @system(Set.of(names))
   if level is some(water) and not system.tank.low <= water <= system.tank.full {
-    fail Refusal.level_outside_tank(report.metres(system.tank.low), report.metres(system.tank.full))
+    fail Refusal.level_outside_tank(
+      amounts.metres(system.tank.low),
+      amounts.metres(system.tank.full),
+    )
   }
 
-  results = cores.compute(() => report.test_results(system, level)) else fail Refusal.interrupted
+  results = cores.compute(() => test_results(system, level)) else fail Refusal.interrupted
   @open = system.open
   @comparison = none
   results
@@ -202,7 +206,7 @@ fn Session.compare_remedies(edit self) -> Text {
   claim if succeeds and @comparison is some(kept) { result == quote.remedies(kept) }
   claim if succeeds { (@comparison is none) == @system(@open).passes() }
   claim if succeeds and @comparison is none {
-    result.ends_with(report.suction_warning(@system(@open), @system(@open).first_suction()))
+    result.ends_with(suction_warning(@system(@open), @system(@open).first_suction()))
   }
 
   claim if fails { identical(self, old self) }
@@ -212,7 +216,7 @@ fn Session.compare_remedies(edit self) -> Text {
   passes = cores.compute(() => system.passes()) else fail Refusal.interrupted
   if passes {
     suction = cores.compute(() => system.first_suction()) else fail Refusal.interrupted
-    warning = report.suction_warning(system, suction)
+    warning = suction_warning(system, suction)
     return reply("the whole system passes, so it needs no remedy{warning}")
   }
 

@@ -1,94 +1,11 @@
-// The wording of the replies.
-import unicode
+// The wording of a test's reply.
+import ./amounts { litres, metres }
 import ./flow { flows }
-import ./plumbing { Faucet, Plumbing, Run, Vent }
+import ./frame { columns, is_ok_reply, reply }
+import ./plumbing { Faucet, Vent }
 import ./pressure { Supply, System, VentHead }
-import ./survey { Survey }
-import ./tables { Entry }
 import ./tank { Tank }
-import ./units { Distance, Flow, Metres, Pesos, Price }
-
-// Whether a reply begins as an `ok` one does, and so can't be taken for an error.
-pub spec fn is_ok_reply(text: Str) -> Bool { text.starts_with("  ") or text.starts_with("ok ") }
-
-// Details are indented, so that a name in one can't be taken for the end of the reply.
-pub fn reply(summary: Str, details: [Text] = []) -> Text {
-  claim is_ok_reply(result)
-
-  details.map(line => "  {line}\n").join("") + "ok {summary}"
-}
-
-pub fn columns(rows: [List<Text>], alignments: [unicode.Align] = []) -> List<Text> {
-  unicode.format_table(rows, alignments).lines().map(line => Text(line))
-}
-
-pub fn metres(amount: Metres) -> Text { "{amount.text().without_trailing_zeros()} m" }
-pub fn litres(rate: Flow) -> Text { "{rate.text().without_trailing_zeros()} L/min" }
-pub fn pesos(amount: Pesos) -> Text { "${amount.text().with_commas()}" }
-
-pub fn entry_summary(entry: Entry) -> Text {
-  match entry {
-    :size(name, _, price) => "size {name}, {price_tag(price, "a metre")}"
-    :friction(size, curve) => {
-      last = curve.rows.last() else panic("the command needs a row")
-      "friction of {size}, up to {litres(last.flow)}"
-    }
-    :fitting(size, kind, fitting) => {
-      length = metres(fitting.equivalent_length)
-      "{size} {kind} counts as {length}, {price_tag(fitting.price, "each")}"
-    }
-    :stand(stand) => "{metres(stand.height)} stand, {pesos(stand.price)}"
-  }
-}
-
-fn price_tag(price: Price?, unit: Str) -> Text {
-  if price is some(amount) { "{pesos(amount)} {unit}" } else { "no price, so no remedy buys it" }
-}
-
-pub fn tank_summary(tank: Tank) -> Text {
-  "tank on a {metres(tank.stand)} stand, judged with {metres(tank.low)} of water"
-}
-
-pub fn position(walk: Survey) -> Text {
-  at = walk.position else return "at the tank"
-  pipe = walk.plumbing.pipes[at]
-  "at the end of {pipe.name}: {run_summary(pipe.run)}"
-}
-
-fn run_summary(run: Run) -> Text {
-  height = if run.drop < 0 { "{metres(-run.drop)} up" } else { "{metres(run.drop)} down" }
-  bends = run.bends.map(bend => ", {bend.count} {bend.kind}").join("")
-  "{metres(run.length)} of {run.size}, {height}{bends}"
-}
-
-// Returns an indented line for each pipe, faucet and vent beyond `start`, which is none for the
-// tank.
-pub fn tree(layout: Plumbing, start: Size? = none, indent: Str = "") -> List<Text> {
-  var lines = List<Text>()
-  for faucet in layout.faucets {
-    if start != faucet.pipe { continue }
-    lines.push(
-      "{indent}faucet {faucet.name}: {litres(faucet.demand)}, needs {metres(faucet.min_head)}"
-    )
-  }
-
-  for vent in layout.vents {
-    if start != vent.pipe { continue }
-    lines.push("{indent}vent {vent.name}: {metres(vent.height)} of {vent.size}")
-  }
-
-  for at in layout.branches(start) {
-    pipe = layout.pipes[at]
-    lines.push("{indent}pipe {pipe.name}: {run_summary(pipe.run)}")
-
-    // allow(may-not-terminate): A branch comes after its parent, and pipes are limited in number.
-    lines.append(tree(layout, at, "{indent}  "))
-  }
-
-  lines
-}
-
-// ## Test mode
+import ./units { Distance, Metres }
 
 // A level only moves the heights and heads. Every verdict is for the lowest working level.
 pub fn test_results(system: System, level: Distance?) -> Text {
