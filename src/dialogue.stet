@@ -1,8 +1,8 @@
 // Answers each line of one connection, and warns the installer while a refused one may matter.
+import ./backlog { Backlog, RefusedLine }
 import ./command { Line }
 import ./frame
 import ./refusal { Refusal }
-import ./refused { RefusedLine, RefusedLines }
 import ./session { Request, Session }
 
 pub const max_line_size = 2_048
@@ -10,7 +10,7 @@ const earlier_test_warning = "; your last test was refused, so this is for the o
 
 pub type Dialogue {
   session: Session = Session(),
-  refused: RefusedLines = RefusedLines(),
+  backlog: Backlog = Backlog(),
   was_test_refused: Bool = false,  // whether the last `test` got an error
   lines_read: Size = 0,
   has_begun: Bool = false,  // whether a well-formed command has arrived
@@ -27,7 +27,7 @@ pub fn Dialogue.answer(edit self, line: Line) -> Text? {
   // No verdict, quote or export comes without a warning while a counted line is waiting.
   claim if parsed is some(:plan(:test(..) | :remedies | :confirm(_) | :export)) {
     result is some(reply)
-      and (reply.starts_with("error ") or reply.ends_with((old @refused).warning()))
+      and (reply.starts_with("error ") or reply.ends_with((old @backlog).warning()))
   }
 
   // Only another test changes whether the last one was refused, and no quote keeps quiet about it.
@@ -41,14 +41,14 @@ pub fn Dialogue.answer(edit self, line: Line) -> Text? {
   claim if parsed is some(:plan(:remedies | :confirm(_))) and old @was_test_refused {
     result is some(reply)
       and (reply.starts_with("error ")
-        or reply.ends_with(earlier_test_warning + (old @refused).warning()))
+        or reply.ends_with(earlier_test_warning + (old @backlog).warning()))
   }
 
   // Only `refused` lowers the count, and it lists what was waiting.
   claim if parsed is some(:refused) {
-    result == (old @refused).listing() and @refused.count == 0
+    result == (old @backlog).listing() and @backlog.count == 0
   } else {
-    @refused.count >= old @refused.count and (old @refused.earliest).is_prefix_of(@refused.earliest)
+    @backlog.count >= old @backlog.count and (old @backlog.earliest).is_prefix_of(@backlog.earliest)
   }
 
   // A command about the dialogue is always accepted, and leaves the plan, the test and the offers
@@ -60,9 +60,9 @@ pub fn Dialogue.answer(edit self, line: Line) -> Text? {
   // An error leaves the plan, the test and the offers alone, and is counted if it may matter.
   claim if result is some(reply) and reply.starts_with("error ") {
     identical(@session, old @session)
-      and @refused.count == old @refused.count + if line.may_describe_plan() { 1 } else { 0 }
+      and @backlog.count == old @backlog.count + if line.may_describe_plan() { 1 } else { 0 }
   } else {
-    @refused.count <= old @refused.count
+    @backlog.count <= old @backlog.count
   }
 
   @lines_read += 1
@@ -76,7 +76,7 @@ pub fn Dialogue.answer(edit self, line: Line) -> Text? {
 // `start` is enough of the line to hold its first word.
 pub fn Dialogue.answer_too_long(edit self, start: Line) -> Text {
   claim @lines_read == old @lines_read + 1
-  claim identical(@session, old @session) and @refused.count == old @refused.count + 1
+  claim identical(@session, old @session) and @backlog.count == old @backlog.count + 1
   claim @was_test_refused == (old @was_test_refused or start.is_test())
 
   @lines_read += 1
@@ -85,7 +85,7 @@ pub fn Dialogue.answer_too_long(edit self, start: Line) -> Text {
 
 fn Dialogue.refuse(edit self, line: Line, reason: Refusal, is_counted: Bool) -> Text {
   if line.is_test() { @was_test_refused = true }
-  if is_counted { @refused.add(RefusedLine { number: @lines_read, reason }) }
+  if is_counted { @backlog.add(RefusedLine { number: @lines_read, reason }) }
   "error {reason.message()}"
 }
 
@@ -94,7 +94,7 @@ fn Dialogue.obey(edit self, line: Line) -> Text? {
   @has_begun = true
   match parsed {
     :plan(request) => @run(request)
-    :refused => replace(edit @refused, RefusedLines()).listing()
+    :refused => replace(edit @backlog, Backlog()).listing()
     :help => {
       legend = "M is in metres, FLOW in litres a minute, and PRICE in pesos"
       frame.reply(legend, frame.columns(command.help_rows()))
@@ -112,13 +112,13 @@ fn Dialogue.run(edit self, request: Request) -> Text {
   match request {
     :test(..) => {
       @was_test_refused = false
-      reply + @refused.warning()
+      reply + @backlog.warning()
     }
     :remedies | :confirm(_) => {
       if @was_test_refused { reply.add(earlier_test_warning) }
-      reply + @refused.warning()
+      reply + @backlog.warning()
     }
-    :export => reply + @refused.warning()
+    :export => reply + @backlog.warning()
     :enter(_) | :tank(_) | :walk(_) | :undo | :show => reply
   }
 }

@@ -6,31 +6,28 @@ const max_listed = 20
 
 pub data RefusedLine { number: Size, reason: Refusal }
 
-pub type RefusedLines {
-  pub readonly count: Size = 0,
-  pub readonly earliest: List<RefusedLine> = [],
-}
+pub type Backlog { pub readonly count: Size = 0, pub readonly earliest: List<RefusedLine> = [] }
   claim @earliest.size == min(@count, 20)
 
-pub fn RefusedLines.new() -> RefusedLines { RefusedLines {} }
+pub fn Backlog.new() -> Backlog { Backlog {} }
 
-pub fn RefusedLines.add(edit self, take line: RefusedLine) {
+pub fn Backlog.add(edit self, take line: RefusedLine) {
   @count += 1
   if @earliest.size < max_listed { @earliest.push(line) }
 }
 
 // Returns what goes at the end of an answer, which is nothing if no line was refused.
-pub fn RefusedLines.warning(self) -> Text {
+pub fn Backlog.warning(self) -> Text {
   claim if @count == 0 { result == "" } else { result.ends_with(", see 'refused'") }
 
   if @count == 0 { "" } else { "; {@summary()}, see 'refused'" }
 }
 
-pub fn RefusedLines.listing(self) -> Text {
+pub fn Backlog.listing(self) -> Text {
   reply(@summary(), @earliest.map(line => "line {line.number}: {line.reason.message()}"))
 }
 
-fn RefusedLines.summary(self) -> Text {
+fn Backlog.summary(self) -> Text {
   match @count {
     0 => "no lines were refused"
     1 => "1 line was refused"
