@@ -1,6 +1,6 @@
 // Parses a line into a command, and checks the range of each number.
 import ./friction { Curve, Row }
-import ./refusal { Refusal }
+import ./refusal { Keyword, Refusal }
 import ./session { Request, Selection }
 import ./tables { Entry, Fitting, Stand }
 import ./tank { Tank }
@@ -175,8 +175,10 @@ fn parse_name(word: Str) -> Text {
 }
 
 fn parse_faucet_name(word: Str) -> Text {
-  if word == "all" { fail Refusal.reserved_name }
-  if word == "at" { fail Refusal.reserved_at }
+  for keyword in Keyword.all {
+    if word == keyword.word { fail Refusal.reserved_name(keyword) }
+  }
+
   parse_name(word)
 }
 

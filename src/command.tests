@@ -12,7 +12,7 @@ expect request_in("Tank  stand 0.3 low .15 full 1.2 # on the roof")
 expect parse("tank stand 0 low 2 full 1") fails :levels_reversed
 expect parse("tank 0 1 2") fails :usage("tank stand M low M full M")
 expect parse("bend elbow 0") fails :bad_count
-expect parse("faucet all 8 1") fails :reserved_name
+expect parse("faucet all 8 1") fails :reserved_name(:every_faucet)
 expect request_in("vent roof cu13 1.8") == :walk(:vent("roof", "cu13", 1.8))
 expect parse("vent roof 1.8") fails :usage("vent NAME SIZE M")
 expect parse("vent roof cu13 -1") fails :bad_distance

@@ -71,7 +71,7 @@ test "'all' and 'at' are never taken for a faucet's name" {
 
 test "no faucet may be called at, though a pipe or a vent may" {
   var installer = Installer(house_script)
-  expect installer.say("goto bath\nfaucet at 4 0.5") fails :reserved_at
+  expect installer.say("goto bath\nfaucet at 4 0.5") fails :reserved_name(:water_level)
   expect installer.say("faucet At 4 0.5").starts_with("ok ")
   expect installer.say("pipe at cu13\nvent at cu13 4").starts_with("ok ")
 }

@@ -89,6 +89,8 @@ pub data Faucet { name: Text, pipe: Size, demand: Demand, min_head: Distance }
 // A vent is an open pipe that rises straight up from the end of `pipe`. No water flows in it.
 pub data Vent { name: Text, pipe: Size, size: Text, height: Length }
 
+pub type Ending = branch_or_faucet | vent
+
 pub type Plumbing {
   pub readonly pipes: List<Pipe> = [],
   pub readonly faucets: List<Faucet> = [],
@@ -154,8 +156,13 @@ pub fn Plumbing.branches(self, start: Size?) -> List<Size> {
   found
 }
 
-pub fn Plumbing.has_outlets(self, pipe: Size) -> Bool {
-  @pipes.any(other => other.parent == pipe) or @faucets.any(faucet => faucet.pipe == pipe)
+// Returns what's at the end of a pipe, or none if it's bare. A vent is only named if that's all.
+pub fn Plumbing.ending(self, pipe: Size) -> Ending? {
+  if @pipes.any(other => other.parent == pipe) or @faucets.any(faucet => faucet.pipe == pipe) {
+    return :branch_or_faucet
+  }
+
+  if @vents.any(vent => vent.pipe == pipe) { :vent } else { none }
 }
 
 // ## What a pipe's parts add up to

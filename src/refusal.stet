@@ -1,6 +1,7 @@
 // Why a line was refused, and how the installer is told.
-import ./amounts { litres }
-import ./units { Flow }
+import ./amounts { litres, metres }
+import ./plumbing { Ending }
+import ./units { Distance, Flow }
 
 pub type Refusal =
   | unknown_command
@@ -23,13 +24,11 @@ pub type Refusal =
   | unknown_pipe(name: Text)
   | name_taken(what: Text, name: Text)
   | at_tank
-  | pipe_has_ended(name: Text)
-  | ends_at_vent(name: Text)
+  | pipe_has_ended(name: Text, Ending)
   | nothing_to_undo
-  | reserved_name
-  | reserved_at
+  | reserved_name(Keyword)
   | misplaced_at
-  | level_outside_tank(low: Text, full: Text)
+  | level_outside_tank(low: Distance, full: Distance)
   | unknown_faucet(name: Text)
   | no_tank
   | no_faucets
@@ -37,6 +36,12 @@ pub type Refusal =
   | interrupted
   | nothing_on_offer
   | unknown_remedy
+
+// The words that mean something in a test, and so can't be a faucet's name.
+pub table Keyword | word: Str | meaning: Str {
+  every_faucet    | "all"     | "'test all' opens every one"
+  water_level     | "at"      | "'at M' gives a test's water level"
+}
 
 pub fn Refusal.message(self) -> Text {
   match self {
@@ -61,13 +66,12 @@ pub fn Refusal.message(self) -> Text {
     :unknown_pipe(name) => "there's no pipe called {name}"
     :name_taken(what, name) => "there's already a {what} called {name}"
     :at_tank => "you're at the tank; leave it with 'pipe'"
-    :pipe_has_ended(name) => "{name} ends here, at a branch or a faucet; go on with a new 'pipe'"
-    :ends_at_vent(name) => "{name} ends here, at a vent; go on with a new 'pipe'"
+    :pipe_has_ended(name, ending) =>
+      "{name} ends here, at {ending_name(ending)}; go on with a new 'pipe'"
     :nothing_to_undo => "the walk has no steps to undo"
-    :reserved_name => "a faucet can't be called all, since 'test all' opens every one"
-    :reserved_at => "a faucet can't be called at, since 'at M' gives a test's water level"
+    :reserved_name(keyword) => "a faucet can't be called {keyword.word}, since {keyword.meaning}"
     :misplaced_at => "'at M' comes once, at the end of a test, after 'all' or the faucets"
-    :level_outside_tank(low, full) => "the level must be from {low} to {full}"
+    :level_outside_tank(low, full) => "the level must be from {metres(low)} to {metres(full)}"
     :unknown_faucet(name) => "there's no faucet called {name}"
     :no_tank => "describe the tank first, with 'tank'"
     :no_faucets => "walk to a 'faucet' first"
@@ -76,4 +80,9 @@ pub fn Refusal.message(self) -> Text {
     :nothing_on_offer => "nothing is on offer for the plan as it is now; ask with 'remedies'"
     :unknown_remedy => "that isn't the number of a remedy on the list"
   }
+}
+
+table ending_name(ending: Ending) -> Str {
+  :branch_or_faucet => "a branch or a faucet"
+  :vent             => "a vent"
 }

@@ -1,6 +1,5 @@
 // What one installer has entered so far, and what each request does to it.
 import cores
-import ./amounts
 import ./export
 import ./frame { is_ok_reply, reply }
 import ./materials
@@ -190,10 +189,7 @@ fn Session.test(edit self, names: [Text], level: Distance?) -> Text {
 
   system = @system(Set.of(names))
   if level is some(water) and not system.tank.low <= water <= system.tank.full {
-    fail Refusal.level_outside_tank(
-      amounts.metres(system.tank.low),
-      amounts.metres(system.tank.full),
-    )
+    fail Refusal.level_outside_tank(system.tank.low, system.tank.full)
   }
 
   results = cores.compute(() => test_results(system, level)) else fail Refusal.interrupted

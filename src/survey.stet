@@ -93,8 +93,9 @@ fn start_pipe(edit layout: Plumbing, tables: Tables, take pipe: Pipe) -> Size {
 
 fn add_part(edit layout: Plumbing, tables: Tables, at: Size, part: Part) {
   // Going on with the same pipe would move whatever is already at its end.
-  if layout.has_outlets(at) { fail Refusal.pipe_has_ended(layout.pipes[at].name) }
-  if layout.vents.any(vent => vent.pipe == at) { fail Refusal.ends_at_vent(layout.pipes[at].name) }
+  if layout.ending(at) is some(ending) {
+    fail Refusal.pipe_has_ended(layout.pipes[at].name, ending)
+  }
 
   size = layout.pipes[at].run.size
   if part is :bend(kind, _) and tables.fitting(size, kind) is none {

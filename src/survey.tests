@@ -52,12 +52,14 @@ test "a forgotten branch can be added later" {
 }
 
 test "a pipe can't grow past a branch or a faucet" {
-  expect walked([pipe("main"), pipe("bath"), :back, :part(:drop(3))]) fails :pipe_has_ended("main")
-  expect walked([pipe("main"), faucet("tap"), :part(:drop(3))]) fails :pipe_has_ended("main")
+  var branched = walked([pipe("main"), pipe("bath"), :back])
+  var tapped = walked([pipe("main"), faucet("tap")])
+  expect branched.walk(copper(), :part(:drop(3))) fails :pipe_has_ended("main", :branch_or_faucet)
+  expect tapped.walk(copper(), :part(:drop(3))) fails :pipe_has_ended("main", :branch_or_faucet)
 }
 
 test "a vent ends its pipe, which may still have branches, faucets and other vents" {
-  expect walked([pipe("main"), vent("a"), :part(:drop(3))]) fails :ends_at_vent("main")
+  expect walked([pipe("main"), vent("a"), :part(:drop(3))]) fails :pipe_has_ended("main", :vent)
   survey = walked([pipe("a"), vent("a"), faucet("a"), vent("all"), pipe("b"), vent("b")])
   expect survey.plumbing.vents.map(each => each.pipe) == [0, 0, 1]
 }

@@ -1,6 +1,7 @@
 // A test with `at M`, whose figures are for today's water and whose verdicts aren't.
 import ./fixtures { house_script, house_with_offers, roof_run }
 import ./helpers { Installer, failure_at, no_remedy_needed, pass }
+import ./refusal { Refusal }
 
 test "a test shows the heights and heads for the level that it's given" {
   var installer = Installer(house_script)
@@ -97,9 +98,7 @@ test "the level has to be within the tank as it's now described" {
   expect installer.say("test tap at 0") fails :no_tank
   expect installer.say("tank stand 0 low 0 full 0\ntest tap at 0")
     .starts_with("  heights and heads are for 0 m of water\n")
-  expect installer.say("test all at 0.001") fails :level_outside_tank("0 m", "0 m")
-  expect installer.say("tank stand 0 low 2 full 3\ntest tap at 0") fails :level_outside_tank(
-    "2 m",
-    "3 m",
-  )
+  expect installer.say("test all at 0.001") fails :level_outside_tank(0, 0)
+  expect installer.say("tank stand 0 low 2 full 3\ntest tap at 0") fails :level_outside_tank(2, 3)
+  expect Refusal.level_outside_tank(0, 3).message() == "the level must be from 0 m to 3 m"
 }
