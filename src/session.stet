@@ -119,10 +119,7 @@ pub fn Session.run(edit self, request: Request) -> Text {
     :test(:named(names), level) => @test(names, level)
     :test(:all, level) => @test(@survey.plumbing.faucets.map(faucet => faucet.name), level)
     :remedies => @compare_remedies()
-    :confirm(number) => {
-      offer = @offer(number)
-      quote.shopping_list(@system(@open), offer)
-    }
+    :confirm(number) => quote.shopping_list(@on_offer().system, @offer(number))
     :export => {
       lines = export.commands(@tables, @tank, @survey.steps)
       reply("send those lines on a new connection to get this plan back", lines)
@@ -222,6 +219,8 @@ fn Session.compare_remedies(edit self) -> Text {
   listing
 }
 
+fn Session.on_offer(self) -> read Comparison { @comparison else fail Refusal.nothing_on_offer }
+
 // Remedies are numbered from 1.
 fn Session.offer(self, number: Int) -> Offer {
   claim succeeds == (@comparison is some(current) and 1 <= number <= current.offers.size)
@@ -234,7 +233,7 @@ fn Session.offer(self, number: Int) -> Offer {
       and materials.for_remedy(@system(@open), result.change) == result.bill
   }
 
-  current = @comparison else fail Refusal.nothing_on_offer
+  current = @on_offer()
   if not 1 <= number <= current.offers.size { fail Refusal.unknown_remedy }
   current.offers[number - 1]
 }
