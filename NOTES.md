@@ -35,7 +35,7 @@
 - An open faucet draws its whole demand, however weak or dry it is. So a head can be negative.
 - A faucet with exactly the head that it needs passes. Any safety margin is the installer's to add.
 - Velocity head isn't counted.
-- A vent carries no flow and has no friction, so its size needs no friction table.
+- A vent carries no flow, has no friction and is never widened, so its size needs no friction table.
 - A vent that's both unknown and short reads `UNKNOWN, SHORT`.
 - `at M` comes once, as a test's last two words, after `all` or at least one faucet. Any other `at`
   in a test is an error.

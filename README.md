@@ -1,12 +1,21 @@
 # Rooftop Tank Pressure Planner
-A TCP dialogue that follows the pipes from a rooftop tank to each faucet, and finds whether a
-taller stand or a wider pipe cures a weak shower.
+This program tells an installer whether gravity alone will give the top floor a decent shower. You
+describe the rooftop tank, and then walk down the pipes to each faucet. It works out the pressure
+from your own friction tables. If a faucet is weak, it compares the prices of a taller stand and of
+wider pipes, and lists the materials for the remedy that you choose.
+
+It's a TCP server that you talk to a line at a time. Each connection has its own plan, and **the
+server saves nothing**, so `export` a plan to keep it. There's no sign-in or encryption.
+
+## Curing a weak shower
+Build the server and start it, from this folder:
 
     stet build
     tmp/main --listen 127.0.0.1:7070
 
-Connect with any line client, such as nc or telnet, and type `help`. Or send it the house in
-[examples/house.txt](examples/house.txt), from bash:
+[examples/house.txt](examples/house.txt) describes a house with a weak shower upstairs. In another
+terminal, these bash commands send that house, test its shower, ask for remedies and confirm the
+first one:
 
     exec 3<> /dev/tcp/127.0.0.1/7070
     { cat examples/house.txt; printf 'test shower\nremedies\nconfirm 1\nquit\n'; } >&3
@@ -34,16 +43,13 @@ ok $1,166.50 in materials for a 1 m stand
 ok goodbye
 ```
 
-A line that gets an `error` is left out and the next ones are still obeyed, so one typo in a file
-can make it a different house. The replies to `test`, `remedies`, `confirm` and `export` then end
-with a warning, such as `; 4 lines were refused, see 'refused'`. Asking `refused` stops the warning
-but doesn't mend the plan, so correct your file and send it again on a new connection.
+The shower needs a head of 0.8 m, and has only 0.199 m when the tank is low. The cheapest cure is a
+1 m stand, with the pipe that reaches it.
 
-A `test` that gets an `error` leaves the one before it in force, with its offers. Until a `test` is
-accepted, every `ok` reply to `remedies` and `confirm` adds `; your last test was refused, so this is
-for the one before`. Asking `refused` doesn't stop that.
+To plan a house of your own, copy that file and put in your own tables and measurements. You can
+also connect with any line client, such as nc or telnet, and type `help`.
 
-## The dialogue
+## The commands
 Send one command on each line. Blank lines, and anything after `#`, are ignored. A reply is any
 number of indented lines, and then one that begins with `ok` or `error`. M is in metres, FLOW in
 litres a minute and PRICE in pesos. Pressure is a head in metres of water: 10 m is 1 kg/cm².
@@ -62,84 +68,53 @@ litres a minute and PRICE in pesos. Pressure is a head in metres of water: 10 m 
 | `vent NAME SIZE M` | An air vent (jarro de aire) that rises M straight up from here |
 | `back`, `goto PIPE` | Backs out to where this pipe began, or returns to the end of any pipe |
 | `undo`, `show` | Takes back the walk's last step, or draws the plumbing so far |
-| `test FAUCET ...`, `test all` | Opens those faucets together. Each of the others is judged alone, and then the vents are judged. |
+| `test FAUCET ...`, `test all` | Opens those faucets together, and judges the whole system |
 | `test FAUCET ... at M`, `test all at M` | The same test, showing the heights and heads for M of water above the outlet |
-| `remedies` | The cheapest cure for the last test, on the present stand and on each taller one, with any vents raised to suit. It names any missing price or short friction table that may hide one, and says if there were too many choices to be sure. |
+| `remedies` | Compares the cures for the last test |
 | `confirm NUMBER` | Lists that remedy's materials |
 | `export` | The commands that enter this plan again |
-| `refused` | Lists the first 20 refused lines, and sets their count back to zero. Lines are numbered from the start of the connection, blank ones and comments too, so the numbers match your file. |
+| `refused` | Lists the first 20 refused lines, and sets their count back to zero. |
 | `help`, `quit` | Lists the commands, or hangs up |
 
-**A new `tank stand` doesn't move the tank,** since the drop down the stand is part of the walk. If
-you raise the stand, add its extra height to the walk too, as a `drop` at the start of each pipe
-that leaves the tank, and give each vent that you raised its new height. A pipe can't grow once it
-has a branch, a faucet or a vent, so make these changes in your file or an `export`, and send that
+**A pipe ends at its first branch, faucet or vent.** To go on from there, start a new pipe.
+
+**A new `tank stand` doesn't move the tank,** since the drop down the stand is part of the walk. That
+height only says how much a new stand would lift the tank. If you raise the stand, add its extra
+height to the walk too, as a `drop` at the start of each pipe that leaves the tank, and give each
+vent that you raised its new height. Make these changes in your file or an `export`, and send that
 on a new connection.
 
 **A friction table goes on one line.** A second `friction` line for a size replaces its table, and
 is refused if it begins above that table's last flow, since it was probably meant to continue it.
 
-Each connection has its own plan, and **the server saves nothing**, so `export` a plan to keep it.
-There's no sign-in or encryption. [NOTES.md](NOTES.md) has the finer rules and the limits.
+[NOTES.md](NOTES.md) has the finer rules and the limits.
 
-## Suction
-**The head that's left after friction decides a verdict only at faucets and at vents' tees.** Any
-other high point on the way just has to be no higher than the water. So a long, thin pipe across the
-roof can lose more head than it has there, and a faucet far below still passes. Air can collect in
-that pipe, so you get a warning:
+## Reading a test
+A test is judged with the tank at its lowest working level. The faucets that you name are judged
+while they're all open, and each of the others is judged alone. The system passes if every faucet
+and every vent is `good`.
 
-```text
-ok PASS, with the tank down to 0.15 m; relies on suction in run
-```
+A faucet's head is its height below the water, less the friction on the way. A pipe's friction is
+for its length plus its bends' equivalent lengths, and is rounded up to a millimetre. Your table is
+read on a straight line between its rows, or from zero below the first, and rounded up.
 
-A system relies on suction in a pipe if the head is below zero after one of its `length`, `drop`,
-`rise` or `bend` steps, on the way to a faucet while that faucet is judged. That's with the tank at
-its lowest working level, also in a test with `at M`. The pipe's loss so far is for the lengths and
-bends walked so far, rounded up to a millimetre. A taller stand's extra drop is its pipe's first step.
+| Verdict | What it means |
+|-|-|
+| `WEAK` | The faucet has less head than it needs. |
+| `DRY` | The way to the faucet climbs above the water. No pipe works as a siphon. |
+| `UNKNOWN` | A flow on the way is beyond your friction tables, or the way to a vent's tee is dry. |
+| `AIR` | The vent's head is below zero, so it would draw air. |
+| `SHORT` | The vent's clearance is below 0.2 m, so it could spill. |
 
-The warning names the first such pipe that you entered. It's added to a pass, to the row of a remedy
-that would leave the system so, to that remedy's `confirm` and to the reply that no remedy is needed,
-but never to a `FAIL`. It changes no verdict, offer, price or head to spare. If the house has a vent
-there, enter it.
+### Air vents
+A vent's clearance is the height of its top above the full level. Its head is taken at its tee, which
+is the last point on the way to it that has a faucet at or beyond it. That's its foot, unless it
+stands on a spur that feeds no faucet. Such a spur counts only for the clearance, even if it climbs
+above the water.
 
-**Suction on a still branch gets no warning.** A shower can take the head below zero at a high point
-on another branch, whose own faucet is closed, and you won't be told.
-
-Where a line has several warnings, suction comes first, then a refused test, and the count of
-refused lines last.
-
-## Checking with a gauge
-End a test with `at M` to see the heights and heads for the water that's in the tank today. M can be
-anything from the lowest working level to the full level. In the example house, `test shower at 0.9`
-gives:
-
-```text
-  heights and heads are for 0.9 m of water
-  pipe   size  L/min  friction
-  main   cu13   8.00     0.546
-  bath   cu13   8.00     0.180
-  riser  cu13   8.00     0.125
-  faucet  judged  height  friction   head  needs
-  basin   alone    3.200     0.201  2.999  0.500  good
-  shower  open     1.800     0.851  0.949  0.800  WEAK, though a full tank hides it
-  sink    alone    5.800     0.656  5.144  1.000  good
-ok FAIL at shower, with the tank down to 0.15 m
-```
-
-**Every verdict is still for the lowest working level,** in the rows and in the last line. This
-shower has enough head today, but not when the tank is low, so it fails. A vent can likewise show a
-head above zero and read `AIR`. The level isn't kept. The test counts as your last one, and
-`remedies` then works at the lowest level too.
-
-## Air vents
-**A vent's head is taken at its tee,** which is the last point on the way to it that has a faucet at
-or beyond it. That's its foot, unless it stands on a spur that feeds no faucet. Such a spur counts
-only for the clearance, even if it climbs above the water.
-
-**The faucets on every branch count.** The head is the least that's left at the tee, with the tank
-at its lowest working level, while any faucet in the plan is judged, whether open with the others or
-closed and alone. A pipe that then carries no flow loses nothing. If no pipe on the way to the vent
-feeds a faucet, its head is `-`, and only its clearance is judged.
+The head is the least that's left at the tee while any faucet in the plan is judged, on whichever
+branch. A pipe that then carries no flow loses nothing. If no pipe on the way to the vent feeds a
+faucet, its head is `-`, and only its clearance is judged.
 
 Here a shower is fed by 20 m of thin pipe across the roof, with the example house's tables and tank:
 
@@ -177,117 +152,116 @@ ok $1,718.50 in materials for a 1.5 m stand, vent edge raised 1.1 m
 ok goodbye
 ```
 
-A vent's clearance is the height of its top above the full level. The system only passes if every
-vent is `good`.
+### Checking with a gauge
+End a test with `at M` to see the heights and heads for the water that's in the tank today. M can be
+anything from the lowest working level to the full level. In the example house, `test shower at 0.9`
+gives:
 
-| Verdict | What it means |
-|-|-|
-| `AIR` | Its head is below zero, so it would draw air. |
-| `UNKNOWN` | The way to its tee is dry, or beyond your friction tables while some faucet is judged. |
-| `SHORT` | Its clearance is below 0.2 m, so it could spill. |
+```text
+  heights and heads are for 0.9 m of water
+  pipe   size  L/min  friction
+  main   cu13   8.00     0.546
+  bath   cu13   8.00     0.180
+  riser  cu13   8.00     0.125
+  faucet  judged  height  friction   head  needs
+  basin   alone    3.200     0.201  2.999  0.500  good
+  shower  open     1.800     0.851  0.949  0.800  WEAK, though a full tank hides it
+  sink    alone    5.800     0.656  5.144  1.000  good
+ok FAIL at shower, with the tank down to 0.15 m
+```
 
-A taller stand lifts the water and not the vents. So a remedy raises each vent that would be short
-by just what it lacks, and buys that pipe in the vent's own size.
+**Every verdict is still for the lowest working level,** in the rows and in the last line. This
+shower has enough head today, but not when the tank is low, so it fails. A vent can likewise show a
+head above zero and read `AIR`. The level isn't kept. The test counts as your last one, and
+`remedies` then works at the lowest level too.
 
-## What's proved
-The proofs cover what's worked out from a command: the plan, the figures, the verdicts and the
-remedies. It's only tested that the command is read correctly, that a reply's rows and lists show
-what was worked out, and that no input causes a crash or a hang.
+## Choosing a remedy
+`remedies` offers the cheapest cure that it finds on the present stand and on each taller one, which
+may include wider pipes. It uses the last test's open faucets, with the tank and the tables as they
+are now. It names any missing price or short friction table that may hide a remedy, and says if
+there were too many choices to be sure of the cheapest.
 
-**The plan**
-- Each pipe's length, drop, highest point and bends are those of the parts that were walked in it,
-  which are kept in order. Pipes, faucets and vents are joined where the walk stood, through any
-  `back`, `goto` or `undo`.
-- A step is refused only if it names something unknown, reuses a name, needs a pipe while you're at
-  the tank, adds to a pipe that has ended, or goes past a limit. Those steps are always refused.
-- No step moves a faucet, a vent or a branch that's already there.
-- A command that's accepted changes the plan as it says, and in no other way. One that's refused
-  changes nothing.
-- A friction table for a known size is refused exactly when that size has one already, and all of
-  the new one's flows are beyond it.
+A taller stand adds its extra height to each pipe that leaves the tank, as that pipe's first drop.
+That piece is bought, and has friction. The stand lifts the water and not the vents, so a remedy
+raises each vent that would be short by just what it lacks, in the vent's own size.
 
-**Refused lines**
-- A line that gets an `error` changes neither the plan, the test nor the offers.
-- While the count of refused lines is above zero, every `ok` reply to `test`, `remedies`, `confirm`
-  and `export` ends with the warning. Only an `error` raises the count, and only `refused` lowers
-  it. Which errors are counted is only tested.
-- `refused` sets the count to zero, and leaves the plan, the test and the offers alone.
-- From a `test` that gets an `error` until one that doesn't, every `ok` reply to `remedies` and
-  `confirm` says so, just before any count. Which lines are taken for a `test` is only tested.
+## Warnings
+An `ok` reply can end with any of these three warnings, in this order.
 
-**The verdict**
-- Each pipe carries exactly the combined demand of the open faucets beyond it.
-- An open faucet is judged with all the open ones running, and a closed one by itself.
-- A friction table is read on the straight line between its rows, or from zero below the first, and
-  rounded up. It gives no figure past its last row.
-- A pipe loses head at that rate over its length plus its bends' equivalent lengths, rounded up to a
-  millimetre. One with no flow loses nothing.
-- A faucet passes exactly when the lowest working level, plus the drops, less those losses, is at
-  least what it needs, and the way there stays within the tables and never climbs above that level.
-  The full level makes no difference.
-- A faucet that passed still passes when some of the open ones are shut, or the water is higher.
-- A vent's tee is the last point on the way to it that has a faucet at or beyond it. The vent's head
-  is the least that's left there while any faucet in the plan is judged. It's unknown exactly when
-  the way to the tee is dry, or beyond the tables for some faucet. A vent with no tee has no head.
-- A vent is good exactly when its top is at least 0.2 m above the full level, and it either has a
-  known head of zero or more, or has no tee.
-- No faucet, on any branch, pulls air into a good vent while that faucet is judged. That stays true
-  when some of the open faucets are shut, or the water is higher.
-- A system passes exactly when every faucet passes and every vent is good.
+### Suction
+The head that's left after friction decides a verdict only at faucets and at vents' tees. So a long,
+thin pipe across the roof can lose more head than it has there, and a faucet far below still passes.
+Air can collect in that pipe, so you get a warning:
 
-**A test with `at M`**
-- The faucets' heights and friction, and the vents' heads, are worked out by the rules above with
-  the water at M.
-- Whatever M is, a faucet's row reads `good` exactly when it passes at the lowest working level, and
-  a system that fails there gets the same `FAIL` as without `at`.
-- It's only answered if M is from the lowest working level to the full level. It changes which
-  faucets are open and withdraws the offers, and changes nothing else.
+```text
+ok PASS, with the tank down to 0.15 m; relies on suction in run
+```
 
-**Suction**
-- The pipe that's found for a pass or an offer relies on suction, as described above, and no earlier
-  one does. If none is found, every head after a step on the way to a faucet is known, and is zero
-  or more, while that faucet is judged. That stays true when some of the open faucets are shut, or
-  the water is higher.
-- A test that passes, the reply that no remedy is needed, and a `confirm` each end with the warning
-  for what was found, before any other warning. The warning's words, and its place in a remedy's
-  row, are only tested.
+A system relies on suction in a pipe if the head is below zero after one of its `length`, `drop`,
+`rise` or `bend` steps, on the way to a faucet while that faucet is judged. That's with the tank at
+its lowest working level, also in a test with `at M`. The pipe's loss so far is for the lengths and
+bends walked so far, rounded up to a millimetre. A taller stand's extra drop is its pipe's first step.
 
-**Remedies**
-- A remedy is tried with the last test's open faucets, at the tank's lowest working level. If you've
-  changed the tank or the tables since that test, it uses the new ones.
-- A taller stand adds its extra height to the drop and the length of each pipe that leaves the tank,
-  as that pipe's first step.
-- A remedy leaves every vent's top at least 0.2 m above the lifted tank's full level. One that it
-  raises ends exactly there, and none is lowered, moved or widened.
-- Offers are cheapest first, and any new stand is a taller one from the tables.
-- A system that passes is offered nothing. For one that fails, the present stand and each taller one
-  either has an offer or is listed with no cure found. That doesn't prove that there's no cure.
-- A remedy's materials are its stand, the pipe that reaches it, each replaced pipe with all of its
-  fittings, and the pipe that raises each vent. There's no more or less of anything, each is at the
-  tables' price, to the nearest centavo, and their costs add up to the price of the remedy.
-- A friction table is found to be too short exactly when a pipe of that size, or of a smaller bore,
-  is judged at a flow beyond it. It's found with the greatest such flow.
-- `confirm` accepts just the numbers on the latest list, gives the remedy with that number, and only
-  does so for the plan that the list was worked out for.
+The warning names the first such pipe that you entered. It's added to a pass, to the row of a remedy
+that would leave the system so, to that remedy's `confirm` and to the reply that no remedy is needed,
+but never to a `FAIL`. It changes no verdict, offer, price or head to spare. If the house has a vent
+there, enter it.
 
-**Checked on every call:** each remedy is put in place and every faucet and vent is judged again
+**Suction on a still branch gets no warning.** A shower can take the head below zero at a high point
+on another branch, whose own faucet is closed, and you won't be told.
+
+### A refused test
+A `test` that gets an `error` leaves the one before it in force, with its offers. Until a `test` is
+accepted, every `ok` reply to `remedies` and `confirm` adds `; your last test was refused, so this is
+for the one before`. Asking `refused` doesn't stop that.
+
+### Refused lines
+A line that gets an `error` is left out and the next ones are still obeyed, so one typo in a file
+can make it a different house. The replies to `test`, `remedies`, `confirm` and `export` then end
+with a warning, such as `; 4 lines were refused, see 'refused'`.
+
+`refused` lists those lines. They're numbered from the start of the connection, with blank ones and
+comments too, so the numbers match your file. Asking stops the warning and withdraws no test or
+offer, but it doesn't mend the plan. Correct your file, and send it again on a new connection.
+
+## What's proved and what's only tested
+The proofs cover what's worked out from a command once it has been read. `stet prove --list-claims`
+prints exactly what they say.
+
+**Proved**
+- **The plan** is what you entered and walked, through any `back`, `goto` or `undo`. No step moves a
+  faucet, a vent or a branch that's already there. A line that gets an `error` changes neither the
+  plan, the test nor the offers.
+- **Flows and heads** are worked out by the rules above, also for `at M`. Each pipe carries exactly
+  the combined demand of the open faucets beyond it.
+- **A system passes** exactly when every faucet and vent is good at the lowest working level. One
+  that fails gets the same `FAIL` whatever `at M` says.
+- **A test is the worst case.** With fewer faucets open or more water, a good faucet stays good, a
+  good vent draws no air, and a pass that didn't rely on suction still doesn't.
+- **Offers** are cheapest first, and a system that passes gets none. For one that fails, the present
+  stand and each taller one either has an offer or is listed with no cure found. Every friction
+  table that's too short is found.
+- **A remedy's materials** are just what it needs, at your tables' prices, and add up to its price.
+  `confirm` gives the remedy with that number, and only for the plan that it was worked out for.
+- **The warnings** of a refused test and of counted lines are never left off. The first pipe that
+  relies on suction is found, and a pass or a `confirm` ends with the warning for it.
+
+**Checked on every call:** each remedy is put in place, and every faucet and vent is judged again,
 before it's offered. It's proved that no offer skips that check.
 
-**Only tested:**
-- The rest of how replies are written, including the word PASS, the names after FAIL, a vent's row,
-  the head to spare, the reason that a faucet fails, and the notes about missing prices.
-- The lines that name the short tables, and their order. The note that the tank hasn't moved. The
-  lines that `refused` lists, and the count as it's printed.
-- That the search finds a cure when there is one, finds the cheapest, and only uses wider pipes.
-- `show`, `export`, and the limits on tables and lines.
-- That a valid command is accepted, unless it's a step of the walk, `friction`, `undo` or `confirm`.
-- That a number with too many decimals, or a bend's count above 20, is refused.
-- The connection: that each line reaches its own installer's plan and no other, and timeouts.
+**Only tested**
+- Reading a line is only tested. That includes its numbers, which lines are taken for a `test`, which
+  errors are counted, and that most valid commands are accepted.
+- So is writing a reply: that its rows and lists show what was worked out, the word `PASS`, the names
+  after `FAIL`, the warnings' words and counts, suction in a remedy's row, `show` and `export`.
+- So are the head to spare, the missing prices and the reason that a faucet fails.
+- So is the search: that it finds a cure if there is one, finds the cheapest, and only widens pipes.
+- So are the connection, its timeouts, the limits on tables and lines, that installers can't reach
+  each other's plans, and that no input causes a crash or a hang.
 
-The replies to `test`, `remedies` and `confirm` are compared with a plain model, on hundreds of
-random houses of up to five pipes, with and without vents, on forked roofs with three vents and five
-faucets, and on roofs that wind up and down. So are tests with `at M`, at random levels. The model, in
-[src/model.tests](src/model.tests), shares no code with the program, and tries every combination of
-sizes. On 40 random buildings of up to 44 pipes and no vents, where there are often too many
-choices, the price is checked to be within 5% of the cheapest. Other plans may be further out. On
-the largest plans, the tests check that replies come, and not that their figures are right.
+The tests compare the replies to `test`, `remedies` and `confirm` with those of a
+[plain model](src/model.tests), on thousands of small random houses. The model shares no code with
+the program, and tries every combination of sizes. On 40 random buildings of up to 44 pipes, where
+there are often too many choices, the price is checked to be within 5% of the cheapest. Other plans
+can be much further out. On the largest plans, the tests check that replies come, and not that their
+figures are right. `stet test --scripts` runs all the tests.
