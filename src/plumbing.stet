@@ -213,8 +213,5 @@ proof fn first_drop_lowers_crest(parts: [Part], extra: Distance) {
   decreases parts.size
   claim highest_point([Part.drop(extra)] + parts) == max(highest_point(parts) - extra.units, 0)
 
-  if parts.size > 0 {
-    first_drop_lowers_crest(parts[..parts.size - 1], extra)
-    prove ([Part.drop(extra)] + parts)[..parts.size] == [Part.drop(extra)] + parts[..parts.size - 1]
-  }
+  if parts.size > 0 { first_drop_lowers_crest(parts[..parts.size - 1], extra) }
 }
